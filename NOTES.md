@@ -1,0 +1,15 @@
+# Notes
+
+## Open questions for the owner
+1. **Does a same-rate promise count when the other person isn't being paid this time?** Here it does: it compares rates, not payments. Otherwise a model's top-up would drop as soon as the colleague she is matched with had signed.
+2. **What if a use is already held, and is also someone else's exclusively?** The two agreements contradict each other. Here the request is refused, which is the safer answer.
+3. **Is a rate always so much a month?** Here it is, for one territory and one medium. There are no minimum fees, and no discounts for long terms or whole regions.
+4. **Can the request itself ask for exclusivity, or for only some photographs?** Not here. A request is for non-exclusive use of the whole shoot, and needs every contributor's permission.
+
+## Rules that must always hold
+1. Everything that I ask for is either already held or priced, for every contributor, and nothing else is.
+2. I never pay for a right that I already hold, or twice for the same right.
+3. A use that conflicts with someone else's exclusive right is refused.
+4. Nobody who was promised another contributor's rate gets less than that contributor.
+5. Promises never inflate one another: every rate is in the table of the contributor, or of someone whom their promises lead to.
+6. A top-up is exactly its months times their rates, and the total is exactly the sum of the top-ups.
