@@ -1,5 +1,6 @@
 // Helpers that the tests of several modules share.
 import ./months { Month, Span }
+import ./rights { Market, Medium, Rights, Territory }
 
 pub fn month(text: Str) -> Month { Month.read(text) else panic("a test names a real month") }
 
@@ -13,4 +14,36 @@ pub data SampleSpan { one_end: SampleMonth, other_end: SampleMonth }
 
 pub fn SampleSpan.span(self) -> Span {
   Span { from: Month(min(@one_end, @other_end)), through: Month(max(@one_end, @other_end)) }
+}
+
+pub const uk_print = Market { territory: Territory("UK"), medium: Medium("print") }
+pub const uk_online = Market { territory: Territory("UK"), medium: Medium("online") }
+pub const france_print = Market { territory: Territory("France"), medium: Medium("print") }
+pub const sample_markets: List<Market> = [uk_print, uk_online, france_print]
+
+pub fn rights_of(parts: [(Market, Span)]) -> Rights {
+  var all = Rights()
+  for (market, part) in parts { all.add(market, part) }
+  all
+}
+
+pub type SampleMarket = Int where 0 <= it < 3
+pub data SampleUse { market: SampleMarket, term: SampleSpan }
+
+pub fn sampled_rights(parts: [SampleUse]) -> Rights {
+  rights_of(parts.map(part => (sample_markets[part.market], part.term.span())))
+}
+
+// The models use this, so it calls nothing of the library's.
+pub fn includes(parts: [SampleUse], market: Int, number: Int) -> Bool {
+  parts.any(part => {
+    SampleSpan { one_end, other_end } = part.term
+    part.market == market and (one_end <= number <= other_end or other_end <= number <= one_end)
+  })
+}
+
+// Counts the spans that have this use, so that an overlap would show.
+pub fn times_listed(all: Rights, market: Int, number: Int) -> Int {
+  listed = all.by_market.get(sample_markets[market]) else return 0
+  listed.spans.count(part => Int(part.from) <= number <= Int(part.through))
 }

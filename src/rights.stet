@@ -1,0 +1,80 @@
+// Sets of uses. A use is one territory, one medium and one month.
+import ./months { Month, Months, Span }
+
+pub type Territory = distinct Text
+pub type Medium = distinct Text
+
+// Where and how a photograph appears, such as on a cover in France. No two markets overlap.
+pub data Market { territory: Territory, medium: Medium }
+
+pub Market is Shown {
+  fn text(self) -> Text { "{@medium} in {@territory}" }
+}
+
+pub type Rights { pub readonly by_market: Map<Market, Months> }
+  // A market is listed only if it has some months.
+  claim every _, listed in @by_market { not listed.spans.is_empty() }
+
+pub fn Rights.new() -> Rights {
+  claim result.by_market.is_empty()
+
+  Rights { by_market: Map() }
+}
+
+pub spec fn Rights.has(self, market: Market, month: Month) -> Bool {
+  @by_market.get(market) is some(listed) and listed.has(month)
+}
+
+pub fn Rights.is_empty(self) -> Bool {
+  claim result == every market: Market {
+    every month: Month { not @has(market, month) }
+  }
+
+  prove every market, listed in @by_market { @has(market, listed.spans[0].from) }
+  @by_market.is_empty()
+}
+
+pub fn Rights.add(edit self, market: Market, span: Span) {
+  claim every other: Market {
+    every month: Month {
+      @has(other, month) == ((old self).has(other, month) or (other == market and span.has(month)))
+    }
+  }
+
+  edit listed = @by_market.get_or_insert(market, Months())
+  listed.add(span)
+  prove listed.has(span.from)
+}
+
+pub fn Rights.intersection(self, other: Rights) -> Rights {
+  claim every market: Market {
+    every month: Month {
+      result.has(market, month) == (@has(market, month) and other.has(market, month))
+    }
+  }
+
+  var by_market = Map<Market, Months>()
+  for market, ours in @by_market {
+    theirs = other.by_market.get(market) else continue
+    both = ours.intersection(theirs)
+    if not both.spans.is_empty() { by_market[market] = both }
+  }
+
+  Rights { by_market }
+}
+
+pub fn Rights.difference(self, other: Rights) -> Rights {
+  claim every market: Market {
+    every month: Month {
+      result.has(market, month) == (@has(market, month) and not other.has(market, month))
+    }
+  }
+
+  var by_market = Map<Market, Months>()
+  for market, ours in @by_market {
+    left = if other.by_market.get(market) is some(theirs) { ours.difference(theirs) } else { ours }
+    if not left.spans.is_empty() { by_market[market] = left }
+  }
+
+  Rights { by_market }
+}
