@@ -1,4 +1,5 @@
 // Helpers that the tests of several modules share.
+import ./agreements { Agreement, Licensee, Person, Request }
 import ./months { Month, Span }
 import ./rights { Market, Medium, Rights, Territory }
 
@@ -46,4 +47,19 @@ pub fn includes(parts: [SampleUse], market: Int, number: Int) -> Bool {
 pub fn times_listed(all: Rights, market: Int, number: Int) -> Int {
   listed = all.by_market.get(sample_markets[market]) else return 0
   listed.spans.count(part => Int(part.from) <= number <= Int(part.through))
+}
+
+pub const ines = Person("Ines")
+pub const ada = Person("Ada")
+pub const bea = Person("Bea")
+pub const sam = Person("Sam")
+pub const magazine = Licensee("Mode")
+pub const rival = Licensee("Rival")
+
+pub fn grant(contributor: Person, licensee: Licensee, parts: [(Market, Span)]) -> Agreement {
+  Agreement { title: "release", contributor, licensee, rights: rights_of(parts) }
+}
+
+pub fn request_for(parts: [(Market, Span)]) -> Request {
+  Request { licensee: magazine, rights: rights_of(parts) }
 }

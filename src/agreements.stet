@@ -1,0 +1,81 @@
+// What earlier agreements mean for a new request: what's still missing, and what's barred.
+import ./months { Month }
+import ./rights { Market, Rights }
+
+// A contributor to the shoot, such as the photographer, a model or the stylist.
+pub type Person = distinct Text
+
+// Someone who uses the photographs, such as a magazine.
+pub type Licensee = distinct Text
+
+pub data Agreement {
+  title: Text,
+  contributor: Person,
+  licensee: Licensee,
+  rights: Rights,
+  is_exclusive: Bool = false,       // No other licensee may make these uses.
+  same_rate_as: List<Person> = [],  // The licensee promised this contributor these people's rates.
+}
+
+pub data Request { licensee: Licensee, rights: Rights }
+
+// The requested uses that an agreement reserves for another licensee.
+pub data Conflict { title: Text, contributor: Person, holder: Licensee, rights: Rights }
+
+pub spec fn is_granted(
+  agreements: [Agreement],
+  contributor: Person,
+  licensee: Licensee,
+  market: Market,
+  month: Month,
+) -> Bool {
+  any agreement in agreements {
+    agreement.contributor == contributor
+      and agreement.licensee == licensee
+      and agreement.rights.has(market, month)
+  }
+}
+
+// Returns the requested uses that this contributor hasn't yet granted to the one who is asking.
+pub fn missing_rights(agreements: [Agreement], contributor: Person, request: Request) -> Rights {
+  claim every market: Market {
+    every month: Month {
+      result.has(market, month)
+        == (request.rights.has(market, month)
+          and not is_granted(agreements, contributor, request.licensee, market, month))
+    }
+  }
+
+  var missing = request.rights
+  for agreement in agreements {
+    if agreement.contributor == contributor and agreement.licensee == request.licensee {
+      missing = missing.difference(agreement.rights)
+    }
+  }
+
+  missing
+}
+
+// True if the agreement gives someone else the exclusive right to a requested use.
+pub spec fn Agreement.bars(self, request: Request) -> Bool {
+  @is_exclusive and @licensee != request.licensee and any market: Market {
+    any month: Month {
+      request.rights.has(market, month) and @rights.has(market, month)
+    }
+  }
+}
+
+fn Agreement.conflict(self, request: Request) -> Conflict? {
+  claim (result is not none) == @bars(request)
+
+  if not @is_exclusive or @licensee == request.licensee { return none }
+  barred = request.rights.intersection(@rights)
+  if barred.is_empty() { return none }
+  Conflict { title: @title, contributor: @contributor, holder: @licensee, rights: barred }
+}
+
+pub fn find_conflicts(agreements: [Agreement], request: Request) -> List<Conflict> {
+  claim result.is_empty() == every agreement in agreements { not agreement.bars(request) }
+
+  agreements.filter_map(agreement => agreement.conflict(request))
+}
