@@ -2,6 +2,7 @@
 import ./agreements { Agreement, Licensee, Person, Request }
 import ./months { Month, Span }
 import ./rights { Market, Medium, Rights, Territory }
+import ./shoots { Contributor, Rate, Shoot }
 
 pub fn month(text: Str) -> Month { Month.read(text) else panic("a test names a real month") }
 
@@ -62,4 +63,22 @@ pub fn grant(contributor: Person, licensee: Licensee, parts: [(Market, Span)]) -
 
 pub fn request_for(parts: [(Market, Span)]) -> Request {
   Request { licensee: magazine, rights: rights_of(parts) }
+}
+
+pub fn promise(contributor: Person, other: Person) -> Agreement {
+  Agreement { ..grant(contributor, magazine, []), same_rate_as: [other] }
+}
+
+// Makes a shoot whose contributors have a rate for print in the UK at most.
+pub fn shoot_of(rates: [(Person, Rate?)], earlier: [Agreement]) -> Shoot {
+  var contributors = Map<Person, Contributor>()
+  for (person, rate) in rates {
+    var contributor = Contributor { role: "model", rates: Map() }
+    if rate is some(monthly) { contributor.rates[uk_print] = monthly }
+    contributors[person] = contributor
+  }
+
+  var shoot = Shoot(contributors)
+  for agreement in earlier { shoot.add_agreement(agreement) }
+  shoot
 }

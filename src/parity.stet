@@ -1,0 +1,127 @@
+// Clauses that promise one contributor the same rate as another.
+//
+// A contributor gets the highest table rate among their peers, who are themselves and everyone whom
+// their promises lead to. No rate is worked out from another raised rate, so a circle of promises
+// has nothing to feed on.
+import ./agreements { Agreement, Licensee, Person }
+import ./rights { Market }
+import ./shoots { Rate, Shoot }
+
+// A monthly rate, and whose table it comes from.
+pub data SourcedRate { monthly: Rate, source: Person }
+
+// True if the licensee has promised `person` the rate of `other`.
+pub spec fn is_promised(
+  agreements: [Agreement],
+  licensee: Licensee,
+  person: Person,
+  other: Person,
+) -> Bool {
+  any agreement in agreements {
+    agreement.licensee == licensee
+      and agreement.contributor == person
+      and agreement.same_rate_as.has(other)
+  }
+}
+
+// True if no promise leads out of the group.
+spec fn is_closed(shoot: Shoot, licensee: Licensee, group: Set<Person>) -> Bool {
+  every member: Person {
+    every other: Person {
+      if group.has(member) and is_promised(shoot.agreements, licensee, member, other) {
+        group.has(other)
+      }
+    }
+  }
+}
+
+// True if a chain of zero or more promises leads from `person` to `peer`. That's when every closed
+// group that has the first also has the second.
+pub spec fn leads_to(shoot: Shoot, licensee: Licensee, person: Person, peer: Person) -> Bool {
+  every group: Set<Person> {
+    if group.has(person) and is_closed(shoot, licensee, group) { group.has(peer) }
+  }
+}
+
+// Lists, for each contributor, the people whose rate the licensee has promised them.
+fn promises_by(shoot: Shoot, licensee: Licensee) -> Map<Person, List<Person>> {
+  claim every person: Person {
+    every other: Person {
+      (result.get(person) is some(others) and others.has(other))
+        == is_promised(shoot.agreements, licensee, person, other)
+    }
+  }
+
+  var promises = Map<Person, List<Person>>()
+  for at, agreement in shoot.agreements {
+    invariant every person: Person {
+      every other: Person {
+        (promises.get(person) is some(others) and others.has(other))
+          == is_promised(shoot.agreements[..at], licensee, person, other)
+      }
+    }
+
+    if agreement.licensee == licensee {
+      promises.get_or_insert(agreement.contributor, []).extend(agreement.same_rate_as)
+    }
+  }
+
+  promises
+}
+
+// Returns `person` first, and then everyone whom the licensee's promises lead to from there.
+pub fn peers_of(shoot: Shoot, licensee: Licensee, person: Person) -> Set<Person> {
+  claim terminates
+  claim every peer: Person { result.has(peer) == leads_to(shoot, licensee, person, peer) }
+
+  var unfollowed = promises_by(shoot, licensee), peers = Set<Person>()
+  var waiting: List<Person> = [person]
+  spec promises = unfollowed
+  while waiting.pop() is some(peer) {
+    decreases (unfollowed.size, waiting.size)
+    invariant peers.has(person) or waiting.has(person)
+    invariant every found: Person {
+      if peers.has(found) or waiting.has(found) { leads_to(shoot, licensee, person, found) }
+    }
+
+    invariant every member: Person {
+      unfollowed.get(member) == if peers.has(member) { none } else { promises.get(member) }
+    }
+
+    invariant every member: Person {
+      every other: Person {
+        if peers.has(member) and is_promised(shoot.agreements, licensee, member, other) {
+          peers.has(other) or waiting.has(other)
+        }
+      }
+    }
+
+    if unfollowed.swap_remove(peer) is some(others) { waiting.extend(others) }
+    peers.add(peer)
+  }
+
+  prove is_closed(shoot, licensee, peers)
+  peers
+}
+
+// Returns the highest of these people's table rates. In a tie, the earliest of them is the source.
+pub fn best_rate(shoot: Shoot, peers: Set<Person>, market: Market) -> SourcedRate? {
+  claim if result is some(best) {
+    peers.has(best.source) and shoot.table_rate(best.source, market) == best.monthly
+  }
+
+  claim every peer in peers {
+    if shoot.table_rate(peer, market) is some(monthly) {
+      result is some(best) and best.monthly >= monthly
+    }
+  }
+
+  var highest: SourcedRate? = none
+  for source in peers {
+    monthly = shoot.table_rate(source, market) else continue
+    if highest is some(so_far) and so_far.monthly >= monthly { continue }
+    highest = SourcedRate { monthly, source }
+  }
+
+  highest
+}

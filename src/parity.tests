@@ -1,0 +1,48 @@
+import ./agreements { Agreement }
+import ./samples { ada, bea, ines, magazine, promise, rival, sam, shoot_of, uk_print }
+
+// Describes each contributor's rate, in their order.
+fn rates(shoot: Shoot) -> List<Text> {
+  shoot.contributors.keys().map(person => {
+    best = best_rate(shoot, peers_of(shoot, magazine, person), uk_print) else return "no rate"
+    "{best.monthly} from {best.source}"
+  })
+}
+
+test "a promise raises the one who was given it" {
+  expect rates(shoot_of([(ada, 100), (bea, 150)], [promise(ada, bea)]))
+    == ["150.00 from Bea", "150.00 from Bea"]
+}
+
+test "a promise never lowers a rate, and doesn't work backward" {
+  expect rates(shoot_of([(ada, 150), (bea, 100)], [promise(ada, bea)]))
+    == ["150.00 from Ada", "100.00 from Bea"]
+}
+
+test "a raise passes along a chain" {
+  shoot = shoot_of([(sam, 50), (ada, 100), (bea, 150)], [promise(sam, ada), promise(ada, bea)])
+  expect rates(shoot) == ["150.00 from Bea", "150.00 from Bea", "150.00 from Bea"]
+}
+
+test "a circle settles at its highest table rate" {
+  circle = [promise(ada, bea), promise(bea, sam), promise(sam, ada), promise(sam, sam)]
+  expect rates(shoot_of([(ada, 100), (bea, 150), (sam, 50), (ines, 900)], circle))
+    == ["150.00 from Bea", "150.00 from Bea", "150.00 from Bea", "900.00 from Ines"]
+}
+
+test "in a tie, each keeps their own rate" {
+  expect rates(shoot_of([(ada, 100), (bea, 100)], [promise(ada, bea), promise(bea, ada)]))
+    == ["100.00 from Ada", "100.00 from Bea"]
+}
+
+test "a promise supplies a missing rate, even through someone who has none" {
+  tables: List<(Person, Rate?)> = [(sam, none), (ada, none), (bea, 150), (ines, none)]
+  expect rates(shoot_of(tables, [promise(sam, ada), promise(ada, bea)]))
+    == ["150.00 from Bea", "150.00 from Bea", "150.00 from Bea", "no rate"]
+}
+
+test "another licensee's promise doesn't bind this one" {
+  theirs = Agreement { ..promise(ada, bea), licensee: rival }
+  expect rates(shoot_of([(ada, 100), (bea, 150)], [theirs]))
+    == ["100.00 from Ada", "150.00 from Bea"]
+}
