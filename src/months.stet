@@ -57,6 +57,12 @@ pub spec fn Months.has(self, month: Month) -> Bool {
   any span in @spans { span.has(month) }
 }
 
+pub fn Months.count(self) -> Int {
+  claim result == @spans.sum(span => Int(span.through) - Int(span.from) + 1)
+
+  @spans.sum(span => span.month_count())
+}
+
 pub fn Months.add(edit self, added: Span) {
   claim every month: Month { @has(month) == ((old self).has(month) or added.has(month)) }
 

@@ -1,0 +1,70 @@
+import ./agreements { Agreement }
+import ./samples {
+  ada, bea, grant, magazine, promise, request_for, rights_of, rival, shoot_of, span, uk_online,
+  uk_print,
+}
+
+const march = span("2027-03", "2027-03")
+const spring = span("2027-03", "2027-05")
+
+test "each contributor is paid only for the months that they haven't granted" {
+  shoot = shoot_of([(ada, 100.25), (bea, 150)], [grant(ada, magazine, [(uk_print, march)])])
+  priced = quote(shoot, request_for([(uk_print, spring)]))
+  expect priced.top_ups[ada].held == rights_of([(uk_print, march)])
+  expect priced.top_ups[ada].needed[uk_print].months.spans == [span("2027-04", "2027-05")]
+  expect priced.top_ups[ada].amount == 200.50 and priced.top_ups[bea].amount == 450
+  expect priced.total == 650.50
+}
+
+test "a use that's requested twice is charged once" {
+  request = request_for([(uk_print, spring), (uk_print, march)])
+  expect quote(shoot_of([(ada, 100)], []), request).total == 300
+}
+
+test "a free use still needs permission" {
+  priced = quote(shoot_of([(ada, 0)], []), request_for([(uk_print, march)]))
+  expect priced.total == 0 and priced.top_ups[ada].needed.has(uk_print)
+}
+
+test "an empty request costs nothing" {
+  priced = quote(shoot_of([(ada, 100)], []), request_for([]))
+  expect priced.total == 0 and priced.top_ups[ada].needed.is_empty()
+}
+
+test "a rate is needed only for what isn't held" {
+  shoot = shoot_of([(ada, 100)], [grant(ada, magazine, [(uk_online, march)])])
+  expect quote(shoot, request_for([(uk_online, march)])).total == 0
+  expect quote(shoot, request_for([(uk_online, spring)])) fails :no_rate("Ada", Market {
+    territory: "UK",
+    medium: "online",
+  })
+}
+
+test "a promise counts even when the other person has already signed" {
+  earlier = [promise(ada, bea), grant(bea, magazine, [(uk_print, spring)])]
+  priced = quote(shoot_of([(ada, 100), (bea, 150)], earlier), request_for([(uk_print, march)]))
+  expect priced.top_ups[ada].amount == 150 and priced.top_ups[bea].amount == 0
+}
+
+test "another's exclusive right bars a use, even one that's also held" {
+  theirs = Agreement { ..grant(ada, rival, [(uk_print, march)]), is_exclusive: true }
+  shoot = shoot_of([(ada, 100)], [grant(ada, magazine, [(uk_print, march)]), theirs])
+  expect quote(shoot, request_for([(uk_print, spring)])) fails :exclusive([_])
+}
+
+test "a product or a sum that's too large is refused, and the largest amount isn't" {
+  largest = Rate(Money.units(Int.max_value()))
+  alone = shoot_of([(ada, largest)], [])
+  expect quote(alone, request_for([(uk_print, march)])).total == largest
+  expect quote(alone, request_for([(uk_print, spring)])) fails :too_large
+
+  pair = shoot_of([(ada, largest), (bea, 0.01)], [])
+  expect quote(pair, request_for([(uk_print, march)])) fails :too_large
+
+  var contributors = copy alone.contributors
+  contributors[ada].rates[uk_online] = 0.01
+  expect quote(
+    Shoot(contributors),
+    request_for([(uk_print, march), (uk_online, march)]),
+  ) fails :too_large
+}
