@@ -18,6 +18,16 @@ pub type Refusal =
   | no_rate(contributor: Person, market: Market)
   | too_large  // An amount doesn't fit in Money.
 
+// Returns what this contributor has to grant, to record as an agreement once they've signed.
+pub fn TopUp.needed_rights(self) -> Rights {
+  var granted = Rights()
+  for market, charge in @needed {
+    for span in charge.months.spans { granted.add(market, span) }
+  }
+
+  granted
+}
+
 pub spec fn TopUp.charges_for(self, market: Market, month: Month) -> Bool {
   @needed.get(market) is some(charge) and charge.months.has(month)
 }
