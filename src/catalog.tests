@@ -1,0 +1,26 @@
+fn territories() -> Catalog {
+  var catalog = Catalog(["UK", "France", "Japan"])
+  catalog.add_group("Europe", ["UK", "France"])
+  catalog.add_group("World", ["Europe", "Japan"])
+  catalog
+}
+
+test "nested and overlapping groups give each name once" {
+  expect territories().expand(["World"]) == ["UK", "France", "Japan"]
+  expect territories().expand(["France", "Europe"]) == ["France", "UK"]
+}
+
+test "another spelling is refused" {
+  expect territories().expand([each("france", "France ", "")]) fails :unknown(_)
+}
+
+test "a name has only one meaning" {
+  expect Catalog(["UK", "UK"]) fails :repeated("UK")
+  var catalog = territories()
+  expect catalog.add_group("France", ["Japan"]) fails :repeated("France")
+}
+
+test "a group can't include itself" {
+  var catalog = territories()
+  expect catalog.add_group("Asia", ["Asia"]) fails :unknown("Asia")
+}
