@@ -82,3 +82,7 @@ pub fn shoot_of(rates: [(Person, Rate?)], earlier: [Agreement]) -> Shoot {
   for agreement in earlier { shoot.add_agreement(agreement) }
   shoot
 }
+
+pub const example_shoot: Str = embed "../examples/shoot.json"
+pub const example_extension: Str = embed "../examples/extension.json"
+pub const example_world_cover: Str = embed "../examples/world-cover.json"

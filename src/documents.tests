@@ -1,0 +1,83 @@
+import ./quotes
+import ./samples { example_extension, example_shoot, example_world_cover, span }
+
+// Returns the complaint about the example shoot, once some of its text is replaced.
+fn shoot_error(original: Str, replacement: Str) -> Text {
+  _ = read_shoot(example_shoot.replace(original, replacement)) catch e { return e.message }
+  "accepted"
+}
+
+fn request_error(original: Str, replacement: Str) -> Text {
+  document = read_shoot(example_shoot)
+  _ = document.read_request(example_extension.replace(original, replacement)) catch e {
+    return e.message
+  }
+
+  "accepted"
+}
+
+test "a cover, a foreign edition and a year online" {
+  document = read_shoot(example_shoot)
+  priced = quotes.quote(document.shoot, document.read_request(example_extension))
+
+  // Ines gets 1500 + 600 + 9 * 45, each model 900 + 300 + 12 * 27.50, and Sam 12 * 10.
+  expect priced.top_ups.values().map(top_up => top_up.amount) == [2505, 1530, 1530, 120]
+}
+
+test "groups on either side don't hide an exclusive right" {
+  document = read_shoot(example_shoot)
+  request = document.read_request(example_world_cover)
+  expect quotes.quote(document.shoot, request) fails :exclusive([_])
+}
+
+test "a perpetual right lasts to the end of the calendar" {
+  buyout = read_shoot(example_shoot).shoot.agreements[3]
+  uk_cover = Market { territory: Territory("UK"), medium: Medium("cover") }
+  expect buyout.rights.by_market[uk_cover].spans == [span("2027-03", "9999-12")]
+}
+
+test "every name has to be declared" {
+  expect shoot_error(`["Japan"]`, `["Nippon"]`)
+    == `agreement "Japanese syndication": territory "Nippon" hasn't been declared`
+  expect shoot_error(`: "Kiru"`, `: "kiru"`)
+    == `agreement "Japanese syndication": licensee "kiru" hasn't been declared`
+  expect shoot_error(`["Bea"]`, `["Bee"]`)
+    == `agreement "Ada's release": contributor "Bee" hasn't been declared`
+  expect shoot_error(`["cover"]`, `["front"]`)
+    == `rate table "photography": medium "front" hasn't been declared`
+  expect shoot_error(`: "styling"`, `: "hair"`) == `rate table "hair" hasn't been declared`
+  expect shoot_error(`"Europe":`, `"UK":`) == `territory "UK" is declared twice`
+  expect request_error("France", "FR") == `territory "FR" hasn't been declared`
+  expect request_error("Mode Monthly", "Mode") == `licensee "Mode" hasn't been declared`
+}
+
+test "a rate has to be exact, unambiguous and not negative" {
+  expect shoot_error("27.50", "-1") == `"rate_tables.*[1].monthly, line 20": can't be negative`
+  expect shoot_error("27.50", "27.505")
+    == `"rate_tables.*[1].monthly, line 20": must have at most 2 digits after the point`
+  expect shoot_error(`["cover"]`, `["print"]`)
+    == `rate table "photography": inside pages in UK has two rates, 600.00 and 1500.00`
+}
+
+test "a misspelled or repeated field is refused" {
+  expect shoot_error(`"exclusive"`, `"exclusiv"`)
+    == `"agreements[4]": line 63: exclusiv isn't allowed here. Did you mean exclusive?`
+  expect shoot_error(`"Bea":`, `"Ada":`) == `"contributors.*, line 30": appears twice`
+}
+
+test "a requested use needs a place, and months that can be counted" {
+  expect request_error("2028-02", "2027-02") == "a use ends in 2027-02, before it starts in 2027-03"
+  expect request_error("2028-02", "perpetual")
+    == "a request can't be perpetual, since it's priced by the month"
+  expect request_error("2028-02", "2028-13")
+    == `"uses[2].through": must be a month, such as 2027-03, or perpetual`
+  expect request_error(`["France"]`, "[]") == `"uses[1].territories": can't be empty`
+}
+
+test "a damaged shoot never causes a panic" (position: u16, new_byte: u8?) {
+  var source = copy example_shoot.bytes
+  at = Int(position) % source.size
+  if new_byte is some(byte) { source[at] = byte } else { source.truncate(at) }
+  document = read_shoot(source) catch _ { return }
+  _ = quotes.quote(document.shoot, document.read_request(example_extension)) catch _ { return }
+}
