@@ -1,0 +1,50 @@
+#!/usr/bin/env python3
+"""Quotes a very large shoot with the built program: 250 territories, 20 media, the whole calendar,
+and 40 contributors whose promises form one circle."""
+import json
+import os
+import subprocess
+
+TERRITORIES, MEDIA, PEOPLE, HELD_YEARS = 250, 20, 40, 10
+
+
+def everywhere(fields):
+    return {"territories": ["World"], "media": ["all media"], **fields}
+
+
+territories = [f"territory {n}" for n in range(TERRITORIES)]
+media = [f"medium {n}" for n in range(MEDIA)]
+people = [f"person {n}" for n in range(PEOPLE)]
+shoot = {
+    "territories": territories,
+    "territory_groups": {"World": territories},
+    "media": media,
+    "media_groups": {"all media": media},
+    "licensees": ["Mode"],
+    "rate_tables": {name: [everywhere({"monthly": n + 1})] for n, name in enumerate(people)},
+    "contributors": {name: {"role": "model", "rate_table": name} for name in people},
+    "agreements": [
+        {
+            "title": f"{name}, {year}",
+            "contributor": name,
+            "licensee": "Mode",
+            "same_rate_as": [people[(n + 1) % PEOPLE]],
+            "uses": [everywhere({"from": f"{year}-01", "through": f"{year}-06"})],
+        }
+        for n, name in enumerate(people)
+        for year in range(2020, 2020 + HELD_YEARS)
+    ],
+}
+request = {"licensee": "Mode", "uses": [everywhere({"from": "0000-01", "through": "9999-12"})]}
+
+for name, document in [("shoot.json", shoot), ("request.json", request)]:
+    with open(name, "w") as file:
+        json.dump(document, file)
+
+report = subprocess.check_output([os.environ["PROGRAM"], "shoot.json", "request.json"], text=True)
+
+highest_rate = PEOPLE
+months = 10_000 * 12 - HELD_YEARS * 6
+total = PEOPLE * TERRITORIES * MEDIA * months * highest_rate
+assert f"\nTotal: {total:,}.00\n" in report, report[-1000:]
+assert report.count("\n  needed ") == PEOPLE * TERRITORIES * MEDIA
