@@ -9,6 +9,8 @@ import ./documents
 import ./quotes
 import ./reports
 
+must only panic explicitly
+
 // Prices wider use of a licensed shoot, and lists the permissions that are still needed.
 data Options {
   shoot: cli.File,    // a JSON file of rate tables, contributors and agreements

@@ -42,6 +42,34 @@ spec fn covers(spans: [Span], month: Month) -> Bool {
   any span in spans { span.has(month) }
 }
 
+// Counts the calendar's months one by one.
+pub spec fn months_covered(spans: [Span]) -> Int {
+  range_list(0, Int(last_month) + 1).count(number => is_covered(spans, number))
+}
+
+spec fn is_covered(spans: [Span], number: Int) -> Bool {
+  any span in spans { Int(span.from) <= number <= Int(span.through) }
+}
+
+proof fn lengths_add_up(spans: [Span], end: Int) {
+  require are_apart(spans), end >= 0, every span in spans { Int(span.through) < end }
+
+  claim range_list(0, end).count(number => is_covered(spans, number))
+    == spans.sum(span => span.month_count())
+
+  if spans.last() is some(last) {
+    earlier = spans[..spans.size - 1]
+    start = Int(last.from)
+    stop = Int(last.through) + 1
+    lengths_add_up(earlier, start)
+    prove every number in 0..start { is_covered(spans, number) == is_covered(earlier, number) }
+    prove range_list(0, start).count(number => is_covered(spans, number))
+      == range_list(0, start).count(number => is_covered(earlier, number))
+    prove range_list(start, stop).count(number => is_covered(spans, number)) == stop - start
+    prove range_list(stop, end).count(number => is_covered(spans, number)) == 0
+  }
+}
+
 // A set of months.
 pub type Months { pub readonly spans: List<Span> }
   // The spans are in order, and neither overlap nor touch.
@@ -58,8 +86,9 @@ pub spec fn Months.has(self, month: Month) -> Bool {
 }
 
 pub fn Months.count(self) -> Int {
-  claim result == @spans.sum(span => Int(span.through) - Int(span.from) + 1)
+  claim result == months_covered(@spans)
 
+  proof lengths_add_up(@spans, Int(last_month) + 1)
   @spans.sum(span => span.month_count())
 }
 

@@ -20,9 +20,19 @@ pub type Refusal =
 
 // Returns what this contributor has to grant, to record as an agreement once they've signed.
 pub fn TopUp.needed_rights(self) -> Rights {
+  claim every market: Market {
+    every month: Month { result.has(market, month) == @charges_for(market, month) }
+  }
+
   var granted = Rights()
   for market, charge in @needed {
-    for span in charge.months.spans { granted.add(market, span) }
+    invariant every other: Market {
+      every month: Month {
+        granted.has(other, month) == (not _rest.has(other) and @charges_for(other, month))
+      }
+    }
+
+    granted.add_months(market, charge.months)
   }
 
   granted

@@ -11,8 +11,8 @@ import ./shoots { Money, Shoot }
 pub fn describe_quote(shoot: Shoot, quote: Quote) -> Text {
   var report = ""
   for person, top_up in quote.top_ups {
-    role = shoot.contributors[person].role
-    report.add(line("{person} ({role}): top-up {money(top_up.amount)}"))
+    contributor = shoot.contributors.get(person) else panic("the quote is for another shoot")
+    report.add(line("{person} ({contributor.role}): top-up {money(top_up.amount)}"))
     report.add(aligned(top_up_rows(person, top_up)) + "\n")
   }
 

@@ -46,6 +46,25 @@ pub fn Rights.add(edit self, market: Market, span: Span) {
   prove listed.has(span.from)
 }
 
+pub fn Rights.add_months(edit self, market: Market, added: Months) {
+  claim every other: Market {
+    every month: Month {
+      @has(other, month) == ((old self).has(other, month) or (other == market and added.has(month)))
+    }
+  }
+
+  for at, span in added.spans {
+    invariant every other: Market {
+      every month: Month {
+        is_added = other == market and any done in added.spans[..at] { done.has(month) }
+        @has(other, month) == ((old self).has(other, month) or is_added)
+      }
+    }
+
+    @add(market, span)
+  }
+}
+
 pub fn Rights.intersection(self, other: Rights) -> Rights {
   claim every market: Market {
     every month: Month {
