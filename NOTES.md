@@ -13,3 +13,15 @@
 4. Nobody who was promised another contributor's rate gets less than that contributor.
 5. Promises never inflate one another: every rate is in the table of the contributor, or of someone whom their promises lead to.
 6. A top-up is exactly its months times their rates, and the total is exactly the sum of the top-ups.
+
+## Other rules
+- A promise runs one way, and only raises a rate. For equal terms, each person's agreement names the other.
+- A promise binds only the licensee of its agreement. It covers every territory and medium, and outlasts the agreement's months.
+- A promise never reopens the price of a right that's already held.
+- If a contributor's own table has no rate for a use, a promised rate fills the gap.
+- A refusal is of the whole request. It lists every exclusive conflict, or else the first missing rate.
+- An exclusive right from any one contributor is enough to bar a use. Your own exclusive rights bar nothing, and count as held.
+- A use whose rate is 0 still needs permission.
+- Months in the past are priced like any others.
+- Amounts are in one currency, with two decimal places. Nothing is rounded, so a finer rate is refused.
+- A table that gives two different rates for one territory and medium is refused, and so is an unknown or repeated JSON field.
