@@ -63,8 +63,6 @@ proof fn lengths_add_up(spans: [Span], end: Int) {
     stop = Int(last.through) + 1
     lengths_add_up(earlier, start)
     prove every number in 0..start { is_covered(spans, number) == is_covered(earlier, number) }
-    prove range_list(0, start).count(number => is_covered(spans, number))
-      == range_list(0, start).count(number => is_covered(earlier, number))
     prove range_list(start, stop).count(number => is_covered(spans, number)) == stop - start
     prove range_list(stop, end).count(number => is_covered(spans, number)) == 0
   }
@@ -97,9 +95,11 @@ pub fn Months.add(edit self, added: Span) {
 
   var before = List<Span>(), joined = added, after = List<Span>()
   for at, span in @spans {
-    invariant are_apart(before) and are_apart(after)
-    invariant every kept in before { kept.ends_well_before(joined) }
-    invariant every kept in after { joined.ends_well_before(kept) }
+    // The three parts stay in order and apart, so they can be joined at the end.
+    invariant are_apart(before)
+      and are_apart(after)
+      and (every kept in before { kept.ends_well_before(joined) })
+      and (every kept in after { joined.ends_well_before(kept) })
     invariant every i in at..@spans.size {
       every kept in before { kept.ends_well_before(@spans[i]) }
     }

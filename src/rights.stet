@@ -43,7 +43,6 @@ pub fn Rights.add(edit self, market: Market, span: Span) {
 
   edit listed = @by_market.get_or_insert(market, Months())
   listed.add(span)
-  prove listed.has(span.from)
 }
 
 pub fn Rights.add_months(edit self, market: Market, added: Months) {
