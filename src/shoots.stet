@@ -16,15 +16,29 @@ pub type Shoot {
   pub readonly contributors: Map<Person, Contributor>,
   pub readonly agreements: List<Agreement>,
 }
+  claim every agreement in @agreements { names_only(agreement, @contributors) }
+
+// True if the agreement is with one of these people, and promises the rate of nobody else.
+pub spec fn names_only(agreement: Agreement, contributors: Map<Person, Contributor>) -> Bool {
+  contributors.has(agreement.contributor)
+    and every other in agreement.same_rate_as { contributors.has(other) }
+}
 
 pub data UnknownContributor { name: Person }
 
 pub fn Shoot.new(take contributors: Map<Person, Contributor>) -> Shoot {
+  claim identical(result.contributors, contributors) and result.agreements.is_empty()
+
   Shoot { contributors, agreements: [] }
 }
 
 // Fails if the agreement names a stranger, since a misspelled name would lose a grant or a promise.
 pub fn Shoot.add_agreement(edit self, take agreement: Agreement) {
+  claim succeeds == names_only(agreement, @contributors)
+  claim if succeeds { identical(@agreements, old @agreements + [agreement]) }
+  claim if fails { identical(@agreements, old @agreements) }
+  claim identical(@contributors, old @contributors)
+
   for name in [agreement.contributor] + agreement.same_rate_as {
     if not @contributors.has(name) { fail UnknownContributor { name } }
   }
@@ -34,6 +48,10 @@ pub fn Shoot.add_agreement(edit self, take agreement: Agreement) {
 
 // Returns the rate in this person's own table, before any promise is applied.
 pub fn Shoot.table_rate(self, person: Person, market: Market) -> Rate? {
+  // The claims about rates call this too, so they wouldn't notice a mistake in it.
+  claim result
+    == if @contributors.has(person) { @contributors[person].rates.get(market) } else { none }
+
   contributor = try @contributors.get(person)
   contributor.rates.get(market)
 }
