@@ -4,6 +4,10 @@
 // "Europe" nor a misspelling can get around an exclusive right in France.
 
 pub type Catalog { members: Map<Text, List<Text>> }
+  // No group is left unexpanded inside another: each member stands for just itself.
+  claim every _, listed in @members {
+    every member in listed { @members.get(member) == [member] }
+  }
 
 pub type NameError = unknown(Text) | repeated(Text)
 
@@ -16,24 +20,86 @@ pub NameError is Shown {
   }
 }
 
+pub spec fn Catalog.declares(self, name: Text) -> Bool { @members.has(name) }
+
+pub spec fn Catalog.stands_for(self, name: Text, member: Text) -> Bool {
+  @members.get(name) is some(listed) and listed.has(member)
+}
+
+pub spec fn Catalog.declares_all(self, names: [Text]) -> Bool {
+  every name in names { @declares(name) }
+}
+
+pub spec fn Catalog.includes(self, names: [Text], member: Text) -> Bool {
+  any name in names { @stands_for(name, member) }
+}
+
 pub fn Catalog.new(names: [Text]) -> Catalog {
+  claim succeeds == every later, name in names { not names[..later].has(name) }
+  claim if succeeds {
+    every name: Text { result.declares(name) == names.has(name) }
+  }
+
+  claim if succeeds {
+    every name: Text {
+      every member: Text {
+        result.stands_for(name, member) == (names.has(name) and member == name)
+      }
+    }
+  }
+
   var catalog = Catalog { members: Map() }
   for name in names { catalog.declare(name, [name]) }
   catalog
 }
 
 // A group may include groups that were added before it.
-pub fn Catalog.add_group(edit self, name: Str, members: [Text]) { @declare(name, @expand(members)) }
+pub fn Catalog.add_group(edit self, name: Str, members: [Text]) {
+  spec before = old self
+
+  claim succeeds == (not before.declares(name) and before.declares_all(members))
+  claim if fails { identical(self, before) }
+  claim if succeeds {
+    every other: Text {
+      @declares(other) == (other == name or before.declares(other))
+    }
+  }
+
+  // The group stands for exactly its members, and no other name's meaning changes.
+  claim if succeeds {
+    every other: Text {
+      every member: Text {
+        @stands_for(other, member)
+          == if other == name {
+            before.includes(members, member)
+          } else {
+            before.stands_for(other, member)
+          }
+      }
+    }
+  }
+
+  @declare(name, @expand(members))
+}
 
 fn Catalog.declare(edit self, name: Str, take members: List<Text>) {
+  proved require members == [name] or every member in members { @members.get(member) == [member] }
+
   if @members.has(name) { fail NameError.repeated(name) }
   @members[name] = members
 }
 
 // Replaces each group with its members, and drops repeats.
 pub fn Catalog.expand(self, names: [Text]) -> List<Text> {
+  claim succeeds == @declares_all(names)
+  claim if succeeds {
+    every member: Text { result.has(member) == @includes(names, member) }
+  }
+
   var expanded = Set<Text>()
-  for name in names {
+  for at, name in names {
+    invariant every member: Text { expanded.has(member) == @includes(names[..at], member) }
+
     expanded.extend(@members.get(name) else fail NameError.unknown(name))
   }
 

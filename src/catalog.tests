@@ -24,3 +24,9 @@ test "a group can't include itself" {
   var catalog = territories()
   expect catalog.add_group("Asia", ["Asia"]) fails :unknown("Asia")
 }
+
+test "a group with an unknown member isn't declared" {
+  var catalog = territories()
+  expect catalog.add_group("Asia", ["Japan", "Korea"]) fails :unknown("Korea")
+  expect catalog.expand(["UK", "Asia"]) fails :unknown("Asia")
+}
