@@ -65,8 +65,33 @@ pub spec fn Agreement.bars(self, request: Request) -> Bool {
   }
 }
 
+// True if the conflict names this agreement, and has exactly the requested uses that it grants.
+pub spec fn Conflict.describes(self, agreement: Agreement, request: Request) -> Bool {
+  @title == agreement.title
+    and @contributor == agreement.contributor
+    and @holder == agreement.licensee
+    and every market: Market {
+      every month: Month {
+        @rights.has(market, month)
+          == (request.rights.has(market, month) and agreement.rights.has(market, month))
+      }
+    }
+}
+
+// True if there's one conflict for each agreement that bars the request, in the same order.
+pub spec fn are_all_conflicts(
+  conflicts: [Conflict],
+  agreements: [Agreement],
+  request: Request,
+) -> Bool {
+  barring = agreements.filter(agreement => agreement.bars(request))
+  conflicts.size == barring.size
+    and every i, conflict in conflicts { conflict.describes(barring[i], request) }
+}
+
 fn Agreement.conflict(self, request: Request) -> Conflict? {
   claim (result is not none) == @bars(request)
+  claim if result is some(found) { found.describes(self, request) }
 
   if not @is_exclusive or @licensee == request.licensee { return none }
   barred = request.rights.intersection(@rights)
@@ -76,6 +101,7 @@ fn Agreement.conflict(self, request: Request) -> Conflict? {
 
 pub fn find_conflicts(agreements: [Agreement], request: Request) -> List<Conflict> {
   claim result.is_empty() == every agreement in agreements { not agreement.bars(request) }
+  claim are_all_conflicts(result, agreements, request)
 
   agreements.filter_map(agreement => agreement.conflict(request))
 }

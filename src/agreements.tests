@@ -45,3 +45,15 @@ test "neither your own exclusive right nor another's ordinary one is a conflict"
   earlier = [exclusive_to(magazine), grant(ada, rival, [(uk_print, spring)])]
   expect find_conflicts(earlier, request_for([(uk_print, spring)])).is_empty()
 }
+
+test "each agreement that bars a use is listed, even if another bars the same one" {
+  online = grant(ada, rival, [(uk_online, spring), (uk_print, spring), (france_print, spring)])
+  earlier = [
+    exclusive_to(rival),
+    exclusive_to(magazine),
+    Agreement { ..online, is_exclusive: true },
+  ]
+  request = request_for([(uk_print, spring), (uk_online, spring)])
+  expect find_conflicts(earlier, request).map(found => (found.contributor, found.rights))
+    == [(ines, rights_of([(uk_print, spring)])), (ada, request.rights)]
+}

@@ -1,5 +1,5 @@
 // Prices a request. `quote` is the library's main call.
-import ./agreements { Conflict, Licensee, Person, Request, is_granted }
+import ./agreements { Conflict, Licensee, Person, Request, are_all_conflicts, is_granted }
 import ./months { Month, Months }
 import ./parity { SourcedRate, is_promised, leads_to }
 import ./rights { Market, Rights }
@@ -136,6 +136,7 @@ fn top_up_for(shoot: Shoot, request: Request, person: Person) -> TopUp fails Ref
 pub fn quote(shoot: Shoot, request: Request) -> Quote fails Refusal {
   claim terminates
   claim (fails :exclusive(_)) == any agreement in shoot.agreements { agreement.bars(request) }
+  claim if fails :exclusive(listed) { are_all_conflicts(listed, shoot.agreements, request) }
   claim if fails :no_rate(unpriced, market) { lacks_rate(shoot, request, unpriced, market) }
   claim if succeeds {
     every person: Person { result.top_ups.has(person) == shoot.contributors.has(person) }
