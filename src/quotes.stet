@@ -95,19 +95,29 @@ pub spec fn lacks_rate(shoot: Shoot, request: Request, person: Person, market: M
   }
 }
 
-fn top_up_for(shoot: Shoot, request: Request, person: Person) -> TopUp fails Refusal {
-  claim if succeeds { result.covers_exactly(shoot, request, person) }
-  claim if succeeds { result.has_rates_owed(shoot, request.licensee, person) }
-  claim if succeeds { result.adds_up() and result.amount >= 0 }
-  claim never (fails :exclusive(_))
+// Here none stands for an amount that doesn't fit in Money.
+fn plus(total: Money?, amount: Money?) -> Money? { (try total).checked_add(try amount) }
+
+// Returns none if the top-up doesn't fit in Money, but only once each of its rates has been found.
+fn top_up_for(shoot: Shoot, request: Request, person: Person) -> TopUp? fails Refusal {
+  claim if succeeds and result is some(top_up) {
+    top_up.covers_exactly(shoot, request, person)
+      and top_up.has_rates_owed(shoot, request.licensee, person)
+      and top_up.adds_up()
+      and top_up.amount >= 0
+  }
+
+  claim succeeds or fails :no_rate(_, _)
   claim if fails :no_rate(unpriced, market) { lacks_rate(shoot, request, unpriced, market) }
 
   missing = agreements.missing_rights(shoot.agreements, person, request)
   peers = parity.peers_of(shoot, request.licensee, person)
-  var needed = Map<Market, Charge>(), total: Money = 0
+  var needed = Map<Market, Charge>(), total: Money? = 0
   for market, unpaid in missing.by_market {
-    invariant every done: Market {
-      needed.has(done) == (missing.by_market.has(done) and not _rest.has(done))
+    invariant if total is not none {
+      every done: Market {
+        needed.has(done) == (missing.by_market.has(done) and not _rest.has(done))
+      }
     }
 
     invariant every done, charge in needed { missing.by_market.get(done) == charge.months }
@@ -119,16 +129,18 @@ fn top_up_for(shoot: Shoot, request: Request, person: Person) -> TopUp fails Ref
       charge.amount == charge.rate.monthly * charge.months.count()
     }
 
-    invariant total >= 0 and total == needed.values().sum(charge => charge.amount)
+    invariant if total is some(sum) {
+      sum >= 0 and sum == needed.values().sum(charge => charge.amount)
+    }
 
     prove missing.has(market, unpaid.spans[0].from)
     rate = parity.best_rate(shoot, peers, market) else fail Refusal.no_rate(person, market)
-    amount = Money(rate.monthly).mul_div(unpaid.count(), 1, :down) else fail Refusal.too_large
-    total = total.checked_add(amount) else fail Refusal.too_large
-    needed[market] = Charge { months: unpaid, rate, amount }
+    product = Money(rate.monthly).mul_div(unpaid.count(), 1, :down)
+    total = plus(total, product)
+    if product is some(amount) { needed[market] = Charge { months: unpaid, rate, amount } }
   }
 
-  TopUp { held: request.rights.difference(missing), needed, amount: total }
+  TopUp { held: request.rights.difference(missing), needed, amount: try total }
 }
 
 // Returns each contributor's top-up and the permissions still needed from them, or refuses the
@@ -158,14 +170,15 @@ pub fn quote(shoot: Shoot, request: Request) -> Quote fails Refusal {
   conflicts = agreements.find_conflicts(shoot.agreements, request)
   if not conflicts.is_empty() { fail Refusal.exclusive(conflicts) }
 
-  var top_ups = Map<Person, TopUp>(), total: Money = 0
+  var top_ups = Map<Person, TopUp>(), total: Money? = 0
   for person, _ in shoot.contributors {
-    top_up = top_up_for(shoot, request, person)
-    total = total.checked_add(top_up.amount) else fail Refusal.too_large
-    top_ups[person] = top_up
+    priced = top_up_for(shoot, request, person)
+    total = plus(total, priced?.amount)
+    if take priced is some(top_up) { top_ups[person] = top_up }
   }
 
-  Quote { top_ups, total }
+  // This refusal comes last, so that it can't hide a missing rate.
+  Quote { top_ups, total: total else fail Refusal.too_large }
 }
 
 pub spec fn Quote.rate(self, person: Person, market: Market) -> Rate? {

@@ -1,11 +1,12 @@
 import ./agreements { Agreement }
 import ./samples {
-  ada, bea, grant, magazine, promise, request_for, rights_of, rival, shoot_of, span, uk_online,
-  uk_print,
+  ada, bea, france_print, grant, magazine, promise, request_for, rights_of, rival, shoot_of, span,
+  uk_online, uk_print,
 }
 
 const march = span("2027-03", "2027-03")
 const spring = span("2027-03", "2027-05")
+const largest = Rate(Money.units(Int.max_value()))
 
 test "each contributor is paid only for the months that they haven't granted" {
   shoot = shoot_of([(ada, 100.25), (bea, 150)], [grant(ada, magazine, [(uk_print, march)])])
@@ -53,7 +54,6 @@ test "another's exclusive right bars a use, even one that's also held" {
 }
 
 test "a product or a sum that's too large is refused, and the largest amount isn't" {
-  largest = Rate(Money.units(Int.max_value()))
   alone = shoot_of([(ada, largest)], [])
   expect quote(alone, request_for([(uk_print, march)])).total == largest
   expect quote(alone, request_for([(uk_print, spring)])) fails :too_large
@@ -67,4 +67,25 @@ test "a product or a sum that's too large is refused, and the largest amount isn
     Shoot(contributors),
     request_for([(uk_print, march), (uk_online, march)]),
   ) fails :too_large
+}
+
+fn missing_rate(shoot: Shoot, request: Request) -> (Person, Market)? {
+  _ = quote(shoot, request) catch refusal {
+    return if refusal is :no_rate(person, market) { (person, market) } else { none }
+  }
+
+  none
+}
+
+test "the first missing rate is by the order of the contributors, and then of the request" {
+  request = request_for([(uk_print, march), (uk_online, march), (france_print, march)])
+  expect missing_rate(shoot_of([(bea, 100), (ada, none)], []), request) == (bea, uk_online)
+}
+
+test "a price that's too large doesn't hide a missing rate" {
+  two_people = shoot_of([(ada, largest), (bea, none)], [])
+  expect missing_rate(two_people, request_for([(uk_print, spring)])) == (bea, uk_print)
+
+  two_markets = request_for([(uk_print, spring), (uk_online, spring)])
+  expect missing_rate(shoot_of([(ada, largest)], []), two_markets) == (ada, uk_online)
 }
