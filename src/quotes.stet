@@ -1,7 +1,11 @@
 // Prices a request. `quote` is the library's main call.
 import ./agreements { Conflict, Licensee, Person, Request, are_all_conflicts, is_granted }
 import ./months { Month, Months }
-import ./parity { SourcedRate, is_promised, leads_to }
+import ./parity { SourcedRate, is_promised }
+import ./prices {
+  charge_cents, has_every_rate, is_first_missing_rate, is_rate_owed, lacks_rate, top_up_cents,
+  total_cents,
+}
 import ./rights { Market, Rights }
 import ./shoots { Money, Rate, Shoot }
 
@@ -54,25 +58,6 @@ pub spec fn TopUp.covers_exactly(self, shoot: Shoot, request: Request, person: P
   }
 }
 
-// The rate is in the table of someone whom this person's promises lead to, and none of those has a
-// higher one.
-pub spec fn is_rate_owed(
-  shoot: Shoot,
-  licensee: Licensee,
-  person: Person,
-  market: Market,
-  rate: SourcedRate,
-) -> Bool {
-  leads_to(shoot, licensee, person, rate.source)
-    and shoot.table_rate(rate.source, market) == rate.monthly
-    and every peer: Person {
-      if leads_to(shoot, licensee, person, peer)
-          and shoot.table_rate(peer, market) is some(theirs) {
-        theirs <= rate.monthly
-      }
-    }
-}
-
 pub spec fn TopUp.has_rates_owed(self, shoot: Shoot, licensee: Licensee, person: Person) -> Bool {
   every market, charge in @needed { is_rate_owed(shoot, licensee, person, market, charge.rate) }
 }
@@ -82,24 +67,17 @@ pub spec fn TopUp.adds_up(self) -> Bool {
     and every _, charge in @needed { charge.amount == charge.rate.monthly * charge.months.count() }
 }
 
-// This person's permission is needed in the market, but no table that they could be paid from has
-// it.
-pub spec fn lacks_rate(shoot: Shoot, request: Request, person: Person, market: Market) -> Bool {
-  is_needed = any month: Month {
-    request.rights.has(market, month)
-      and not is_granted(shoot.agreements, person, request.licensee, market, month)
-  }
-
-  is_needed and every peer: Person {
-    if leads_to(shoot, request.licensee, person, peer) { shoot.table_rate(peer, market) is none }
-  }
-}
-
 // Here none stands for an amount that doesn't fit in Money.
 fn plus(total: Money?, amount: Money?) -> Money? { (try total).checked_add(try amount) }
 
+spec fn is_amount(amount: Money?, cents: Int) -> Bool {
+  if amount is some(fits) { fits.units == cents } else { cents > Int.max_value() }
+}
+
 // Returns none if the top-up doesn't fit in Money, but only once each of its rates has been found.
 fn top_up_for(shoot: Shoot, request: Request, person: Person) -> TopUp? fails Refusal {
+  spec markets = request.rights.by_market.keys()
+
   claim if succeeds and result is some(top_up) {
     top_up.covers_exactly(shoot, request, person)
       and top_up.has_rates_owed(shoot, request.licensee, person)
@@ -107,13 +85,30 @@ fn top_up_for(shoot: Shoot, request: Request, person: Person) -> TopUp? fails Re
       and top_up.amount >= 0
   }
 
-  claim succeeds or fails :no_rate(_, _)
-  claim if fails :no_rate(unpriced, market) { lacks_rate(shoot, request, unpriced, market) }
+  claim if succeeds {
+    is_amount(result?.amount, top_up_cents(shoot, request, person))
+  }
+
+  claim if has_every_rate(shoot, request, person) { succeeds } else { fails :no_rate(_, _) }
+  claim if fails :no_rate(unpriced, market) {
+    unpriced == person
+      and markets.first_where(other => lacks_rate(shoot, request, person, other)) == market
+  }
 
   missing = agreements.missing_rights(shoot.agreements, person, request)
   peers = parity.peers_of(shoot, request.licensee, person)
   var needed = Map<Market, Charge>(), total: Money? = 0
-  for market, unpaid in missing.by_market {
+  for market, _ in request.rights.by_market {
+    invariant every done in markets[..markets.size - _rest.size()] {
+      not lacks_rate(shoot, request, person, done)
+    }
+
+    invariant is_amount(
+      total,
+      markets[..markets.size - _rest.size()].sum(
+        done => charge_cents(shoot, request, person, done)
+      ),
+    )
     invariant if total is not none {
       every done: Market {
         needed.has(done) == (missing.by_market.has(done) and not _rest.has(done))
@@ -133,8 +128,14 @@ fn top_up_for(shoot: Shoot, request: Request, person: Person) -> TopUp? fails Re
       sum >= 0 and sum == needed.values().sum(charge => charge.amount)
     }
 
+    unpaid = missing.by_market.get(market) else {
+      proof prices.held_market_is_free(shoot, request, person, market)
+      continue
+    }
+
     prove missing.has(market, unpaid.spans[0].from)
     rate = parity.best_rate(shoot, peers, market) else fail Refusal.no_rate(person, market)
+    proof prices.charge_is_months_times_rate(shoot, request, person, market, unpaid, rate)
     product = Money(rate.monthly).mul_div(unpaid.count(), 1, :down)
     total = plus(total, product)
     if product is some(amount) { needed[market] = Charge { months: unpaid, rate, amount } }
@@ -146,10 +147,24 @@ fn top_up_for(shoot: Shoot, request: Request, person: Person) -> TopUp? fails Re
 // Returns each contributor's top-up and the permissions still needed from them, or refuses the
 // whole request.
 pub fn quote(shoot: Shoot, request: Request) -> Quote fails Refusal {
+  spec people = shoot.contributors.keys()
+  spec is_barred = any agreement in shoot.agreements { agreement.bars(request) }
+  spec has_rates = every person in people { has_every_rate(shoot, request, person) }
+  spec fits = total_cents(shoot, request) <= Int.max_value()
+
   claim terminates
-  claim (fails :exclusive(_)) == any agreement in shoot.agreements { agreement.bars(request) }
+  claim (fails :exclusive(_)) == is_barred
   claim if fails :exclusive(listed) { are_all_conflicts(listed, shoot.agreements, request) }
   claim if fails :no_rate(unpriced, market) { lacks_rate(shoot, request, unpriced, market) }
+  claim if fails :no_rate(unpriced, market) {
+    is_first_missing_rate(shoot, request, unpriced, market)
+  }
+
+  // Every request gets a quote, unless it's barred, lacks a rate or costs more than Money can hold.
+  claim succeeds == (not is_barred and has_rates and fits)
+  claim (fails :no_rate(_, _)) == (not is_barred and not has_rates)
+  claim (fails :too_large) == (not is_barred and has_rates and not fits)
+  claim if succeeds { result.total.units == total_cents(shoot, request) }
   claim if succeeds {
     every person: Person { result.top_ups.has(person) == shoot.contributors.has(person) }
   }
@@ -172,6 +187,21 @@ pub fn quote(shoot: Shoot, request: Request) -> Quote fails Refusal {
 
   var top_ups = Map<Person, TopUp>(), total: Money? = 0
   for person, _ in shoot.contributors {
+    invariant every done in people[..people.size - _rest.size()] {
+      has_every_rate(shoot, request, done)
+    }
+
+    invariant is_amount(
+      total,
+      people[..people.size - _rest.size()].sum(done => top_up_cents(shoot, request, done)),
+    )
+    invariant if total is some(sum) { sum == top_ups.values().sum(top_up => top_up.amount) }
+    invariant if total is not none {
+      every done: Person {
+        top_ups.has(done) == (shoot.contributors.has(done) and not _rest.has(done))
+      }
+    }
+
     priced = top_up_for(shoot, request, person)
     total = plus(total, priced?.amount)
     if take priced is some(top_up) { top_ups[person] = top_up }
