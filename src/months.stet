@@ -34,7 +34,7 @@ fn Span.ends_well_before(self, later: Span) -> Bool { Int(@through) + 1 < Int(la
 
 spec fn are_apart(spans: [Span]) -> Bool {
   every later in 0..spans.size {
-    every earlier in 0..later { spans[earlier].ends_well_before(spans[later]) }
+    every earlier in 0..later { Int(spans[later].from) - Int(spans[earlier].through) >= 2 }
   }
 }
 

@@ -58,6 +58,11 @@ pub spec fn TopUp.covers_exactly(self, shoot: Shoot, request: Request, person: P
   }
 }
 
+// An empty charge would ask for a permission that isn't needed.
+pub spec fn TopUp.has_no_empty_charge(self) -> Bool {
+  every _, charge in @needed { not charge.months.spans.is_empty() }
+}
+
 pub spec fn TopUp.has_rates_owed(self, shoot: Shoot, licensee: Licensee, person: Person) -> Bool {
   every market, charge in @needed { is_rate_owed(shoot, licensee, person, market, charge.rate) }
 }
@@ -80,6 +85,7 @@ fn top_up_for(shoot: Shoot, request: Request, person: Person) -> TopUp? fails Re
 
   claim if succeeds and result is some(top_up) {
     top_up.covers_exactly(shoot, request, person)
+      and top_up.has_no_empty_charge()
       and top_up.has_rates_owed(shoot, request.licensee, person)
       and top_up.adds_up()
       and top_up.amount >= 0
@@ -172,6 +178,7 @@ pub fn quote(shoot: Shoot, request: Request) -> Quote fails Refusal {
   claim if succeeds {
     every person, top_up in result.top_ups {
       top_up.covers_exactly(shoot, request, person)
+        and top_up.has_no_empty_charge()
         and top_up.has_rates_owed(shoot, request.licensee, person)
         and top_up.adds_up()
         and top_up.amount >= 0
@@ -236,5 +243,57 @@ pub proof fn nobody_is_underpaid(
       and priced.rate(person, market) is some(ours)
       and priced.rate(other, market) is some(theirs) {
     ours >= theirs
+  }
+
+  // That holds even if the other person isn't being paid this time.
+  claim if quote(shoot, request) returns priced
+      and is_promised(shoot.agreements, request.licensee, person, other)
+      and priced.rate(person, market) is some(ours)
+      and shoot.table_rate(other, market) is some(theirs) {
+    ours >= theirs
+  }
+}
+
+// However the promises are tangled, they can't lift a rate over a ceiling that no table exceeds.
+pub proof fn promises_never_inflate(
+  shoot: Shoot,
+  request: Request,
+  person: Person,
+  market: Market,
+  ceiling: Money,
+) {
+  require every _, contributor in shoot.contributors {
+    if contributor.rates.get(market) is some(listed) { listed <= ceiling }
+  }
+
+  claim if quote(shoot, request) returns priced and priced.rate(person, market) is some(ours) {
+    ours <= ceiling
+  }
+}
+
+// A quote never sells what you've already bought, and never clears a use that's only a rival's.
+pub proof fn agreements_are_honored(
+  shoot: Shoot,
+  request: Request,
+  person: Person,
+  market: Market,
+  month: Month,
+) {
+  claim if quote(shoot, request) returns priced and priced.top_ups.get(person) is some(top_up) {
+    every agreement in shoot.agreements {
+      is_ours = agreement.licensee == request.licensee
+      if is_ours and agreement.contributor == person and agreement.rights.has(market, month) {
+        not top_up.charges_for(market, month)
+      }
+    }
+  }
+
+  claim if quote(shoot, request) returns priced and priced.top_ups.get(person) is some(top_up) {
+    every agreement in shoot.agreements {
+      is_theirs = agreement.licensee != request.licensee
+      if is_theirs and agreement.is_exclusive and agreement.rights.has(market, month) {
+        not top_up.charges_for(market, month) and not top_up.held.has(market, month)
+      }
+    }
   }
 }
