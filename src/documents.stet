@@ -1,6 +1,8 @@
 // Reads a shoot and a request from the JSON that README.md describes.
 //
 // An unknown field is refused, since a misspelled "exclusive" would otherwise be ignored.
+part document_meaning
+
 import json { Json }
 import ./agreements { Agreement, Licensee, Person, Request }
 import ./catalog { Catalog }
@@ -66,6 +68,8 @@ pub type ShootDocument { pub readonly shoot: Shoot, vocabulary: Vocabulary }
 type Vocabulary { territories: Catalog, media: Catalog, licensees: Set<Text> }
 
 pub fn read_shoot(source: [u8]) -> ShootDocument fails InvalidDocument {
+  claim if succeeds { result.matches(json.decode_strict<ShootJson>(source)) }
+
   parsed = json.decode_strict<ShootJson>(source) catch e { fail invalid("{e}") }
   vocabulary = Vocabulary {
     territories: catalog_of("territory", parsed.territories, parsed.territory_groups),
@@ -74,7 +78,10 @@ pub fn read_shoot(source: [u8]) -> ShootDocument fails InvalidDocument {
   }
 
   var shoot = Shoot(vocabulary.contributors(parsed))
-  for entry in parsed.agreements {
+  for at, entry in parsed.agreements {
+    invariant vocabulary.contributors_match(shoot.contributors, parsed)
+    invariant vocabulary.agreements_match(shoot.agreements, parsed.agreements[..at])
+
     place = "agreement \"{entry.title}\""
     agreement = vocabulary.agreement(entry) catch e { fail invalid("{place}: {e.message}") }
     shoot.add_agreement(agreement) catch e {
@@ -86,6 +93,10 @@ pub fn read_shoot(source: [u8]) -> ShootDocument fails InvalidDocument {
 }
 
 pub fn ShootDocument.read_request(self, source: [u8]) -> Request fails InvalidDocument {
+  claim if succeeds {
+    @vocabulary.request_matches(result, json.decode_strict<RequestJson>(source))
+  }
+
   parsed = json.decode_strict<RequestJson>(source) catch e { fail invalid("{e}") }
   if parsed.wanted.any(entry => entry.through is :perpetual) {
     fail invalid("a request can't be perpetual, since it's priced by the month")
@@ -98,9 +109,24 @@ pub fn ShootDocument.read_request(self, source: [u8]) -> Request fails InvalidDo
 }
 
 fn catalog_of(kind: Str, names: [Text], groups: Map<Text, Names>) -> Catalog {
+  claim if succeeds { catalog_matches(result, names, groups) }
+
   {
     var declared = Catalog(names)
-    for name, members in groups { declared.add_group(name, members) }
+    for name, members in groups {
+      invariant every other: Text {
+        declared.declares(other)
+          == (names.has(other) or (groups.has(other) and not _rest.has(other)))
+      }
+
+      invariant every plain in names { is_plain(declared, plain) }
+      invariant every group, listed in groups {
+        _rest.has(group) or is_group(declared, group, listed)
+      }
+
+      declared.add_group(name, members)
+    }
+
     declared
   } catch e {
     fail invalid("{kind} {e}")
@@ -108,13 +134,24 @@ fn catalog_of(kind: Str, names: [Text], groups: Map<Text, Names>) -> Catalog {
 }
 
 fn Vocabulary.contributors(self, parsed: ShootJson) -> Map<Person, Contributor> {
+  claim if succeeds { @contributors_match(result, parsed) }
+
   var tables = Map<Text, RateTable>()
   for name, rows in parsed.rate_tables {
+    invariant every done, rates in tables { @is_table(rates, done, parsed) }
+
     tables[name] = @rate_table(rows) catch e { fail invalid("rate table \"{name}\": {e.message}") }
   }
 
   var contributors = Map<Person, Contributor>()
   for name, entry in parsed.contributors {
+    invariant every done, listed in parsed.contributors {
+      _rest.has(done)
+        or (contributors.get(Person(done)) is some(contributor)
+          and contributor.role == listed.role
+          and @is_table(contributor.rates, listed.rate_table, parsed))
+    }
+
     rates = tables.get(entry.rate_table)
       else fail invalid("rate table \"{entry.rate_table}\" hasn't been declared")
     contributors[Person(name)] = Contributor { role: entry.role, rates }
@@ -124,9 +161,23 @@ fn Vocabulary.contributors(self, parsed: ShootJson) -> Map<Person, Contributor> 
 }
 
 fn Vocabulary.rate_table(self, rows: [RateJson]) -> RateTable {
+  claim if succeeds { @table_matches(result, rows) }
+
   var rates = Map<Market, Rate>()
-  for row in rows {
-    for market in @markets(row.territories, row.media) {
+  for at, row in rows {
+    invariant @table_matches(rates, rows[..at])
+
+    spec before = rates
+    markets = @markets(row.territories, row.media)
+    for done, market in markets {
+      invariant every other: Market {
+        rates.get(other) == if markets[..done].has(other) { row.monthly } else { before.get(other) }
+      }
+
+      invariant every other: Market {
+        if before.has(other) { rates.get(other) == before.get(other) }
+      }
+
       if rates.get(market) is some(earlier) and earlier != row.monthly {
         fail invalid("{market} has two rates, {earlier} and {row.monthly}")
       }
@@ -139,6 +190,8 @@ fn Vocabulary.rate_table(self, rows: [RateJson]) -> RateTable {
 }
 
 fn Vocabulary.agreement(self, entry: AgreementJson) -> Agreement {
+  claim if succeeds { @agreement_matches(result, entry) }
+
   Agreement {
     title: entry.title,
     contributor: Person(entry.contributor),
@@ -155,16 +208,24 @@ fn Vocabulary.licensee(self, name: Str) -> Licensee {
 }
 
 fn Vocabulary.rights(self, entries: [UseJson]) -> Rights {
+  claim if succeeds { @rights_match(result, entries) }
+
   var all = Rights()
-  for entry in entries {
+  for at, entry in entries {
+    invariant @rights_match(all, entries[..at])
+
     span = entry.span()
-    for market in @markets(entry.territories, entry.media) { all.add(market, span) }
+    all.add_to_each(@markets(entry.territories, entry.media), span)
   }
 
   all
 }
 
 fn UseJson.span(self) -> Span {
+  claim if succeeds {
+    every month: Month { result.has(month) == @runs_in(month) }
+  }
+
   through = if @through is :month(last) { last } else { months.last_month }
   if through < @from {
     fail invalid("a use ends in {through}, before it starts in {@from}")
@@ -175,6 +236,13 @@ fn UseJson.span(self) -> Span {
 
 // Pairs each of the territories with each of the media.
 fn Vocabulary.markets(self, territory_names: [Text], media_names: [Text]) -> List<Market> {
+  claim succeeds == @declares(territory_names, media_names)
+  claim if succeeds {
+    every market: Market {
+      result.has(market) == @includes(territory_names, media_names, market)
+    }
+  }
+
   territories = @territories.expand(territory_names) catch e { fail invalid("territory {e}") }
   media = @media.expand(media_names) catch e { fail invalid("medium {e}") }
   territories.flat_map(territory => {

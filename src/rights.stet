@@ -45,6 +45,26 @@ pub fn Rights.add(edit self, market: Market, span: Span) {
   listed.add(span)
 }
 
+pub fn Rights.add_to_each(edit self, markets: [Market], span: Span) {
+  claim every other: Market {
+    every month: Month {
+      is_added = markets.has(other) and span.has(month)
+      @has(other, month) == ((old self).has(other, month) or is_added)
+    }
+  }
+
+  for at, market in markets {
+    invariant every other: Market {
+      every month: Month {
+        is_added = markets[..at].has(other) and span.has(month)
+        @has(other, month) == ((old self).has(other, month) or is_added)
+      }
+    }
+
+    @add(market, span)
+  }
+}
+
 pub fn Rights.add_months(edit self, market: Market, added: Months) {
   claim every other: Market {
     every month: Month {
