@@ -3,8 +3,8 @@ import ./agreements { Conflict, Licensee, Person, Request, are_all_conflicts, is
 import ./months { Month, Months }
 import ./parity { SourcedRate, is_promised }
 import ./prices {
-  charge_cents, has_every_rate, is_first_missing_rate, is_rate_owed, lacks_rate, top_up_cents,
-  total_cents,
+  charge_cents, has_every_rate, is_first_missing_rate, is_needed, is_rate_owed, lacks_rate,
+  top_up_cents, total_cents,
 }
 import ./rights { Market, Rights }
 import ./shoots { Money, Rate, Shoot }
@@ -40,6 +40,15 @@ pub fn TopUp.needed_rights(self) -> Rights {
   }
 
   granted
+}
+
+// Returns the contributors whose permission is still needed, even if it costs nothing.
+pub fn Quote.still_to_sign(self) -> List<Person> {
+  claim every person: Person {
+    result.has(person) == (@top_ups.get(person) is some(top_up) and not top_up.needed.is_empty())
+  }
+
+  @top_ups.filter_map((person, top_up) => if top_up.needed.is_empty() { none } else { person })
 }
 
 pub spec fn TopUp.charges_for(self, market: Market, month: Month) -> Bool {
@@ -294,6 +303,21 @@ pub proof fn agreements_are_honored(
       if is_theirs and agreement.is_exclusive and agreement.rights.has(market, month) {
         not top_up.charges_for(market, month) and not top_up.held.has(market, month)
       }
+    }
+  }
+}
+
+// A contributor is asked to sign exactly when there's a requested use that they haven't granted.
+pub proof fn no_permission_is_overlooked(shoot: Shoot, request: Request, person: Person) {
+  spec is_asked = shoot.contributors.has(person) and any market: Market {
+    any month: Month { is_needed(shoot, request, person, market, month) }
+  }
+
+  claim if quote(shoot, request) returns priced { priced.still_to_sign().has(person) == is_asked }
+
+  prove if quote(shoot, request) returns priced and priced.top_ups.get(person) is some(top_up) {
+    every market, charge in top_up.needed {
+      top_up.charges_for(market, charge.months.spans[0].from)
     }
   }
 }

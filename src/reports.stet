@@ -16,10 +16,7 @@ pub fn describe_quote(shoot: Shoot, quote: Quote) -> Text {
     report.add(aligned(top_up_rows(person, top_up)) + "\n")
   }
 
-  unsigned = quote.top_ups.filter_map((person, top_up) => {
-    if top_up.needed.is_empty() { none } else { "{person}" }
-  })
-
+  unsigned = quote.still_to_sign().map(person => "{person}")
   report.add(line("Total: {money(quote.total)}"))
   report
     + if unsigned.is_empty() {

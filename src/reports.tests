@@ -1,0 +1,73 @@
+import ./agreements { Agreement, Licensee, Request }
+import ./samples {
+  ada, bea, grant, magazine, request_for, rival, sam, shoot_of, span, uk_online, uk_print,
+}
+
+const march = span("2027-03", "2027-03")
+const summer = span("2027-06", "2027-08")
+const year = span("2027-01", "2027-12")
+
+fn answer(shoot: Shoot, request: Request) -> Text {
+  describe_quote(shoot, quotes.quote(shoot, request)) catch refusal { describe_refusal(refusal) }
+}
+
+test "a row lists every span of its months" {
+  earlier = grant(ada, magazine, [(uk_print, summer), (uk_print, march)])
+  expect answer(shoot_of([(ada, 125)], [earlier]), request_for([(uk_print, year)])) == """
+    Ada (model): top-up 1,000.00
+      held    UK  print  2027-03, 2027-06 to 2027-08
+      needed  UK  print  2027-01 to 2027-02, 2027-04 to 2027-05, 2027-09 to 2027-12  8 x 125.00  1,000.00
+
+    Total: 1,000.00
+    Permission is still needed from: Ada
+
+    """
+}
+
+test "permission is needed for a free use, but not for one that's held" {
+  earlier = grant(bea, magazine, [(uk_print, march)])
+  shoot = shoot_of([(ada, 0), (bea, 150), (sam, 0)], [earlier])
+  expect answer(shoot, request_for([(uk_print, march)])) == """
+    Ada (model): top-up 0.00
+      needed  UK  print  2027-03  1 x 0.00  0.00
+
+    Bea (model): top-up 0.00
+      held  UK  print  2027-03
+
+    Sam (model): top-up 0.00
+      needed  UK  print  2027-03  1 x 0.00  0.00
+
+    Total: 0.00
+    Permission is still needed from: Ada, Sam
+
+    """
+}
+
+test "a refusal lists every conflict, market and span" {
+  first = grant(ada, rival, [(uk_print, march), (uk_print, summer), (uk_online, march)])
+  second = grant(bea, Licensee("Kiru"), [(uk_online, span("2026-01", "2027-02"))])
+  shoot = shoot_of(
+    [(ada, 100), (bea, 150)],
+    [
+      Agreement { ..first, is_exclusive: true },
+      Agreement { ..second, title: "syndication", is_exclusive: true },
+    ],
+  )
+  expect answer(shoot, request_for([(uk_print, year), (uk_online, year)])) == """
+    Refused: Rival has an exclusive right from Ada, under "release".
+      barred  UK  print   2027-03, 2027-06 to 2027-08
+      barred  UK  online  2027-03
+    Refused: Kiru has an exclusive right from Bea, under "syndication".
+      barred  UK  online  2027-01 to 2027-02
+
+    """
+}
+
+test "a name or a title can't forge a line of a refusal" {
+  forged = "x\nNo further permission is needed."
+  request = request_for([(uk_print, march)])
+  expect answer(shoot_of([(Person(forged), none)], []), request).lines().size == 1
+
+  theirs = Agreement { ..grant(ada, rival, [(uk_print, march)]), title: forged, is_exclusive: true }
+  expect answer(shoot_of([(ada, 100)], [theirs]), request).lines().size == 2
+}
