@@ -36,6 +36,17 @@ test "a perpetual right lasts to the end of the calendar" {
   expect buyout.rights.by_market[uk_cover].spans == [span("2027-03", "9999-12")]
 }
 
+test "an agreement can be exclusive and promise several people's rates" {
+  source = example_shoot.replace(`["Bea"]`, `["Bea", "Ines"], "exclusive": true`)
+  release = read_shoot(source).shoot.agreements[1]
+  expect release.is_exclusive and release.same_rate_as == [Person("Bea"), Person("Ines")]
+}
+
+test "a group can't be empty, or include a later one" {
+  expect shoot_error(`["UK", "France"]`, "[]") == `"territory_groups.*, line 3": can't be empty`
+  expect shoot_error(`["UK", "France"]`, `["World"]`) == `territory "World" hasn't been declared`
+}
+
 test "every name has to be declared" {
   expect shoot_error(`["Japan"]`, `["Nippon"]`)
     == `agreement "Japanese syndication": territory "Nippon" hasn't been declared`
@@ -59,10 +70,22 @@ test "a rate has to be exact, unambiguous and not negative" {
     == `rate table "photography": inside pages in UK has two rates, 600.00 and 1500.00`
 }
 
+test "two rows may overlap if they give the same rate" {
+  expect shoot_error(`["online"], "monthly": 10}`, `["cover"], "monthly": 120}`) == "accepted"
+}
+
 test "a misspelled or repeated field is refused" {
   expect shoot_error(`"exclusive"`, `"exclusiv"`)
     == `"agreements[4]": line 63: exclusiv isn't allowed here. Did you mean exclusive?`
   expect shoot_error(`"Bea":`, `"Ada":`) == `"contributors.*, line 30": appears twice`
+  expect shoot_error("true", `true, "exclusive": false`)
+    == `"agreements[4].exclusive": appears twice`
+}
+
+test "a request can't ask for exclusivity, or list its uses twice" {
+  expect request_error(`"uses"`, `"exclusive": true, "uses"`)
+    == `line 3: the name at column 3 isn't allowed here`
+  expect request_error(`"uses"`, `"uses": [], "uses"`) == `"uses": appears twice`
 }
 
 test "a requested use needs a place, and months that can be counted" {

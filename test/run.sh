@@ -31,3 +31,12 @@ END
 check 2027-01 2027-12 0 'Total: 1,100.00'
 check 2027-01 2028-01 1 'Rival has an exclusive right'
 check 2027-12 2027-01 2 'before it starts'
+
+# A quote that couldn't be written mustn't look like one that was.
+check 2027-01 2027-01 0 'Total: 100.00'
+code=0
+"$PROGRAM" shoot.json request.json 1< /dev/null 2> out || code=$?
+if [ "$code" != 3 ] || ! grep -qF 'output was lost' out; then
+  echo "expected exit code 3 for output that can't be written, but got $code: $(cat out)"
+  exit 1
+fi
