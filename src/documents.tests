@@ -36,6 +36,11 @@ test "a perpetual right lasts to the end of the calendar" {
   expect buyout.rights.by_market[uk_cover].spans == [span("2027-03", "9999-12")]
 }
 
+test "an agreement isn't exclusive unless it says so" {
+  expect read_shoot(example_shoot).shoot.agreements.map(agreement => agreement.is_exclusive)
+    == [false, false, false, false, true]
+}
+
 test "an agreement can be exclusive and promise several people's rates" {
   source = example_shoot.replace(`["Bea"]`, `["Bea", "Ines"], "exclusive": true`)
   release = read_shoot(source).shoot.agreements[1]
@@ -64,6 +69,7 @@ test "every name has to be declared" {
 
 test "a rate has to be exact, unambiguous and not negative" {
   expect shoot_error("27.50", "-1") == `"rate_tables.*[1].monthly, line 20": can't be negative`
+  expect shoot_error("27.50", "-0.01") == `"rate_tables.*[1].monthly, line 20": can't be negative`
   expect shoot_error("27.50", "27.505")
     == `"rate_tables.*[1].monthly, line 20": must have at most 2 digits after the point`
   expect shoot_error(`["cover"]`, `["print"]`)
@@ -92,9 +98,12 @@ test "a requested use needs a place, and months that can be counted" {
   expect request_error("2028-02", "2027-02") == "a use ends in 2027-02, before it starts in 2027-03"
   expect request_error("2028-02", "perpetual")
     == "a request can't be perpetual, since it's priced by the month"
+  expect request_error(`"2027-03"}`, `"perpetual"}`)
+    == "a request can't be perpetual, since it's priced by the month"
   expect request_error("2028-02", "2028-13")
     == `"uses[2].through": must be a month, such as 2027-03, or perpetual`
   expect request_error(`["France"]`, "[]") == `"uses[1].territories": can't be empty`
+  expect request_error(`["online"]`, "[]") == `"uses[2].media": can't be empty`
 }
 
 test "a damaged shoot never causes a panic" (position: u16, new_byte: u8?) {
