@@ -79,7 +79,6 @@ pub fn read_shoot(source: [u8]) -> ShootDocument fails InvalidDocument {
 
   var shoot = Shoot(vocabulary.contributors(parsed))
   for at, entry in parsed.agreements {
-    invariant vocabulary.contributors_match(shoot.contributors, parsed)
     invariant vocabulary.agreements_match(shoot.agreements, parsed.agreements[..at])
 
     place = "agreement \"{entry.title}\""

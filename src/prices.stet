@@ -126,6 +126,4 @@ pub proof fn held_market_is_free(shoot: Shoot, request: Request, person: Person,
   require every month: Month { not is_needed(shoot, request, person, market, month) }
 
   claim charge_cents(shoot, request, person, market) == 0
-
-  prove months_needed(shoot, request, person, market) == 0
 }

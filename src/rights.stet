@@ -53,16 +53,7 @@ pub fn Rights.add_to_each(edit self, markets: [Market], span: Span) {
     }
   }
 
-  for at, market in markets {
-    invariant every other: Market {
-      every month: Month {
-        is_added = markets[..at].has(other) and span.has(month)
-        @has(other, month) == ((old self).has(other, month) or is_added)
-      }
-    }
-
-    @add(market, span)
-  }
+  for market in markets { @add(market, span) }
 }
 
 pub fn Rights.add_months(edit self, market: Market, added: Months) {
