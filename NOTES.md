@@ -21,6 +21,7 @@
 - If a contributor's own table has no rate for a use, a promised rate fills the gap.
 - A refusal is of the whole request. It lists every exclusive conflict, or else the first missing rate, in the order of the contributors and then of the request. The only other refusal is of a price over 92,233,720,368,547,758.07.
 - An exclusive right from any one contributor is enough to bar a use. Your own exclusive rights bar nothing, and count as held.
+- A report names someone else's rate only if the contributor's own is lower or missing.
 - A use whose rate is 0 still needs permission.
 - Months in the past are priced like any others.
 - Amounts are in one currency, with two decimal places. Nothing is rounded, so a finer rate is refused.

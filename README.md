@@ -41,19 +41,40 @@ A [request](examples/extension.json) has a `licensee` and its `uses`. A use has 
 
 ## The library
 
-`quotes.quote(shoot, request)` returns a `Quote` or fails with a `Refusal`. [examples/demo.stet](examples/demo.stet) builds a shoot in code, quotes it and records the new agreements. `documents` reads the JSON above, and `reports` writes the text. Only `documents` checks the spelling of territories, media and licensees, so code that builds its own values has to keep them consistent.
+`quotes.quote(shoot, request)` returns a `Quote` or fails with a `Refusal`. A quote's `still_to_sign()` lists whose permission is needed. [examples/demo.stet](examples/demo.stet) builds a shoot in code, quotes it and records the new agreements. `documents` reads the JSON above, and `reports` writes the text. Only `documents` checks the spelling of territories, media and licensees, so code that builds its own values has to keep them consistent.
 
 ## What's proved
 
-For every shoot and request that's given to `quote`:
+For every shoot and request that's given to `quote`, it ends, even if promises form a circle, and the first of these that applies is its answer:
+
+1. If a requested use is another licensee's exclusively, it refuses. It lists every such agreement, each with exactly the requested uses that it bars.
+2. If a needed use has no rate in the table of its contributor, or of anyone whom their promises lead to, it refuses and names the first one.
+3. If the exact price is over 92,233,720,368,547,758.07, it refuses that as too large.
+4. Otherwise it gives a quote.
+
+In every quote:
 
 - For each contributor, every requested use is either held or charged for, never both, and nothing else is. It's held exactly when that contributor has granted it to you.
-- A request is refused for exclusivity exactly when it includes a use that another licensee holds exclusively.
 - A contributor's rate is never below their own table's, or below the rate of someone whose rate you promised them.
-- Each rate is the highest in the tables of the contributor and of those whom their promises lead to, and no higher. Quoting always ends, even if promises form a circle.
+- Each rate is the highest in the tables of the contributor and of those whom their promises lead to, and no higher.
 - Each charge is its months times its rate, each top-up is the sum of its charges and isn't negative, and the total is the sum of the top-ups.
-- A request is refused for lack of a rate only if a needed use is in none of those tables.
+- `still_to_sign` lists exactly the contributors who haven't yet granted some requested use, even a free one.
 
-These are only tested: reading the JSON and expanding groups, putting a shoot together, the details that a conflict lists, that a price is refused as too large only when it is, the printed report and the exit codes. Tests also compare whole quotes with a slow model, and check that buying in two steps costs the same as in one. That a report's shoot has the quote's contributors is checked at run time.
+Of what goes into a quote:
+
+- A shoot accepts an agreement exactly when it names only the shoot's contributors. It keeps that agreement unchanged, with all the earlier ones, and a refused one changes nothing.
+- A group expands to exactly its members, through any groups inside it, and adding one changes no other name's meaning.
+- If a file is accepted, the shoot or request has exactly the contributors, rates, agreements and uses that were decoded from its JSON, with every promise and exclusive right. Those agreements and requests use only declared names.
+
+## What's only tested
+
+The proofs start at decoded JSON, and stop at the `Quote` or `Refusal`. They don't cover running out of memory. These are only tested:
+
+- Decoding the JSON: the fields' names and defaults, reading months and amounts, and refusing unknown or repeated fields.
+- That a valid file is accepted, the other reasons for refusing one, and the messages.
+- The printed report, the order of its rows, whose rate is named in a tie, and the exit codes.
+- That buying in two steps costs the same as in one.
+
+src/model.tests compares quotes with a slow model, and does the same for the whole way from generated JSON to the printed answer. That a report's shoot has the quote's contributors is checked at run time.
 
 test/large.py quotes 40 contributors with 400 agreements, each over 250 territories and 20 media. That takes under 3 seconds and about 900 MB.
