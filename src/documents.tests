@@ -52,6 +52,14 @@ test "a group can't be empty, or include a later one" {
   expect shoot_error(`["UK", "France"]`, `["World"]`) == `territory "World" hasn't been declared`
 }
 
+test "a shoot needs a contributor" {
+  source = """
+    \{"territories": ["UK"], "media": ["cover"], "licensees": ["Mode"],
+     "rate_tables": \{}, "contributors": \{}, "agreements": []}
+    """
+  expect read_shoot(source) fails InvalidDocument { message: `"contributors": can't be empty` }
+}
+
 test "every name has to be declared" {
   expect shoot_error(`["Japan"]`, `["Nippon"]`)
     == `agreement "Japanese syndication": territory "Nippon" hasn't been declared`
