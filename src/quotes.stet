@@ -321,3 +321,19 @@ pub proof fn no_permission_is_overlooked(shoot: Shoot, request: Request, person:
     }
   }
 }
+
+// If a quote asks nobody to sign, then some agreement has granted you each use that you asked for.
+pub proof fn nothing_is_cleared_without_a_license(
+  shoot: Shoot,
+  request: Request,
+  market: Market,
+  month: Month,
+) {
+  require request.rights.has(market, month)
+
+  claim if quote(shoot, request) returns priced and priced.still_to_sign().is_empty() {
+    any agreement in shoot.agreements {
+      agreement.licensee == request.licensee and agreement.rights.has(market, month)
+    }
+  }
+}
