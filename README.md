@@ -34,7 +34,7 @@ A [shoot](examples/shoot.json) has these fields. Every name has to be declared, 
 | `territory_groups`, `media_groups` | Optional. Each group lists names or earlier groups, and can be used in place of a name. |
 | `licensees` | Everyone who holds or asks for rights. |
 | `rate_tables` | For each table, rows of `territories`, `media` and `monthly`. That's the price of one month in *each* of those territories and *each* of those media. |
-| `contributors` | For each person, a `role` and a `rate_table`. |
+| `contributors` | For each person, a `role` and a `rate_table`. There has to be at least one. |
 | `agreements` | Each has a `title`, a `contributor`, a `licensee` and its `uses`. It may be `exclusive`, and `same_rate_as` may list the people whose rate the contributor is promised. |
 
 A [request](examples/extension.json) has a `licensee` and its `uses`. A use has `territories`, `media`, and the months `from` and `through`, which are both included. In an agreement, `through` may be `"perpetual"`.
@@ -58,7 +58,7 @@ In every quote:
 - A contributor's rate is never below their own table's, or below the rate of someone whose rate you promised them.
 - Each rate is the highest in the tables of the contributor and of those whom their promises lead to, and no higher.
 - Each charge is its months times its rate, each top-up is the sum of its charges and isn't negative, and the total is the sum of the top-ups.
-- `still_to_sign` lists exactly the contributors who haven't yet granted some requested use, even a free one.
+- `still_to_sign` lists exactly the contributors who haven't yet granted some requested use, even a free one. If it lists nobody, then some agreement has granted you each requested use.
 
 Of what goes into a quote:
 

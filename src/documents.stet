@@ -8,7 +8,7 @@ import ./agreements { Agreement, Licensee, Person, Request }
 import ./catalog { Catalog }
 import ./months { Month, Span }
 import ./rights { Market, Medium, Rights, Territory }
-import ./shoots { Contributor, Rate, RateTable, Shoot }
+import ./shoots { Contributor, Contributors, Rate, RateTable, Shoot }
 
 data ShootJson {
   territories: Names,
@@ -17,7 +17,7 @@ data ShootJson {
   media_groups: Map<Text, Names> = Map(),
   licensees: Names,
   rate_tables: Map<Text, List<RateJson>>,
-  contributors: Map<Text, ContributorJson>,
+  contributors: ContributorsJson,
   agreements: List<AgreementJson>,
 }
 
@@ -37,6 +37,7 @@ data RequestJson { licensee: Text, wanted: List<UseJson> }
 data UseJson { territories: Names, media: Names, from: Month, through: End }
 
 type Names = List<Text> where not it.is_empty(), "can't be empty"
+type ContributorsJson = Map<Text, ContributorJson> where not it.is_empty(), "can't be empty"
 type End = month(Month) | perpetual
 
 ShootJson is Json
@@ -132,7 +133,7 @@ fn catalog_of(kind: Str, names: [Text], groups: Map<Text, Names>) -> Catalog {
   }
 }
 
-fn Vocabulary.contributors(self, parsed: ShootJson) -> Map<Person, Contributor> {
+fn Vocabulary.contributors(self, parsed: ShootJson) -> Contributors {
   claim if succeeds { @contributors_match(result, parsed) }
 
   var tables = Map<Text, RateTable>()

@@ -12,10 +12,10 @@ pub type RateTable = Map<Market, Rate>
 
 pub data Contributor { role: Text, rates: RateTable }
 
-pub type Shoot {
-  pub readonly contributors: Map<Person, Contributor>,
-  pub readonly agreements: List<Agreement>,
-}
+// With nobody to ask, every use would look free and already permitted.
+pub type Contributors = Map<Person, Contributor> where not it.is_empty()
+
+pub type Shoot { pub readonly contributors: Contributors, pub readonly agreements: List<Agreement> }
   claim every agreement in @agreements { names_only(agreement, @contributors) }
 
 // True if the agreement is with one of these people, and promises the rate of nobody else.
@@ -26,7 +26,7 @@ pub spec fn names_only(agreement: Agreement, contributors: Map<Person, Contribut
 
 pub data UnknownContributor { name: Person }
 
-pub fn Shoot.new(take contributors: Map<Person, Contributor>) -> Shoot {
+pub fn Shoot.new(take contributors: Contributors) -> Shoot {
   claim identical(result.contributors, contributors) and result.agreements.is_empty()
 
   Shoot { contributors, agreements: [] }
