@@ -4,6 +4,7 @@ and 40 contributors whose promises form one circle."""
 import json
 import os
 import subprocess
+import tempfile
 
 TERRITORIES, MEDIA, PEOPLE, HELD_YEARS = 250, 20, 40, 10
 
@@ -37,11 +38,13 @@ shoot = {
 }
 request = {"licensee": "Mode", "uses": [everywhere({"from": "0000-01", "through": "9999-12"})]}
 
-for name, document in [("shoot.json", shoot), ("request.json", request)]:
-    with open(name, "w") as file:
-        json.dump(document, file)
+with tempfile.TemporaryDirectory() as scratch:
+    for name, document in [("shoot.json", shoot), ("request.json", request)]:
+        with open(os.path.join(scratch, name), "w") as file:
+            json.dump(document, file)
 
-report = subprocess.check_output([os.environ["PROGRAM"], "shoot.json", "request.json"], text=True)
+    command = [os.environ["PROGRAM"], "shoot.json", "request.json"]
+    report = subprocess.check_output(command, cwd=scratch, text=True)
 
 highest_rate = PEOPLE
 months = 10_000 * 12 - HELD_YEARS * 6
