@@ -1,10 +1,10 @@
 // Uses the library without JSON: quotes a year online, records the new agreement and asks again.
-import /src/agreements { Agreement, Licensee, Person, Request }
-import /src/months { Month, Span }
-import /src/quotes
-import /src/reports
-import /src/rights { Market, Medium, Rights, Territory }
-import /src/shoots { Contributor, Rate, Shoot }
+import photo_license
+import photo_license/agreements { Agreement, Licensee, Person, Request }
+import photo_license/months { Month, Span }
+import photo_license/reports
+import photo_license/rights { Market, Medium, Rights, Territory }
+import photo_license/shoots { Contributor, Rate, Shoot }
 
 fn month(text: Str) -> Month { Month.read(text) else panic("the demo's months are valid") }
 
@@ -16,7 +16,7 @@ fn extend_license() {
 
   var request = Request { licensee, rights: Rights() }
   request.rights.add(online, Span { from: month("2027-03"), through: month("2028-02") })
-  quote = quotes.quote(shoot, request)
+  quote = photo_license.quote(shoot, request)
   Console.print(reports.describe_quote(shoot, quote))
 
   for contributor, top_up in quote.top_ups {
@@ -28,11 +28,11 @@ fn extend_license() {
     })
   }
 
-  Console.print(reports.describe_quote(shoot, quotes.quote(shoot, request)))
+  Console.print(reports.describe_quote(shoot, photo_license.quote(shoot, request)))
 }
 
 fn main() -> u8 {
-  extend_license() catch quotes.Refusal(refusal) {
+  extend_license() catch photo_license.Refusal(refusal) {
     Console.print(reports.describe_refusal(refusal))
     return 1
   }

@@ -4,10 +4,10 @@
 // lost.
 import cli
 import io
+import photo_license
+import photo_license/documents
+import photo_license/reports
 import system
-import ./documents
-import ./quotes
-import ./reports
 
 must only panic explicitly
 
@@ -37,7 +37,7 @@ fn run(options: Options) -> (Text, u8) {
     fail BadInput { message: "{options.request.text()}: {e.message}" }
   }
 
-  quote = quotes.quote(document.shoot, request) catch refusal {
+  quote = photo_license.quote(document.shoot, request) catch refusal {
     return (reports.describe_refusal(refusal), 1)
   }
 
