@@ -4,8 +4,8 @@ A library, with a small command, that prices wider use of a shoot that's already
 
 ## The command
 
-    stet build
-    tmp/main examples/shoot.json examples/extension.json
+    stet build src/photo-license/main.stet -o tmp/photo-license
+    tmp/photo-license examples/shoot.json examples/extension.json
 
 That asks for a cover, a French edition and a year online. Here is part of [the answer](examples/extension.txt):
 
@@ -17,7 +17,7 @@ That asks for a cover, a French edition and a year online. Here is part of [the 
 
 A worldwide cover is refused:
 
-    tmp/main examples/shoot.json examples/world-cover.json
+    tmp/photo-license examples/shoot.json examples/world-cover.json
 
     Refused: Kiru has an exclusive right from Ines, under "Japanese syndication".
       barred  Japan  cover  2027-08 to 2027-09
@@ -41,7 +41,13 @@ A [request](examples/extension.json) has a `licensee` and its `uses`. A use has 
 
 ## The library
 
-`quotes.quote(shoot, request)` returns a `Quote` or fails with a `Refusal`. A quote's `still_to_sign()` lists whose permission is needed. [examples/demo.stet](examples/demo.stet) builds a shoot in code, quotes it and records the new agreements. `documents` reads the JSON above, and `reports` writes the text. Only `documents` checks the spelling of territories, media and licensees, so code that builds its own values has to keep them consistent.
+To use it from another Stet program, run this there, with this folder as DIR:
+
+    stet add DIR art/photo_license
+
+Then `import art/photo_license`, and any of the modules beside it, as in `import art/photo_license/documents`.
+
+`photo_license.quote(shoot, request)` returns a `Quote` or fails with a `Refusal`. A quote's `still_to_sign()` lists whose permission is needed. [examples/demo.stet](examples/demo.stet) builds a shoot in code, quotes it and records the new agreements. `documents` reads the JSON above, and `reports` writes the text. Only `documents` checks the spelling of territories, media and licensees, so code that builds its own values has to keep them consistent.
 
 ## What's proved
 

@@ -1,14 +1,14 @@
 // Compares quotes with a slow model of SPEC.md, which looks at one use at a time and raises rates
 // one promise at a time.
-import ./agreements { Agreement, Person, Request }
-import ./documents
-import ./quotes
-import ./reports
+import ../agreements { Agreement, Person, Request }
+import ../documents
+import ../photo_license
+import ../reports
 import ./samples {
   SampleMarket, SampleUse, ada, bea, includes, magazine, rival, sam, sample_markets, sample_months,
   sampled_rights, times_listed,
 }
-import ./shoots { Contributor, Money, Rate, Shoot }
+import ../shoots { Contributor, Money, Rate, Shoot }
 
 const people: List<Person> = [ada, bea, sam]
 
@@ -105,16 +105,16 @@ test "a quote agrees with the model" (world: World, wanted: List<SampleUse>) {
   }
 
   if is_barred {
-    expect quotes.quote(world.shoot(), request_of(wanted)) fails :exclusive(_)
+    expect photo_license.quote(world.shoot(), request_of(wanted)) fails :exclusive(_)
     return
   }
 
   if is_unpriced {
-    expect quotes.quote(world.shoot(), request_of(wanted)) fails :no_rate(_, _)
+    expect photo_license.quote(world.shoot(), request_of(wanted)) fails :no_rate(_, _)
     return
   }
 
-  priced = quotes.quote(world.shoot(), request_of(wanted))
+  priced = photo_license.quote(world.shoot(), request_of(wanted))
   expect priced.total.units == owed.sum()
   for person, name in people {
     top_up = priced.top_ups[name]
@@ -137,11 +137,11 @@ test "buying in two steps costs the same as in one, and nothing is bought again"
   second: List<SampleUse>,
 ) {
   var shoot = world.shoot()
-  at_once = quotes.quote(shoot, request_of(first + second)) catch _ {
+  at_once = photo_license.quote(shoot, request_of(first + second)) catch _ {
     return  // The test above checks each refusal.
   }
 
-  bought = quotes.quote(shoot, request_of(first))
+  bought = photo_license.quote(shoot, request_of(first))
   for contributor, top_up in bought.top_ups {
     shoot.add_agreement(Agreement {
       title: "top-up",
@@ -151,8 +151,9 @@ test "buying in two steps costs the same as in one, and nothing is bought again"
     })
   }
 
-  expect quotes.quote(shoot, request_of(first)).top_ups.all((_, top_up) => top_up.needed.is_empty())
-  expect bought.total + quotes.quote(shoot, request_of(second)).total == at_once.total
+  expect photo_license.quote(shoot, request_of(first)).top_ups
+    .all((_, top_up) => top_up.needed.is_empty())
+  expect bought.total + photo_license.quote(shoot, request_of(second)).total == at_once.total
 }
 
 // The rest of this file takes the model from JSON to the printed answer, which is further than the
@@ -301,7 +302,7 @@ test "the printed answer to two JSON files agrees with the model" (
   request = document.read_request("\{\"licensee\": \"Mode\", \"uses\": {uses_json(wanted)}}")
   answer = reports.describe_quote(
     document.shoot,
-    quotes.quote(document.shoot, request),
+    photo_license.quote(document.shoot, request),
   ) catch refusal {
     reports.describe_refusal(refusal)
   }

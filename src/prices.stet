@@ -1,10 +1,10 @@
 // What a request ought to cost, worked out slowly and with no limit on an amount. Only claims use
 // these, to judge `quotes.quote`, so they mustn't call the code that it prices with.
-import ./agreements { Licensee, Person, Request, is_granted }
-import ./months { Month, Months, last_month }
-import ./parity { SourcedRate, leads_to }
-import ./rights { Market }
-import ./shoots { Shoot }
+import ../agreements { Licensee, Person, Request, is_granted }
+import ../months { Month, Months, last_month }
+import ../parity { SourcedRate, leads_to }
+import ../rights { Market }
+import ../shoots { Shoot }
 
 // True if the use is requested, and this person hasn't yet granted it.
 pub spec fn is_needed(

@@ -1,8 +1,8 @@
 // Helpers that the tests of several modules share.
-import ./agreements { Agreement, Licensee, Person, Request }
-import ./months { Month, Span }
-import ./rights { Market, Medium, Rights, Territory }
-import ./shoots { Contributor, Rate, Shoot }
+import ../agreements { Agreement, Licensee, Person, Request }
+import ../months { Month, Span }
+import ../rights { Market, Medium, Rights, Territory }
+import ../shoots { Contributor, Rate, Shoot }
 
 pub fn month(text: Str) -> Month { Month.read(text) else panic("a test names a real month") }
 

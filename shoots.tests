@@ -1,4 +1,4 @@
-import ./samples { ada, bea, promise, sam, shoot_of }
+import ./src/samples { ada, bea, promise, sam, shoot_of }
 
 test "an agreement that names a stranger is refused" {
   var shoot = shoot_of([(ada, 100)], [])

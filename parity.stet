@@ -3,6 +3,8 @@
 // A contributor gets the highest table rate among their peers, who are themselves and everyone whom
 // their promises lead to. No rate is worked out from another raised rate, so a circle of promises
 // has nothing to feed on.
+pub module
+
 import ./agreements { Agreement, Licensee, Person }
 import ./rights { Market }
 import ./shoots { Rate, Shoot }

@@ -1,9 +1,11 @@
 // Writes a quote or a refusal for the art department to read.
+pub module
+
 import printf
 import unicode
 import ./agreements { Conflict, Person }
 import ./months { Months }
-import ./quotes { Charge, Quote, Refusal, TopUp }
+import ./photo_license { Charge, Quote, Refusal, TopUp }
 import ./rights { Market }
 import ./shoots { Money, Shoot }
 

@@ -1,8 +1,10 @@
 // Prices a request. `quote` is the library's main call.
+pub module
+
 import ./agreements { Conflict, Licensee, Person, Request, are_all_conflicts, is_granted }
 import ./months { Month, Months }
 import ./parity { SourcedRate, is_promised }
-import ./prices {
+import ./src/prices {
   charge_cents, has_every_rate, is_first_missing_rate, is_needed, is_rate_owed, lacks_rate,
   top_up_cents, total_cents,
 }

@@ -5,9 +5,9 @@
 import cli
 import io
 import photo_license
+import system
 import photo_license/documents
 import photo_license/reports
-import system
 
 must only panic explicitly
 

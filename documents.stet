@@ -1,11 +1,13 @@
 // Reads a shoot and a request from the JSON that README.md describes.
 //
 // An unknown field is refused, since a misspelled "exclusive" would otherwise be ignored.
+pub module
+
 part document_meaning
 
 import json { Json }
 import ./agreements { Agreement, Licensee, Person, Request }
-import ./catalog { Catalog }
+import ./src/catalog { Catalog }
 import ./months { Month, Span }
 import ./rights { Market, Medium, Rights, Territory }
 import ./shoots { Contributor, Contributors, Rate, RateTable, Shoot }

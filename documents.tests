@@ -1,5 +1,5 @@
-import ./quotes
-import ./samples { example_extension, example_shoot, example_world_cover, span }
+import ./photo_license
+import ./src/samples { example_extension, example_shoot, example_world_cover, span }
 
 // Returns the complaint about the example shoot, once some of its text is replaced.
 fn shoot_error(original: Str, replacement: Str) -> Text {
@@ -18,7 +18,7 @@ fn request_error(original: Str, replacement: Str) -> Text {
 
 test "a cover, a foreign edition and a year online" {
   document = read_shoot(example_shoot)
-  priced = quotes.quote(document.shoot, document.read_request(example_extension))
+  priced = photo_license.quote(document.shoot, document.read_request(example_extension))
 
   // Ines gets 1500 + 600 + 9 * 45, each model 900 + 300 + 12 * 27.50, and Sam 12 * 10.
   expect priced.top_ups.values().map(top_up => top_up.amount) == [2505, 1530, 1530, 120]
@@ -27,7 +27,7 @@ test "a cover, a foreign edition and a year online" {
 test "groups on either side don't hide an exclusive right" {
   document = read_shoot(example_shoot)
   request = document.read_request(example_world_cover)
-  expect quotes.quote(document.shoot, request) fails :exclusive([_])
+  expect photo_license.quote(document.shoot, request) fails :exclusive([_])
 }
 
 test "a perpetual right lasts to the end of the calendar" {
@@ -119,5 +119,7 @@ test "a damaged shoot never causes a panic" (position: u16, new_byte: u8?) {
   at = Int(position) % source.size
   if new_byte is some(byte) { source[at] = byte } else { source.truncate(at) }
   document = read_shoot(source) catch _ { return }
-  _ = quotes.quote(document.shoot, document.read_request(example_extension)) catch _ { return }
+  _ = photo_license.quote(document.shoot, document.read_request(example_extension)) catch _ {
+    return
+  }
 }

@@ -1,5 +1,5 @@
 import ./agreements { Agreement }
-import ./samples {
+import ./src/samples {
   ada, bea, france_print, grant, magazine, promise, request_for, rights_of, rival, shoot_of, span,
   uk_online, uk_print,
 }

@@ -1,5 +1,5 @@
 import ./agreements { Agreement, Licensee, Request }
-import ./samples {
+import ./src/samples {
   ada, bea, grant, magazine, request_for, rival, sam, shoot_of, span, uk_online, uk_print,
 }
 
@@ -8,7 +8,9 @@ const summer = span("2027-06", "2027-08")
 const year = span("2027-01", "2027-12")
 
 fn answer(shoot: Shoot, request: Request) -> Text {
-  describe_quote(shoot, quotes.quote(shoot, request)) catch refusal { describe_refusal(refusal) }
+  describe_quote(shoot, photo_license.quote(shoot, request)) catch refusal {
+    describe_refusal(refusal)
+  }
 }
 
 test "a row lists every span of its months" {

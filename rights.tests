@@ -1,4 +1,4 @@
-import ./samples {
+import ./src/samples {
   SampleUse, france_print, includes, rights_of, sample_markets, sample_months, sampled_rights,
   times_listed, uk_online, uk_print,
 }

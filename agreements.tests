@@ -1,4 +1,4 @@
-import ./samples {
+import ./src/samples {
   ada, france_print, grant, ines, magazine, request_for, rights_of, rival, span, uk_online,
   uk_print,
 }

@@ -1,8 +1,8 @@
 // These tests run the real main on a simulated machine.
 import server/scenarios { CommandResult, run_command, write_file }
-import ./samples { example_extension, example_shoot, example_world_cover }
+import ../samples { example_extension, example_shoot, example_world_cover }
 
-const expected_quote: Str = embed "../examples/extension.txt"
+const expected_quote: Str = embed "../../examples/extension.txt"
 
 fn with_tool(scene: fn()) {
   files = [

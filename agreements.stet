@@ -1,4 +1,6 @@
 // What earlier agreements mean for a new request: what's still missing, and what's barred.
+pub module
+
 import ./months { Month }
 import ./rights { Market, Rights }
 

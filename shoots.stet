@@ -1,4 +1,6 @@
 // A shoot: its contributors, their rates, and the agreements that they've made.
+pub module
+
 import ./agreements { Agreement, Person }
 import ./rights { Market }
 
@@ -33,7 +35,7 @@ pub fn Shoot.new(take contributors: Contributors) -> Shoot {
 }
 
 // Fails if the agreement names a stranger, since a misspelled name would lose a grant or a promise.
-pub fn Shoot.add_agreement(edit self, take agreement: Agreement) {
+pub fn Shoot.add_agreement(edit self, take agreement: Agreement) fails UnknownContributor {
   claim succeeds == names_only(agreement, @contributors)
   claim if succeeds { identical(@agreements, old @agreements + [agreement]) }
   claim if fails { identical(@agreements, old @agreements) }

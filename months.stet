@@ -1,11 +1,13 @@
 // Calendar months, spans of them, and sets of them.
+pub module
+
 import time
 
 // The number of months since January of the year 0. It's written as 2027-03.
 pub type Month = distinct Int where 0 <= it < 10_000 * 12
 
 // The calendar's last month, where a perpetual right ends.
-pub const last_month = Month(10_000 * 12 - 1)
+pub const last_month: Month = Month(10_000 * 12 - 1)
 
 pub Month is Shown {
   fn text(self) -> Text {

@@ -1,5 +1,5 @@
 import ./agreements { Agreement }
-import ./samples { ada, bea, ines, magazine, promise, rival, sam, shoot_of, uk_print }
+import ./src/samples { ada, bea, ines, magazine, promise, rival, sam, shoot_of, uk_print }
 
 // Describes each contributor's rate, in their order.
 fn rates(shoot: Shoot) -> List<Text> {

@@ -1,4 +1,4 @@
-import ./samples { SampleSpan, month, sample_months, span }
+import ./src/samples { SampleSpan, month, sample_months, span }
 
 fn set_of(spans: [Span]) -> Months {
   var set = Months()

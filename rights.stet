@@ -1,4 +1,6 @@
 // Sets of uses. A use is one territory, one medium and one month.
+pub module
+
 import ./months { Month, Months, Span }
 
 pub type Territory = distinct Text
