@@ -51,7 +51,7 @@ Then `import art/photo_license`, and any of the modules beside it, as in `import
 
 ## What's proved
 
-For every shoot and request that's given to `quote`, it ends, even if promises form a circle, and the first of these that applies is its answer:
+For every shoot and request that's given to `quote`, it ends without a panic, even if promises form a circle, and the first of these that applies is its answer:
 
 1. If a requested use is another licensee's exclusively, it refuses. It lists every such agreement, each with exactly the requested uses that it bars.
 2. If a needed use has no rate in the table of its contributor, or of anyone whom their promises lead to, it refuses and names the first one.

@@ -170,6 +170,7 @@ pub fn quote(shoot: Shoot, request: Request) -> Quote fails Refusal {
   spec fits = total_cents(shoot, request) <= Int.max_value()
 
   claim terminates
+  claim never panics
   claim (fails :exclusive(_)) == is_barred
   claim if fails :exclusive(listed) { are_all_conflicts(listed, shoot.agreements, request) }
   claim if fails :no_rate(unpriced, market) { lacks_rate(shoot, request, unpriced, market) }
