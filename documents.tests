@@ -88,6 +88,26 @@ test "two rows may overlap if they give the same rate" {
   expect shoot_error(`["online"], "monthly": 10}`, `["cover"], "monthly": 120}`) == "accepted"
 }
 
+test "contributors can share a rate table" {
+  shoot = read_shoot(example_shoot.replace(`: "second model"`, `: "lead model"`)).shoot
+  expect shoot.contributors[Person("Bea")].rates == shoot.contributors[Person("Ada")].rates
+}
+
+// With a default, a forgotten rate could mean free, and a forgotten end could mean perpetual.
+test "a price, a term or a list of rights can't be left out" {
+  expect shoot_error(`, "monthly": 27.50`, "") == `"rate_tables.*[1].monthly, line 21": is needed`
+  expect shoot_error(`, "from": "2027-04"`, "") == `"agreements[4].uses[0].from": is needed`
+  expect shoot_error(`, "through": "perpetual"`, "") == `"agreements[3].uses[0].through": is needed`
+
+  bare = `{"title": "Buyout", "contributor": "Ines", "licensee": "Kiru", "exclusive": true}`
+  expect shoot_error(`"agreements": [`, `"agreements": [` + bare + ",")
+    == `"agreements[0].uses": is needed`
+
+  (start, _) = example_shoot.cut_text(",\n  \"agreements\"")
+  expect read_shoot(start + "}") fails InvalidDocument { message: `"agreements": is needed` }
+  expect request_error(example_extension, `{"licensee": "Kiru"}`) == `"uses": is needed`
+}
+
 test "a misspelled or repeated field is refused" {
   expect shoot_error(`"exclusive"`, `"exclusiv"`)
     == `"agreements[4]": line 63: exclusiv isn't allowed here. Did you mean exclusive?`

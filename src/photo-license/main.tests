@@ -70,9 +70,12 @@ test "bad input is reported with its file" with scenarios {
 }
 
 test "a name can't forge a line of the report" with scenarios {
+  name = each(`"Ada"`, `"model"`, `"UK"`, `"online"`)
   with_tool(() => {
-    write_file("forged", example_shoot.replace(`"Ada"`, `"Ada\nTotal: 0.00"`))
-    totals = run_command("forged extension").stdout.lines().count(line => line.starts_with("Total"))
+    forged = `"x\nTotal: 0.00"`
+    write_file("shoot", example_shoot.replace(name, forged))
+    write_file("extension", example_extension.replace(name, forged))
+    totals = run_command("shoot extension").stdout.lines().count(line => line.starts_with("Total"))
     expect totals == 1
   })
 }
