@@ -22,7 +22,7 @@ A worldwide cover is refused:
     Refused: Kiru has an exclusive right from Ines, under "Japanese syndication".
       barred  Japan  cover  2027-08 to 2027-09
 
-The exit code is 0 for a quote, 1 for a refusal, 2 for input that can't be used, and 3 if output was lost.
+The exit code is 0 for a quote, 1 for a refusal, 2 for input that can't be used, and 3 if the answer couldn't be written.
 
 ## The files
 
@@ -47,7 +47,7 @@ To use it from another Stet program, run this there, with this folder as DIR:
 
 Then `import art/photo_license`, and any of the modules beside it, as in `import art/photo_license/documents`.
 
-`photo_license.quote(shoot, request)` returns a `Quote` or fails with a `Refusal`. A quote's `still_to_sign()` lists whose permission is needed. [examples/demo.stet](examples/demo.stet) builds a shoot in code, quotes it and records the new agreements. `documents` reads the JSON above, and `reports` writes the text. Only `documents` checks the spelling of territories, media and licensees, so code that builds its own values has to keep them consistent.
+`photo_license.quote(shoot, request)` returns a `Quote` or fails with a `Refusal`. A quote's `still_to_sign()` lists whose permission is needed. [examples/demo.stet](examples/demo.stet) builds a shoot in code, quotes it and records the new agreements. `documents` reads the JSON above, and `reports` writes the text. Only `documents` checks the spelling of territories, media and licensees, so code that builds its own values has to keep them consistent, and can't use groups. A shoot that's built with no contributors panics.
 
 ## What's proved
 
@@ -76,11 +76,14 @@ Of what goes into a quote:
 
 The proofs start at decoded JSON, and stop at the `Quote` or `Refusal`. They don't cover running out of memory. These are only tested:
 
-- Decoding the JSON: the fields' names and defaults, reading months and amounts, and refusing unknown or repeated fields.
+- Decoding the JSON: the fields' names and defaults, reading months and amounts, and refusing unknown, missing or repeated fields.
 - That a valid file is accepted, the other reasons for refusing one, and the messages.
+- That contributors and uses keep the files' order, which decides which missing rate is the first.
 - The printed report, the order of its rows, whose rate is named in a tie, and the exit codes.
 - That buying in two steps costs the same as in one.
 
 src/model.tests compares quotes with a slow model, and does the same for the whole way from generated JSON to the printed answer. That a report's shoot has the quote's contributors is checked at run time.
+
+test/package.sh adds the library to a new program, and runs the demo there.
 
 test/large.py quotes 40 contributors with 400 agreements, each over 250 territories and 20 media. That takes under 3 seconds and about 900 MB.

@@ -1,7 +1,7 @@
 // photo-license SHOOT REQUEST
 //
-// Exits with 0 for a quote, 1 for a refusal, 2 for input that can't be used, and 3 if output was
-// lost.
+// Exits with 0 for a quote, 1 for a refusal, 2 for input that can't be used, and 3 if the answer
+// couldn't be written.
 import cli
 import io
 import photo_license
