@@ -2,36 +2,22 @@
 part of documents
 
 spec fn ShootDocument.matches(self, parsed: ShootJson) -> Bool {
-  catalog_matches(@vocabulary.territories, parsed.territories, parsed.territory_groups)
-    and catalog_matches(@vocabulary.media, parsed.media, parsed.media_groups)
-    and (every name: Text {
-      @vocabulary.licensees.has(name) == parsed.licensees.has(name)
-    })
-    and @vocabulary.contributors_match(@shoot.contributors, parsed)
-    and @vocabulary.agreements_match(@shoot.agreements, parsed.agreements)
+  @vocabulary.matches(parsed.declarations())
+    and contributors_match(@vocabulary, @shoot.contributors, parsed)
+    and agreements_match(@vocabulary, @shoot.agreements, parsed.agreements)
 }
 
-spec fn catalog_matches(declared: Catalog, names: [Text], groups: Map<Text, Names>) -> Bool {
-  (every name: Text {
-    declared.declares(name) == (names.has(name) or groups.has(name))
+spec fn groups_match(groups: [Group], listed: Map<Text, Names>) -> Bool {
+  (every group in groups {
+    listed.get(group.name) is some(members) and members == group.members
   })
-    and (every name in names { is_plain(declared, name) })
-    and (every name, members in groups { is_group(declared, name, members) })
+    and every name, _ in listed {
+      any group in groups { group.name == name }
+    }
 }
 
-spec fn is_plain(declared: Catalog, name: Text) -> Bool {
-  every member: Text { declared.stands_for(name, member) == (member == name) }
-}
-
-// A group stands for all that its members do, and for nothing else.
-spec fn is_group(declared: Catalog, name: Text, members: [Text]) -> Bool {
-  declared.declares_all(members) and every member: Text {
-    declared.stands_for(name, member) == declared.includes(members, member)
-  }
-}
-
-spec fn Vocabulary.contributors_match(
-  self,
+spec fn contributors_match(
+  vocabulary: Vocabulary,
   contributors: Map<Person, Contributor>,
   parsed: ShootJson,
 ) -> Bool {
@@ -39,72 +25,72 @@ spec fn Vocabulary.contributors_match(
     and every name, entry in parsed.contributors {
       contributors.get(Person(name)) is some(contributor)
         and contributor.role == entry.role
-        and @is_table(contributor.rates, entry.rate_table, parsed)
+        and is_table(vocabulary, contributor.rates, entry.rate_table, parsed)
     }
 }
 
-spec fn Vocabulary.is_table(self, rates: RateTable, name: Text, parsed: ShootJson) -> Bool {
-  parsed.rate_tables.get(name) is some(rows) and @table_matches(rates, rows)
+spec fn is_table(vocabulary: Vocabulary, rates: RateTable, name: Text, parsed: ShootJson) -> Bool {
+  parsed.rate_tables.get(name) is some(rows) and table_matches(vocabulary, rates, rows)
 }
 
 // Every row's rate applies to each of its markets, and no other market has a rate.
-spec fn Vocabulary.table_matches(self, rates: RateTable, rows: [RateJson]) -> Bool {
+spec fn table_matches(vocabulary: Vocabulary, rates: RateTable, rows: [RateJson]) -> Bool {
   opaque
   every market: Market {
-    rates.has(market) == (any row in rows { @includes(row.territories, row.media, market) })
+    rates.has(market)
+        == (any row in rows { vocabulary.includes(row.territories, row.media, market) })
       and every row in rows {
-        if @includes(row.territories, row.media, market) { rates.get(market) == row.monthly }
+        if vocabulary.includes(row.territories, row.media, market) {
+          rates.get(market) == row.monthly
+        }
       }
   }
 }
 
-spec fn Vocabulary.agreements_match(self, kept: [Agreement], entries: [AgreementJson]) -> Bool {
-  kept.size == entries.size and every i, entry in entries { @agreement_matches(kept[i], entry) }
+spec fn agreements_match(
+  vocabulary: Vocabulary,
+  kept: [Agreement],
+  entries: [AgreementJson],
+) -> Bool {
+  kept.size == entries.size
+    and every i, entry in entries { agreement_matches(vocabulary, kept[i], entry) }
 }
 
-spec fn Vocabulary.agreement_matches(self, agreement: Agreement, entry: AgreementJson) -> Bool {
+spec fn agreement_matches(
+  vocabulary: Vocabulary,
+  agreement: Agreement,
+  entry: AgreementJson,
+) -> Bool {
   agreement.title == entry.title
     and agreement.contributor == Person(entry.contributor)
     and agreement.licensee == Licensee(entry.licensee)
-    and @licensees.has(entry.licensee)
-    and @rights_match(agreement.rights, entry.granted)
+    and vocabulary.has_licensee(agreement.licensee)
+    and rights_match(vocabulary, agreement.rights, entry.granted)
     and agreement.is_exclusive == entry.exclusive
     and agreement.same_rate_as.size == entry.same_rate_as.size
     and every i, name in entry.same_rate_as { agreement.same_rate_as[i] == Person(name) }
 }
 
-spec fn Vocabulary.request_matches(self, request: Request, parsed: RequestJson) -> Bool {
+spec fn request_matches(vocabulary: Vocabulary, request: Request, parsed: RequestJson) -> Bool {
   request.licensee == Licensee(parsed.licensee)
-    and @licensees.has(parsed.licensee)
-    and @rights_match(request.rights, parsed.wanted)
+    and vocabulary.has_licensee(request.licensee)
+    and rights_match(vocabulary, request.rights, parsed.wanted)
 }
 
 // An undeclared name would stand for nothing, and so lose a use. There mustn't be one.
-spec fn Vocabulary.rights_match(self, all: Rights, entries: [UseJson]) -> Bool {
-  is_declared = every entry in entries { @declares(entry.territories, entry.media) }
+spec fn rights_match(vocabulary: Vocabulary, all: Rights, entries: [UseJson]) -> Bool {
+  is_declared = every entry in entries { vocabulary.declares(entry.territories, entry.media) }
   is_declared and every market: Market {
-    every month: Month { all.has(market, month) == @lists(entries, market, month) }
+    every month: Month {
+      all.has(market, month) == lists(vocabulary, entries, market, month)
+    }
   }
 }
 
-spec fn Vocabulary.lists(self, entries: [UseJson], market: Market, month: Month) -> Bool {
+spec fn lists(vocabulary: Vocabulary, entries: [UseJson], market: Market, month: Month) -> Bool {
   any entry in entries {
-    @includes(entry.territories, entry.media, market) and entry.runs_in(month)
+    vocabulary.includes(entry.territories, entry.media, market) and entry.runs_in(month)
   }
-}
-
-spec fn Vocabulary.declares(self, territory_names: [Text], media_names: [Text]) -> Bool {
-  @territories.declares_all(territory_names) and @media.declares_all(media_names)
-}
-
-spec fn Vocabulary.includes(
-  self,
-  territory_names: [Text],
-  media_names: [Text],
-  market: Market,
-) -> Bool {
-  @territories.includes(territory_names, Text(market.territory))
-    and @media.includes(media_names, Text(market.medium))
 }
 
 spec fn UseJson.runs_in(self, month: Month) -> Bool {

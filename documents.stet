@@ -7,10 +7,10 @@ part document_meaning
 
 import json { Json }
 import ./agreements { Agreement, Licensee, Person, Request }
-import ./src/catalog { Catalog }
 import ./months { Month, Span }
-import ./rights { Market, Medium, Rights, Territory }
+import ./rights { Market, Rights }
 import ./shoots { Contributor, Contributors, Rate, RateTable, Shoot }
+import ./vocabularies { Declarations, Group, Vocabulary }
 
 data ShootJson {
   territories: Names,
@@ -68,24 +68,17 @@ fn invalid(take message: Text) -> InvalidDocument { InvalidDocument { message } 
 // A shoot, with the names that a request for it may use.
 pub type ShootDocument { pub readonly shoot: Shoot, vocabulary: Vocabulary }
 
-type Vocabulary { territories: Catalog, media: Catalog, licensees: Set<Text> }
-
 pub fn read_shoot(source: [u8]) -> ShootDocument fails InvalidDocument {
   claim if succeeds { result.matches(json.decode_strict<ShootJson>(source)) }
 
   parsed = json.decode_strict<ShootJson>(source) catch e { fail invalid("{e}") }
-  vocabulary = Vocabulary {
-    territories: catalog_of("territory", parsed.territories, parsed.territory_groups),
-    media: catalog_of("medium", parsed.media, parsed.media_groups),
-    licensees: Set.of(parsed.licensees),
-  }
-
-  var shoot = Shoot(vocabulary.contributors(parsed))
+  vocabulary = Vocabulary(parsed.declarations()) catch e { fail invalid("{e}") }
+  var shoot = Shoot(contributors_of(vocabulary, parsed))
   for at, entry in parsed.agreements {
-    invariant vocabulary.agreements_match(shoot.agreements, parsed.agreements[..at])
+    invariant agreements_match(vocabulary, shoot.agreements, parsed.agreements[..at])
 
     place = "agreement \"{entry.title}\""
-    agreement = vocabulary.agreement(entry) catch e { fail invalid("{place}: {e.message}") }
+    agreement = agreement_of(vocabulary, entry) catch e { fail invalid("{place}: {e.message}") }
     shoot.add_agreement(agreement) catch e {
       fail invalid("{place}: contributor \"{e.name}\" hasn't been declared")
     }
@@ -96,7 +89,7 @@ pub fn read_shoot(source: [u8]) -> ShootDocument fails InvalidDocument {
 
 pub fn ShootDocument.read_request(self, source: [u8]) -> Request fails InvalidDocument {
   claim if succeeds {
-    @vocabulary.request_matches(result, json.decode_strict<RequestJson>(source))
+    request_matches(@vocabulary, result, json.decode_strict<RequestJson>(source))
   }
 
   parsed = json.decode_strict<RequestJson>(source) catch e { fail invalid("{e}") }
@@ -105,44 +98,38 @@ pub fn ShootDocument.read_request(self, source: [u8]) -> Request fails InvalidDo
   }
 
   Request {
-    licensee: @vocabulary.licensee(parsed.licensee),
-    rights: @vocabulary.rights(parsed.wanted),
+    licensee: licensee_of(@vocabulary, parsed.licensee),
+    rights: rights_of(@vocabulary, parsed.wanted),
   }
 }
 
-fn catalog_of(kind: Str, names: [Text], groups: Map<Text, Names>) -> Catalog {
-  claim if succeeds { catalog_matches(result, names, groups) }
+fn ShootJson.declarations(self) -> Declarations {
+  // The claims about a file's names call this too, so they wouldn't notice a mistake in it.
+  claim result.territories == @territories
+    and groups_match(result.territory_groups, @territory_groups)
+    and result.media == @media
+    and groups_match(result.media_groups, @media_groups)
+    and result.licensees == @licensees
 
-  {
-    var declared = Catalog(names)
-    for name, members in groups {
-      invariant every other: Text {
-        declared.declares(other)
-          == (names.has(other) or (groups.has(other) and not _rest.has(other)))
-      }
-
-      invariant every plain in names { is_plain(declared, plain) }
-      invariant every group, listed in groups {
-        _rest.has(group) or is_group(declared, group, listed)
-      }
-
-      declared.add_group(name, members)
-    }
-
-    declared
-  } catch e {
-    fail invalid("{kind} {e}")
+  Declarations {
+    territories: @territories,
+    territory_groups: @territory_groups.map((name, members) => Group { name, members }),
+    media: @media,
+    media_groups: @media_groups.map((name, members) => Group { name, members }),
+    licensees: @licensees,
   }
 }
 
-fn Vocabulary.contributors(self, parsed: ShootJson) -> Contributors {
-  claim if succeeds { @contributors_match(result, parsed) }
+fn contributors_of(vocabulary: Vocabulary, parsed: ShootJson) -> Contributors {
+  claim if succeeds { contributors_match(vocabulary, result, parsed) }
 
   var tables = Map<Text, RateTable>()
   for name, rows in parsed.rate_tables {
-    invariant every done, rates in tables { @is_table(rates, done, parsed) }
+    invariant every done, rates in tables { is_table(vocabulary, rates, done, parsed) }
 
-    tables[name] = @rate_table(rows) catch e { fail invalid("rate table \"{name}\": {e.message}") }
+    tables[name] = rate_table_of(vocabulary, rows) catch e {
+      fail invalid("rate table \"{name}\": {e.message}")
+    }
   }
 
   var contributors = Map<Person, Contributor>()
@@ -151,7 +138,7 @@ fn Vocabulary.contributors(self, parsed: ShootJson) -> Contributors {
       _rest.has(done)
         or (contributors.get(Person(done)) is some(contributor)
           and contributor.role == listed.role
-          and @is_table(contributor.rates, listed.rate_table, parsed))
+          and is_table(vocabulary, contributor.rates, listed.rate_table, parsed))
     }
 
     rates = tables.get(entry.rate_table)
@@ -162,15 +149,15 @@ fn Vocabulary.contributors(self, parsed: ShootJson) -> Contributors {
   contributors
 }
 
-fn Vocabulary.rate_table(self, rows: [RateJson]) -> RateTable {
-  claim if succeeds { @table_matches(result, rows) }
+fn rate_table_of(vocabulary: Vocabulary, rows: [RateJson]) -> RateTable {
+  claim if succeeds { table_matches(vocabulary, result, rows) }
 
   var rates = Map<Market, Rate>()
   for at, row in rows {
-    invariant @table_matches(rates, rows[..at])
+    invariant table_matches(vocabulary, rates, rows[..at])
 
     spec before = rates
-    markets = @markets(row.territories, row.media)
+    markets = vocabulary.markets(row.territories, row.media) catch e { fail invalid("{e}") }
     for done, market in markets {
       invariant every other: Market {
         rates.get(other) == if markets[..done].has(other) { row.monthly } else { before.get(other) }
@@ -191,33 +178,35 @@ fn Vocabulary.rate_table(self, rows: [RateJson]) -> RateTable {
   rates
 }
 
-fn Vocabulary.agreement(self, entry: AgreementJson) -> Agreement {
-  claim if succeeds { @agreement_matches(result, entry) }
+fn agreement_of(vocabulary: Vocabulary, entry: AgreementJson) -> Agreement {
+  claim if succeeds { agreement_matches(vocabulary, result, entry) }
 
   Agreement {
     title: entry.title,
     contributor: Person(entry.contributor),
-    licensee: @licensee(entry.licensee),
-    rights: @rights(entry.granted),
+    licensee: licensee_of(vocabulary, entry.licensee),
+    rights: rights_of(vocabulary, entry.granted),
     is_exclusive: entry.exclusive,
     same_rate_as: entry.same_rate_as.map(name => Person(name)),
   }
 }
 
-fn Vocabulary.licensee(self, name: Str) -> Licensee {
-  if not @licensees.has(name) { fail invalid("licensee \"{name}\" hasn't been declared") }
-  Licensee(name)
+fn licensee_of(vocabulary: Vocabulary, name: Str) -> Licensee {
+  licensee = Licensee(name)
+  vocabulary.check_licensee(licensee) catch e { fail invalid("{e}") }
+  licensee
 }
 
-fn Vocabulary.rights(self, entries: [UseJson]) -> Rights {
-  claim if succeeds { @rights_match(result, entries) }
+fn rights_of(vocabulary: Vocabulary, entries: [UseJson]) -> Rights {
+  claim if succeeds { rights_match(vocabulary, result, entries) }
 
   var all = Rights()
   for at, entry in entries {
-    invariant @rights_match(all, entries[..at])
+    invariant rights_match(vocabulary, all, entries[..at])
 
     span = entry.span()
-    all.add_to_each(@markets(entry.territories, entry.media), span)
+    markets = vocabulary.markets(entry.territories, entry.media) catch e { fail invalid("{e}") }
+    all.add_to_each(markets, span)
   }
 
   all
@@ -234,20 +223,4 @@ fn UseJson.span(self) -> Span {
   }
 
   Span { from: @from, through }
-}
-
-// Pairs each of the territories with each of the media.
-fn Vocabulary.markets(self, territory_names: [Text], media_names: [Text]) -> List<Market> {
-  claim succeeds == @declares(territory_names, media_names)
-  claim if succeeds {
-    every market: Market {
-      result.has(market) == @includes(territory_names, media_names, market)
-    }
-  }
-
-  territories = @territories.expand(territory_names) catch e { fail invalid("territory {e}") }
-  media = @media.expand(media_names) catch e { fail invalid("medium {e}") }
-  territories.flat_map(territory => {
-    media.map(medium => Market { territory: Territory(territory), medium: Medium(medium) })
-  })
 }

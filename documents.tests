@@ -1,4 +1,5 @@
 import ./photo_license
+import ./rights { Medium, Territory }
 import ./src/samples { example_extension, example_shoot, example_world_cover, span }
 
 // Returns the complaint about the example shoot, once some of its text is replaced.

@@ -3,19 +3,21 @@
 // Groups are expanded before any rule sees them, and an undeclared name is refused. So neither
 // "Europe" nor a misspelling can get around an exclusive right in France.
 
-pub type Catalog { members: Map<Text, List<Text>> }
+pub type Catalog { pub readonly kind: NameKind, members: Map<Text, List<Text>> }
   // No group is left unexpanded inside another: each member stands for just itself.
   claim every _, listed in @members {
     every member in listed { @members.get(member) == [member] }
   }
 
-pub type NameError = unknown(Text) | repeated(Text)
+pub type NameKind = territory | medium | licensee
+
+pub type NameError = unknown(kind: NameKind, name: Text) | repeated(kind: NameKind, name: Text)
 
 pub NameError is Shown {
   fn text(self) -> Text {
     match self {
-      :unknown(name) => "\"{name}\" hasn't been declared"
-      :repeated(name) => "\"{name}\" is declared twice"
+      :unknown(kind, name) => "{kind.name} \"{name}\" hasn't been declared"
+      :repeated(kind, name) => "{kind.name} \"{name}\" is declared twice"
     }
   }
 }
@@ -34,7 +36,7 @@ pub spec fn Catalog.includes(self, names: [Text], member: Text) -> Bool {
   any name in names { @stands_for(name, member) }
 }
 
-pub fn Catalog.new(names: [Text]) -> Catalog {
+pub fn Catalog.new(kind: NameKind, names: [Text]) -> Catalog {
   claim succeeds == every later, name in names { not names[..later].has(name) }
   claim if succeeds {
     every name: Text { result.declares(name) == names.has(name) }
@@ -48,7 +50,7 @@ pub fn Catalog.new(names: [Text]) -> Catalog {
     }
   }
 
-  var catalog = Catalog { members: Map() }
+  var catalog = Catalog { kind, members: Map() }
   for name in names { catalog.declare(name, [name]) }
   catalog
 }
@@ -85,7 +87,7 @@ pub fn Catalog.add_group(edit self, name: Str, members: [Text]) {
 fn Catalog.declare(edit self, name: Str, take members: List<Text>) {
   proved require members == [name] or every member in members { @members.get(member) == [member] }
 
-  if @members.has(name) { fail NameError.repeated(name) }
+  if @members.has(name) { fail NameError.repeated(@kind, name) }
   @members[name] = members
 }
 
@@ -100,7 +102,7 @@ pub fn Catalog.expand(self, names: [Text]) -> List<Text> {
   for at, name in names {
     invariant every member: Text { expanded.has(member) == @includes(names[..at], member) }
 
-    expanded.extend(@members.get(name) else fail NameError.unknown(name))
+    expanded.extend(@members.get(name) else fail NameError.unknown(@kind, name))
   }
 
   expanded.keys()

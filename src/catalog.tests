@@ -1,5 +1,5 @@
 fn territories() -> Catalog {
-  var catalog = Catalog(["UK", "France", "Japan"])
+  var catalog = Catalog(:territory, ["UK", "France", "Japan"])
   catalog.add_group("Europe", ["UK", "France"])
   catalog.add_group("World", ["Europe", "Japan"])
   catalog
@@ -11,22 +11,22 @@ test "nested and overlapping groups give each name once" {
 }
 
 test "another spelling is refused" {
-  expect territories().expand([each("france", "France ", "")]) fails :unknown(_)
+  expect territories().expand([each("france", "France ", "")]) fails :unknown(:territory, _)
 }
 
 test "a name has only one meaning" {
-  expect Catalog(["UK", "UK"]) fails :repeated("UK")
+  expect Catalog(:territory, ["UK", "UK"]) fails :repeated(:territory, "UK")
   var catalog = territories()
-  expect catalog.add_group("France", ["Japan"]) fails :repeated("France")
+  expect catalog.add_group("France", ["Japan"]) fails :repeated(:territory, "France")
 }
 
 test "a group can't include itself" {
   var catalog = territories()
-  expect catalog.add_group("Asia", ["Asia"]) fails :unknown("Asia")
+  expect catalog.add_group("Asia", ["Asia"]) fails :unknown(:territory, "Asia")
 }
 
 test "a group with an unknown member isn't declared" {
   var catalog = territories()
-  expect catalog.add_group("Asia", ["Japan", "Korea"]) fails :unknown("Korea")
-  expect catalog.expand(["UK", "Asia"]) fails :unknown("Asia")
+  expect catalog.add_group("Asia", ["Japan", "Korea"]) fails :unknown(:territory, "Korea")
+  expect catalog.expand(["UK", "Asia"]) fails :unknown(:territory, "Asia")
 }

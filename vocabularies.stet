@@ -1,0 +1,114 @@
+// The names that a shoot declares: its territories, its media, groups of them, and its licensees.
+pub module
+
+import ./agreements { Licensee }
+import ./src/catalog { Catalog }
+import ./rights { Market, Medium, Territory }
+
+pub type NameKind = catalog.NameKind
+pub type NameError = catalog.NameError
+
+// One name for several territories or several media. Its members may be earlier groups.
+pub data Group { name: Text, members: List<Text> }
+
+pub data Declarations {
+  territories: List<Text>,
+  territory_groups: List<Group> = [],
+  media: List<Text>,
+  media_groups: List<Group> = [],
+  licensees: List<Text>,
+}
+
+pub type Vocabulary { territories: Catalog, media: Catalog, licensees: Set<Text> }
+  claim @territories.kind == :territory and @media.kind == :medium
+
+pub fn Vocabulary.new(declared: Declarations) -> Vocabulary fails NameError {
+  claim if succeeds { result.matches(declared) }
+
+  Vocabulary {
+    territories: catalog_of(:territory, declared.territories, declared.territory_groups),
+    media: catalog_of(:medium, declared.media, declared.media_groups),
+    licensees: Set.of(declared.licensees),
+  }
+}
+
+fn catalog_of(kind: NameKind, names: [Text], groups: [Group]) -> Catalog {
+  claim if succeeds {
+    result.kind == kind and catalog_matches(result, names, groups)
+  }
+
+  var declared = Catalog(kind, names)
+  for at, group in groups {
+    invariant declared.kind == kind and catalog_matches(declared, names, groups[..at])
+
+    declared.add_group(group.name, group.members)
+  }
+
+  declared
+}
+
+internal fn Vocabulary.check_licensee(self, licensee: Licensee) fails NameError {
+  if not @licensees.has(Text(licensee)) { fail :unknown(:licensee, Text(licensee)) }
+}
+
+// Pairs each of the territories with each of the media.
+internal fn Vocabulary.markets(self, territory_names: [Text], media_names: [Text]) -> List<Market>
+    fails NameError {
+  claim succeeds == @declares(territory_names, media_names)
+  claim if succeeds {
+    every market: Market {
+      result.has(market) == @includes(territory_names, media_names, market)
+    }
+  }
+
+  territories = @territories.expand(territory_names)
+  media = @media.expand(media_names)
+  territories.flat_map(territory => {
+    media.map(medium => Market { territory: Territory(territory), medium: Medium(medium) })
+  })
+}
+
+// What the names mean. The claims above are stated in these terms.
+
+pub spec fn Vocabulary.matches(self, declared: Declarations) -> Bool {
+  catalog_matches(@territories, declared.territories, declared.territory_groups)
+    and catalog_matches(@media, declared.media, declared.media_groups)
+    and every name: Text { @licensees.has(name) == declared.licensees.has(name) }
+}
+
+spec fn catalog_matches(declared: Catalog, names: [Text], groups: [Group]) -> Bool {
+  (every name: Text {
+    declared.declares(name) == (names.has(name) or any group in groups { group.name == name })
+  })
+    and (every name in names { is_plain(declared, name) })
+    and (every group in groups { is_group(declared, group.name, group.members) })
+}
+
+spec fn is_plain(declared: Catalog, name: Text) -> Bool {
+  every member: Text { declared.stands_for(name, member) == (member == name) }
+}
+
+// A group stands for all that its members do, and for nothing else.
+spec fn is_group(declared: Catalog, name: Text, members: [Text]) -> Bool {
+  declared.declares_all(members) and every member: Text {
+    declared.stands_for(name, member) == declared.includes(members, member)
+  }
+}
+
+pub spec fn Vocabulary.has_licensee(self, licensee: Licensee) -> Bool {
+  @licensees.has(Text(licensee))
+}
+
+pub spec fn Vocabulary.declares(self, territory_names: [Text], media_names: [Text]) -> Bool {
+  @territories.declares_all(territory_names) and @media.declares_all(media_names)
+}
+
+pub spec fn Vocabulary.includes(
+  self,
+  territory_names: [Text],
+  media_names: [Text],
+  market: Market,
+) -> Bool {
+  @territories.includes(territory_names, Text(market.territory))
+    and @media.includes(media_names, Text(market.medium))
+}
