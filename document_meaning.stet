@@ -1,10 +1,10 @@
 // What a decoded shoot or request means. The claims in documents.stet are stated in these terms.
 part of documents
 
-spec fn ShootDocument.matches(self, parsed: ShootJson) -> Bool {
-  @vocabulary.matches(parsed.declarations())
-    and contributors_match(@vocabulary, @shoot.contributors, parsed)
-    and agreements_match(@vocabulary, @shoot.agreements, parsed.agreements)
+spec fn shoot_matches(shoot: Shoot, parsed: ShootJson) -> Bool {
+  shoot.vocabulary.matches(parsed.declarations())
+    and contributors_match(shoot.vocabulary, shoot.contributors, parsed)
+    and agreements_match(shoot.vocabulary, shoot.agreements, parsed.agreements)
 }
 
 spec fn groups_match(groups: [Group], listed: Map<Text, Names>) -> Bool {

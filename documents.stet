@@ -65,15 +65,12 @@ pub data InvalidDocument { message: Text }
 
 fn invalid(take message: Text) -> InvalidDocument { InvalidDocument { message } }
 
-// A shoot, with the names that a request for it may use.
-pub type ShootDocument { pub readonly shoot: Shoot, vocabulary: Vocabulary }
-
-pub fn read_shoot(source: [u8]) -> ShootDocument fails InvalidDocument {
-  claim if succeeds { result.matches(json.decode_strict<ShootJson>(source)) }
+pub fn read_shoot(source: [u8]) -> Shoot fails InvalidDocument {
+  claim if succeeds { shoot_matches(result, json.decode_strict<ShootJson>(source)) }
 
   parsed = json.decode_strict<ShootJson>(source) catch e { fail invalid("{e}") }
   vocabulary = Vocabulary(parsed.declarations()) catch e { fail invalid("{e}") }
-  var shoot = Shoot(contributors_of(vocabulary, parsed))
+  var shoot = Shoot(vocabulary, contributors_of(vocabulary, parsed))
   for at, entry in parsed.agreements {
     invariant agreements_match(vocabulary, shoot.agreements, parsed.agreements[..at])
 
@@ -84,12 +81,12 @@ pub fn read_shoot(source: [u8]) -> ShootDocument fails InvalidDocument {
     }
   }
 
-  ShootDocument { shoot, vocabulary }
+  shoot
 }
 
-pub fn ShootDocument.read_request(self, source: [u8]) -> Request fails InvalidDocument {
+pub fn read_request(shoot: Shoot, source: [u8]) -> Request fails InvalidDocument {
   claim if succeeds {
-    request_matches(@vocabulary, result, json.decode_strict<RequestJson>(source))
+    request_matches(shoot.vocabulary, result, json.decode_strict<RequestJson>(source))
   }
 
   parsed = json.decode_strict<RequestJson>(source) catch e { fail invalid("{e}") }
@@ -98,8 +95,8 @@ pub fn ShootDocument.read_request(self, source: [u8]) -> Request fails InvalidDo
   }
 
   Request {
-    licensee: licensee_of(@vocabulary, parsed.licensee),
-    rights: rights_of(@vocabulary, parsed.wanted),
+    licensee: licensee_of(shoot.vocabulary, parsed.licensee),
+    rights: rights_of(shoot.vocabulary, parsed.wanted),
   }
 }
 

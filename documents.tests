@@ -9,8 +9,8 @@ fn shoot_error(original: Str, replacement: Str) -> Text {
 }
 
 fn request_error(original: Str, replacement: Str) -> Text {
-  document = read_shoot(example_shoot)
-  _ = document.read_request(example_extension.replace(original, replacement)) catch e {
+  shoot = read_shoot(example_shoot)
+  _ = read_request(shoot, example_extension.replace(original, replacement)) catch e {
     return e.message
   }
 
@@ -18,33 +18,33 @@ fn request_error(original: Str, replacement: Str) -> Text {
 }
 
 test "a cover, a foreign edition and a year online" {
-  document = read_shoot(example_shoot)
-  priced = photo_license.quote(document.shoot, document.read_request(example_extension))
+  shoot = read_shoot(example_shoot)
+  priced = photo_license.quote(shoot, read_request(shoot, example_extension))
 
   // Ines gets 1500 + 600 + 9 * 45, each model 900 + 300 + 12 * 27.50, and Sam 12 * 10.
   expect priced.top_ups.values().map(top_up => top_up.amount) == [2505, 1530, 1530, 120]
 }
 
 test "groups on either side don't hide an exclusive right" {
-  document = read_shoot(example_shoot)
-  request = document.read_request(example_world_cover)
-  expect photo_license.quote(document.shoot, request) fails :exclusive([_])
+  shoot = read_shoot(example_shoot)
+  request = read_request(shoot, example_world_cover)
+  expect photo_license.quote(shoot, request) fails :exclusive([_])
 }
 
 test "a perpetual right lasts to the end of the calendar" {
-  buyout = read_shoot(example_shoot).shoot.agreements[3]
+  buyout = read_shoot(example_shoot).agreements[3]
   uk_cover = Market { territory: Territory("UK"), medium: Medium("cover") }
   expect buyout.rights.by_market[uk_cover].spans == [span("2027-03", "9999-12")]
 }
 
 test "an agreement isn't exclusive unless it says so" {
-  expect read_shoot(example_shoot).shoot.agreements.map(agreement => agreement.is_exclusive)
+  expect read_shoot(example_shoot).agreements.map(agreement => agreement.is_exclusive)
     == [false, false, false, false, true]
 }
 
 test "an agreement can be exclusive and promise several people's rates" {
   source = example_shoot.replace(`["Bea"]`, `["Bea", "Ines"], "exclusive": true`)
-  release = read_shoot(source).shoot.agreements[1]
+  release = read_shoot(source).agreements[1]
   expect release.is_exclusive and release.same_rate_as == [Person("Bea"), Person("Ines")]
 }
 
@@ -90,7 +90,7 @@ test "two rows may overlap if they give the same rate" {
 }
 
 test "contributors can share a rate table" {
-  shoot = read_shoot(example_shoot.replace(`: "second model"`, `: "lead model"`)).shoot
+  shoot = read_shoot(example_shoot.replace(`: "second model"`, `: "lead model"`))
   expect shoot.contributors[Person("Bea")].rates == shoot.contributors[Person("Ada")].rates
 }
 
@@ -139,8 +139,6 @@ test "a damaged shoot never causes a panic" (position: u16, new_byte: u8?) {
   var source = copy example_shoot.bytes
   at = Int(position) % source.size
   if new_byte is some(byte) { source[at] = byte } else { source.truncate(at) }
-  document = read_shoot(source) catch _ { return }
-  _ = photo_license.quote(document.shoot, document.read_request(example_extension)) catch _ {
-    return
-  }
+  shoot = read_shoot(source) catch _ { return }
+  _ = photo_license.quote(shoot, read_request(shoot, example_extension)) catch _ { return }
 }

@@ -63,10 +63,8 @@ test "a product or a sum that's too large is refused, and the largest amount isn
 
   var contributors = copy alone.contributors
   contributors[ada].rates[uk_online] = 0.01
-  expect quote(
-    Shoot(contributors),
-    request_for([(uk_print, march), (uk_online, march)]),
-  ) fails :too_large
+  two_rates = Shoot(alone.vocabulary, contributors)
+  expect quote(two_rates, request_for([(uk_print, march), (uk_online, march)])) fails :too_large
 }
 
 fn missing_rate(shoot: Shoot, request: Request) -> (Person, Market)? {

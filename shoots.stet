@@ -1,8 +1,9 @@
-// A shoot: its contributors, their rates, and the agreements that they've made.
+// A shoot: its names, its contributors, their rates, and the agreements that they've made.
 pub module
 
 import ./agreements { Agreement, Person }
 import ./rights { Market }
+import ./vocabularies { Vocabulary }
 
 // All of a shoot's amounts are in one currency.
 pub type Money = Decimal(2)
@@ -17,7 +18,11 @@ pub data Contributor { role: Text, rates: RateTable }
 // With nobody to ask, every use would look free and already permitted.
 pub type Contributors = Map<Person, Contributor> where not it.is_empty()
 
-pub type Shoot { pub readonly contributors: Contributors, pub readonly agreements: List<Agreement> }
+pub type Shoot {
+  pub readonly vocabulary: Vocabulary,
+  pub readonly contributors: Contributors,
+  pub readonly agreements: List<Agreement>,
+}
   claim every agreement in @agreements { names_only(agreement, @contributors) }
 
 // True if the agreement is with one of these people, and promises the rate of nobody else.
@@ -28,10 +33,11 @@ pub spec fn names_only(agreement: Agreement, contributors: Map<Person, Contribut
 
 pub data UnknownContributor { name: Person }
 
-pub fn Shoot.new(take contributors: Contributors) -> Shoot {
+pub fn Shoot.new(take vocabulary: Vocabulary, take contributors: Contributors) -> Shoot {
+  claim identical(result.vocabulary, vocabulary)
   claim identical(result.contributors, contributors) and result.agreements.is_empty()
 
-  Shoot { contributors, agreements: [] }
+  Shoot { vocabulary, contributors, agreements: [] }
 }
 
 // Fails if the agreement names a stranger, since a misspelled name would lose a grant or a promise.
@@ -39,7 +45,7 @@ pub fn Shoot.add_agreement(edit self, take agreement: Agreement) fails UnknownCo
   claim succeeds == names_only(agreement, @contributors)
   claim if succeeds { identical(@agreements, old @agreements + [agreement]) }
   claim if fails { identical(@agreements, old @agreements) }
-  claim identical(@contributors, old @contributors)
+  claim identical(@vocabulary, old @vocabulary) and identical(@contributors, old @contributors)
 
   for name in [agreement.contributor] + agreement.same_rate_as {
     if not @contributors.has(name) { fail UnknownContributor { name } }

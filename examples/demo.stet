@@ -5,14 +5,18 @@ import photo_license/months { Month, Span }
 import photo_license/reports
 import photo_license/rights { Market, Medium, Rights, Territory }
 import photo_license/shoots { Contributor, Rate, Shoot }
+import photo_license/vocabularies { Declarations, Vocabulary }
 
 fn month(text: Str) -> Month { Month.read(text) else panic("the demo's months are valid") }
 
 fn extend_license() {
+  vocabulary =
+    Vocabulary(Declarations { territories: ["UK"], media: ["online"], licensees: ["Mode Monthly"] })
+
   licensee = Licensee("Mode Monthly")
   online = Market { territory: Territory("UK"), medium: Medium("online") }
   photographer = Contributor { role: "photographer", rates: Map.of_pairs([(online, Rate(45))]) }
-  var shoot = Shoot(Map.of_pairs([(Person("Ines"), photographer)]))
+  var shoot = Shoot(vocabulary, Map.of_pairs([(Person("Ines"), photographer)]))
 
   var request = Request { licensee, rights: Rights() }
   request.rights.add(online, Span { from: month("2027-03"), through: month("2028-02") })

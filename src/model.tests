@@ -6,7 +6,7 @@ import ../photo_license
 import ../reports
 import ./samples {
   SampleMarket, SampleUse, ada, bea, includes, magazine, rival, sam, sample_markets, sample_months,
-  sampled_rights, times_listed,
+  sample_vocabulary, sampled_rights, times_listed,
 }
 import ../shoots { Contributor, Money, Rate, Shoot }
 
@@ -42,7 +42,7 @@ fn World.shoot(self) -> Shoot {
     contributors[name] = contributor
   }
 
-  var shoot = Shoot(contributors)
+  var shoot = Shoot(sample_vocabulary(), contributors)
   for deal in @deals {
     shoot.add_agreement(Agreement {
       title: "deal",
@@ -298,12 +298,10 @@ test "the printed answer to two JSON files agrees with the model" (
   world: World,
   wanted: List<SampleUse>,
 ) {
-  document = documents.read_shoot(world.json())
-  request = document.read_request("\{\"licensee\": \"Mode\", \"uses\": {uses_json(wanted)}}")
-  answer = reports.describe_quote(
-    document.shoot,
-    photo_license.quote(document.shoot, request),
-  ) catch refusal {
+  shoot = documents.read_shoot(world.json())
+  request =
+    documents.read_request(shoot, "\{\"licensee\": \"Mode\", \"uses\": {uses_json(wanted)}}")
+  answer = reports.describe_quote(shoot, photo_license.quote(shoot, request)) catch refusal {
     reports.describe_refusal(refusal)
   }
 

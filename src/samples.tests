@@ -3,6 +3,7 @@ import ../agreements { Agreement, Licensee, Person, Request }
 import ../months { Month, Span }
 import ../rights { Market, Medium, Rights, Territory }
 import ../shoots { Contributor, Rate, Shoot }
+import ../vocabularies { Declarations, Vocabulary }
 
 pub fn month(text: Str) -> Month { Month.read(text) else panic("a test names a real month") }
 
@@ -69,6 +70,14 @@ pub fn promise(contributor: Person, other: Person) -> Agreement {
   Agreement { ..grant(contributor, magazine, []), same_rate_as: [other] }
 }
 
+pub fn sample_vocabulary() -> Vocabulary {
+  Vocabulary(Declarations {
+    territories: ["UK", "France"],
+    media: ["print", "online"],
+    licensees: ["Mode", "Rival", "Kiru"],
+  })
+}
+
 // Makes a shoot whose contributors have a rate for print in the UK at most.
 pub fn shoot_of(rates: [(Person, Rate?)], earlier: [Agreement]) -> Shoot {
   var contributors = Map<Person, Contributor>()
@@ -78,7 +87,7 @@ pub fn shoot_of(rates: [(Person, Rate?)], earlier: [Agreement]) -> Shoot {
     contributors[person] = contributor
   }
 
-  var shoot = Shoot(contributors)
+  var shoot = Shoot(sample_vocabulary(), contributors)
   for agreement in earlier { shoot.add_agreement(agreement) }
   shoot
 }

@@ -29,19 +29,19 @@ fn read_file(file: cli.File) -> List<u8> {
 fn run(options: Options) -> (Text, u8) {
   shoot_json = read_file(options.shoot)
   request_json = read_file(options.request)
-  document = documents.read_shoot(shoot_json) catch e {
+  shoot = documents.read_shoot(shoot_json) catch e {
     fail BadInput { message: "{options.shoot.text()}: {e.message}" }
   }
 
-  request = document.read_request(request_json) catch e {
+  request = documents.read_request(shoot, request_json) catch e {
     fail BadInput { message: "{options.request.text()}: {e.message}" }
   }
 
-  quote = photo_license.quote(document.shoot, request) catch refusal {
+  quote = photo_license.quote(shoot, request) catch refusal {
     return (reports.describe_refusal(refusal), 1)
   }
 
-  (reports.describe_quote(document.shoot, quote), 0)
+  (reports.describe_quote(shoot, quote), 0)
 }
 
 fn main() -> u8 {
