@@ -171,6 +171,7 @@ pub fn quote(shoot: Shoot, request: Request) -> Quote fails Refusal {
 
   claim terminates
   claim never panics
+  claim if succeeds { shoot.vocabulary.has_names(request.licensee, request.rights) }
   claim (fails :exclusive(_)) == is_barred
   claim if fails :exclusive(listed) { are_all_conflicts(listed, shoot.agreements, request) }
   claim if fails :no_rate(unpriced, market) { lacks_rate(shoot, request, unpriced, market) }

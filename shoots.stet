@@ -24,6 +24,20 @@ pub type Shoot {
   pub readonly agreements: List<Agreement>,
 }
   claim every agreement in @agreements { names_only(agreement, @contributors) }
+  // A right or a rate under any other name would never match a request.
+  claim every agreement in @agreements {
+    @vocabulary.has_names(agreement.licensee, agreement.rights)
+  }
+  claim are_rates_declared(@vocabulary, @contributors)
+
+pub spec fn are_rates_declared(
+  vocabulary: Vocabulary,
+  contributors: Map<Person, Contributor>,
+) -> Bool {
+  every _, contributor in contributors {
+    every market, _ in contributor.rates { vocabulary.has_market(market) }
+  }
+}
 
 // True if the agreement is with one of these people, and promises the rate of nobody else.
 pub spec fn names_only(agreement: Agreement, contributors: Map<Person, Contributor>) -> Bool {

@@ -3,7 +3,7 @@ pub module
 
 import ./agreements { Licensee }
 import ./src/catalog { Catalog }
-import ./rights { Market, Medium, Territory }
+import ./rights { Market, Medium, Rights, Territory }
 
 pub type NameKind = catalog.NameKind
 pub type NameError = catalog.NameError
@@ -24,6 +24,15 @@ pub type Vocabulary { territories: Catalog, media: Catalog, licensees: Set<Text>
 
 pub fn Vocabulary.new(declared: Declarations) -> Vocabulary fails NameError {
   claim if succeeds { result.matches(declared) }
+
+  // No group passes for a territory or a medium of its own.
+  claim if succeeds {
+    every market: Market {
+      result.has_market(market)
+        == (declared.territories.has(Text(market.territory))
+          and declared.media.has(Text(market.medium)))
+    }
+  }
 
   Vocabulary {
     territories: catalog_of(:territory, declared.territories, declared.territory_groups),
@@ -80,6 +89,7 @@ spec fn catalog_matches(declared: Catalog, names: [Text], groups: [Group]) -> Bo
   (every name: Text {
     declared.declares(name) == (names.has(name) or any group in groups { group.name == name })
   })
+    and (every name: Text { declared.is_single(name) == names.has(name) })
     and (every name in names { is_plain(declared, name) })
     and (every group in groups { is_group(declared, group.name, group.members) })
 }
@@ -97,6 +107,14 @@ spec fn is_group(declared: Catalog, name: Text, members: [Text]) -> Bool {
 
 pub spec fn Vocabulary.has_licensee(self, licensee: Licensee) -> Bool {
   @licensees.has(Text(licensee))
+}
+
+pub spec fn Vocabulary.has_market(self, market: Market) -> Bool {
+  @territories.is_single(Text(market.territory)) and @media.is_single(Text(market.medium))
+}
+
+pub spec fn Vocabulary.has_names(self, licensee: Licensee, all: Rights) -> Bool {
+  @has_licensee(licensee) and every market, _ in all.by_market { @has_market(market) }
 }
 
 pub spec fn Vocabulary.declares(self, territory_names: [Text], media_names: [Text]) -> Bool {

@@ -28,6 +28,9 @@ pub spec fn Catalog.stands_for(self, name: Text, member: Text) -> Bool {
   @members.get(name) is some(listed) and listed.has(member)
 }
 
+// True for a territory or a medium of its own, and false for a group, even a group of one.
+pub spec fn Catalog.is_single(self, name: Text) -> Bool { @stands_for(name, name) }
+
 pub spec fn Catalog.declares_all(self, names: [Text]) -> Bool {
   every name in names { @declares(name) }
 }
