@@ -70,15 +70,14 @@ pub fn read_shoot(source: [u8]) -> Shoot fails InvalidDocument {
 
   parsed = json.decode_strict<ShootJson>(source) catch e { fail invalid("{e}") }
   vocabulary = Vocabulary(parsed.declarations()) catch e { fail invalid("{e}") }
-  var shoot = Shoot(vocabulary, contributors_of(vocabulary, parsed))
+  contributors = contributors_of(vocabulary, parsed)
+  var shoot = Shoot(vocabulary, contributors) catch e { fail invalid("{e}") }
   for at, entry in parsed.agreements {
     invariant agreements_match(vocabulary, shoot.agreements, parsed.agreements[..at])
 
     place = "agreement \"{entry.title}\""
     agreement = agreement_of(vocabulary, entry) catch e { fail invalid("{place}: {e.message}") }
-    shoot.add_agreement(agreement) catch e {
-      fail invalid("{place}: contributor \"{e.name}\" hasn't been declared")
-    }
+    shoot.add_agreement(agreement) catch e { fail invalid("{place}: {e}") }
   }
 
   shoot

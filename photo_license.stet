@@ -10,6 +10,7 @@ import ./src/prices {
 }
 import ./rights { Market, Rights }
 import ./shoots { Money, Rate, Shoot }
+import ./vocabularies { NameError }
 
 // A permission that's still needed in one market, and its price.
 pub data Charge { months: Months, rate: SourcedRate, amount: Money }
@@ -20,6 +21,7 @@ pub data TopUp { held: Rights, needed: Map<Market, Charge>, amount: Money }
 pub data Quote { top_ups: Map<Person, TopUp>, total: Money }
 
 pub type Refusal =
+  | bad_name(error: NameError)
   | exclusive(conflicts: List<Conflict>)
   | no_rate(contributor: Person, market: Market)
   | too_large  // An amount doesn't fit in Money.
@@ -165,24 +167,30 @@ fn top_up_for(shoot: Shoot, request: Request, person: Person) -> TopUp? fails Re
 // whole request.
 pub fn quote(shoot: Shoot, request: Request) -> Quote fails Refusal {
   spec people = shoot.contributors.keys()
+  spec is_declared = shoot.vocabulary.has_names(request.licensee, request.rights)
   spec is_barred = any agreement in shoot.agreements { agreement.bars(request) }
   spec has_rates = every person in people { has_every_rate(shoot, request, person) }
   spec fits = total_cents(shoot, request) <= Int.max_value()
 
   claim terminates
   claim never panics
-  claim if succeeds { shoot.vocabulary.has_names(request.licensee, request.rights) }
-  claim (fails :exclusive(_)) == is_barred
+  claim (fails :bad_name(_)) == not is_declared
+  claim if fails :bad_name(error) {
+    shoot.vocabulary.is_error_in(error, request.licensee, request.rights)
+  }
+
+  claim (fails :exclusive(_)) == (is_declared and is_barred)
   claim if fails :exclusive(listed) { are_all_conflicts(listed, shoot.agreements, request) }
   claim if fails :no_rate(unpriced, market) { lacks_rate(shoot, request, unpriced, market) }
   claim if fails :no_rate(unpriced, market) {
     is_first_missing_rate(shoot, request, unpriced, market)
   }
 
-  // Every request gets a quote, unless it's barred, lacks a rate or costs more than Money can hold.
-  claim succeeds == (not is_barred and has_rates and fits)
-  claim (fails :no_rate(_, _)) == (not is_barred and not has_rates)
-  claim (fails :too_large) == (not is_barred and has_rates and not fits)
+  // Every request with declared names gets a quote, unless it's barred, lacks a rate or costs more
+  // than Money can hold.
+  claim succeeds == (is_declared and not is_barred and has_rates and fits)
+  claim (fails :no_rate(_, _)) == (is_declared and not is_barred and not has_rates)
+  claim (fails :too_large) == (is_declared and not is_barred and has_rates and not fits)
   claim if succeeds { result.total.units == total_cents(shoot, request) }
   claim if succeeds {
     every person: Person { result.top_ups.has(person) == shoot.contributors.has(person) }
@@ -200,6 +208,10 @@ pub fn quote(shoot: Shoot, request: Request) -> Quote fails Refusal {
 
   claim if succeeds {
     result.total == result.top_ups.values().sum(top_up => top_up.amount)
+  }
+
+  shoot.vocabulary.check_names(request.licensee, request.rights) catch error {
+    fail Refusal.bad_name(error)
   }
 
   conflicts = agreements.find_conflicts(shoot.agreements, request)

@@ -70,6 +70,9 @@ test "a name or a title can't forge a line of a refusal" {
   request = request_for([(uk_print, march)])
   expect answer(shoot_of([(Person(forged), none)], []), request).lines().size == 1
 
+  stranger = Request { ..request, licensee: Licensee(forged) }
+  expect answer(shoot_of([(ada, 100)], []), stranger).lines().size == 1
+
   theirs = Agreement { ..grant(ada, rival, [(uk_print, march)]), title: forged, is_exclusive: true }
   expect answer(shoot_of([(ada, 100)], [theirs]), request).lines().size == 2
 }

@@ -3,7 +3,7 @@ pub module
 
 import ./agreements { Agreement, Person }
 import ./rights { Market }
-import ./vocabularies { Vocabulary }
+import ./vocabularies { NameError, Vocabulary }
 
 // All of a shoot's amounts are in one currency.
 pub type Money = Decimal(2)
@@ -47,20 +47,50 @@ pub spec fn names_only(agreement: Agreement, contributors: Map<Person, Contribut
 
 pub data UnknownContributor { name: Person }
 
-pub fn Shoot.new(take vocabulary: Vocabulary, take contributors: Contributors) -> Shoot {
-  claim identical(result.vocabulary, vocabulary)
-  claim identical(result.contributors, contributors) and result.agreements.is_empty()
+pub UnknownContributor is Shown {
+  fn text(self) -> Text { "contributor \"{@name}\" hasn't been declared" }
+}
+
+// Fails if a rate is for anything but a single declared territory and medium.
+pub fn Shoot.new(take vocabulary: Vocabulary, take contributors: Contributors) -> Shoot
+    fails NameError {
+  claim succeeds == are_rates_declared(vocabulary, contributors)
+  claim if succeeds {
+    identical(result.vocabulary, vocabulary)
+      and identical(result.contributors, contributors)
+      and result.agreements.is_empty()
+  }
+
+  claim if fails NameError(error) {
+    any _, contributor in contributors {
+      any market, _ in contributor.rates { vocabulary.is_error_in_market(error, market) }
+    }
+  }
+
+  for _, contributor in contributors {
+    for market, _ in contributor.rates { vocabulary.check_market(market) }
+  }
 
   Shoot { vocabulary, contributors, agreements: [] }
 }
 
-// Fails if the agreement names a stranger, since a misspelled name would lose a grant or a promise.
-pub fn Shoot.add_agreement(edit self, take agreement: Agreement) fails UnknownContributor {
-  claim succeeds == names_only(agreement, @contributors)
+// Fails if the agreement has an undeclared name or names a stranger, since a misspelling would lose
+// a grant, an exclusive right or a promise.
+pub fn Shoot.add_agreement(edit self, take agreement: Agreement)
+    fails NameError | UnknownContributor {
+  claim (fails NameError(_)) == not @vocabulary.has_names(agreement.licensee, agreement.rights)
+  claim succeeds
+    == (@vocabulary.has_names(agreement.licensee, agreement.rights)
+      and names_only(agreement, @contributors))
+  claim if fails NameError(error) {
+    @vocabulary.is_error_in(error, agreement.licensee, agreement.rights)
+  }
+
   claim if succeeds { identical(@agreements, old @agreements + [agreement]) }
   claim if fails { identical(@agreements, old @agreements) }
   claim identical(@vocabulary, old @vocabulary) and identical(@contributors, old @contributors)
 
+  @vocabulary.check_names(agreement.licensee, agreement.rights)
   for name in [agreement.contributor] + agreement.same_rate_as {
     if not @contributors.has(name) { fail UnknownContributor { name } }
   }

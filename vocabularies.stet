@@ -60,6 +60,23 @@ internal fn Vocabulary.check_licensee(self, licensee: Licensee) fails NameError 
   if not @licensees.has(Text(licensee)) { fail :unknown(:licensee, Text(licensee)) }
 }
 
+internal fn Vocabulary.check_market(self, market: Market) fails NameError {
+  claim succeeds == @has_market(market)
+  claim if fails NameError(error) { @is_error_in_market(error, market) }
+
+  @territories.check_single(Text(market.territory))
+  @media.check_single(Text(market.medium))
+}
+
+// Checks the names of an agreement or a request.
+internal fn Vocabulary.check_names(self, licensee: Licensee, all: Rights) fails NameError {
+  claim succeeds == @has_names(licensee, all)
+  claim if fails NameError(error) { @is_error_in(error, licensee, all) }
+
+  @check_licensee(licensee)
+  for market, _ in all.by_market { @check_market(market) }
+}
+
 // Pairs each of the territories with each of the media.
 internal fn Vocabulary.markets(self, territory_names: [Text], media_names: [Text]) -> List<Market>
     fails NameError {
@@ -115,6 +132,22 @@ pub spec fn Vocabulary.has_market(self, market: Market) -> Bool {
 
 pub spec fn Vocabulary.has_names(self, licensee: Licensee, all: Rights) -> Bool {
   @has_licensee(licensee) and every market, _ in all.by_market { @has_market(market) }
+}
+
+pub spec fn Vocabulary.is_error_in_market(self, error: NameError, market: Market) -> Bool {
+  @territories.is_error_for(error, Text(market.territory))
+    or @media.is_error_for(error, Text(market.medium))
+}
+
+// True if the error gives one of these names that really is wrong, with its kind.
+pub spec fn Vocabulary.is_error_in(
+  self,
+  error: NameError,
+  licensee: Licensee,
+  all: Rights,
+) -> Bool {
+  (error is :unknown(:licensee, name) and name == Text(licensee) and not @has_licensee(licensee))
+    or any market, _ in all.by_market { @is_error_in_market(error, market) }
 }
 
 pub spec fn Vocabulary.declares(self, territory_names: [Text], media_names: [Text]) -> Bool {

@@ -11,12 +11,16 @@ pub type Catalog { pub readonly kind: NameKind, members: Map<Text, List<Text>> }
 
 pub type NameKind = territory | medium | licensee
 
-pub type NameError = unknown(kind: NameKind, name: Text) | repeated(kind: NameKind, name: Text)
+pub type NameError =
+  | unknown(kind: NameKind, name: Text)
+  | group(kind: NameKind, name: Text)  // A group was given where only a single name will do.
+  | repeated(kind: NameKind, name: Text)
 
 pub NameError is Shown {
   fn text(self) -> Text {
     match self {
       :unknown(kind, name) => "{kind.name} \"{name}\" hasn't been declared"
+      :group(kind, name) => "\"{name}\" is a group, not a single {kind.name}"
       :repeated(kind, name) => "{kind.name} \"{name}\" is declared twice"
     }
   }
@@ -30,6 +34,16 @@ pub spec fn Catalog.stands_for(self, name: Text, member: Text) -> Bool {
 
 // True for a territory or a medium of its own, and false for a group, even a group of one.
 pub spec fn Catalog.is_single(self, name: Text) -> Bool { @stands_for(name, name) }
+
+// True if the error gives this name and its kind, and says truly why it isn't a single one.
+pub spec fn Catalog.is_error_for(self, error: NameError, name: Text) -> Bool {
+  match error {
+    :unknown(kind, named) => kind == @kind and named == name and not @declares(name)
+    :group(kind, named) =>
+      kind == @kind and named == name and @declares(name) and not @is_single(name)
+    else => false
+  }
+}
 
 pub spec fn Catalog.declares_all(self, names: [Text]) -> Bool {
   every name in names { @declares(name) }
@@ -92,6 +106,14 @@ fn Catalog.declare(edit self, name: Str, take members: List<Text>) {
 
   if @members.has(name) { fail NameError.repeated(@kind, name) }
   @members[name] = members
+}
+
+pub fn Catalog.check_single(self, name: Str) {
+  claim succeeds == @is_single(name)
+  claim if fails NameError(error) { @is_error_for(error, name) }
+
+  listed = @members.get(name) else fail NameError.unknown(@kind, name)
+  if listed.size != 1 or listed[0] != name { fail NameError.group(@kind, name) }
 }
 
 // Replaces each group with its members, and drops repeats.

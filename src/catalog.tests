@@ -30,3 +30,10 @@ test "a group with an unknown member isn't declared" {
   expect catalog.add_group("Asia", ["Japan", "Korea"]) fails :unknown(:territory, "Korea")
   expect catalog.expand(["UK", "Asia"]) fails :unknown(:territory, "Asia")
 }
+
+test "a group of one isn't a single name" {
+  var catalog = territories()
+  catalog.add_group("Britain", ["UK"])
+  catalog.check_single("UK")
+  expect catalog.check_single("Britain") fails :group(:territory, "Britain")
+}

@@ -4,8 +4,9 @@ import ../documents
 import ../photo_license
 import ../reports
 import ../rights { Market, Medium, Rights, Territory }
-import ./samples { example_extension, example_shoot, ines, rights_of, span }
-import ../shoots { Contributor, Rate, Shoot }
+import ./samples { example_extension, example_shoot, ines, rights_of, sam, span }
+import ../shoots { Money, Rate, Shoot }
+import ../vocabularies { NameError }
 
 const mode = Licensee("Mode Monthly")
 const kiru = Licensee("Kiru")
@@ -53,4 +54,42 @@ test "a misspelled licensee is refused, even with no uses" {
   wanted = each(documents.read_request(shoot, example_extension).rights, Rights())
   expect answer(shoot, Request { licensee: Licensee("Mode monthly"), rights: wanted })
     == "Refused: licensee \"Mode monthly\" hasn't been declared.\n"
+}
+
+test "a request's undeclared name comes ahead of every other refusal" {
+  var contributors = documents.read_shoot(example_shoot).contributors
+  contributors[ines].rates[market("UK", "cover")] = Rate(Money.units(Int.max_value()))
+  var shoot = Shoot(documents.read_shoot(example_shoot).vocabulary, contributors)
+  shoot.add_agreement(exclusive_to(kiru, rights_of([(market("Japan", "cover"), june)])))
+
+  (refused, reason) = each(
+    (market("Japan", "cover"), "exclusive right"),
+    (market("Japan", "online"), "no rate"),
+    (market("UK", "cover"), "the price is over"),
+  )
+  var request = Request { licensee: mode, rights: rights_of([(refused, june)]) }
+  expect answer(shoot, request).contains(reason)
+
+  request.rights.add(market("Frence", "cover"), june)
+  expect photo_license.quote(shoot, request) fails :bad_name(:unknown(:territory, "Frence"))
+}
+
+test "a group can't pass for a territory or a medium in a request" {
+  shoot = documents.read_shoot(example_shoot)
+  europe = Request { licensee: mode, rights: rights_of([(market("Europe", "cover"), june)]) }
+  expect photo_license.quote(shoot, europe) fails :bad_name(:group(:territory, "Europe"))
+
+  print = Request { licensee: mode, rights: rights_of([(market("UK", "print"), june)]) }
+  expect photo_license.quote(shoot, print) fails :bad_name(:group(:medium, "print"))
+}
+
+test "a rate for a misspelled name or a group is refused, though nobody would be paid it" {
+  example = documents.read_shoot(example_shoot)
+  var contributors = example.contributors
+  contributors[sam].rates[market("Uk", "online")] = 0
+  expect Shoot(example.vocabulary, contributors) fails NameError.unknown(:territory, "Uk")
+
+  contributors = example.contributors
+  contributors[sam].rates[market("UK", "print")] = 0
+  expect Shoot(example.vocabulary, contributors) fails NameError.group(:medium, "print")
 }
