@@ -3,6 +3,7 @@ pub module
 
 import ./agreements { Licensee }
 import ./src/catalog { Catalog }
+import ./months { Month, Span }
 import ./rights { Market, Medium, Rights, Territory }
 
 pub type NameKind = catalog.NameKind
@@ -18,6 +19,9 @@ pub data Declarations {
   media_groups: List<Group> = [],
   licensees: List<Text>,
 }
+
+// These months, in each of the territories and each of the media. Any name may be a group's.
+pub data Use { territories: List<Text>, media: List<Text>, months: Span }
 
 pub type Vocabulary { territories: Catalog, media: Catalog, licensees: Set<Text> }
   claim @territories.kind == :territory and @media.kind == :medium
@@ -54,6 +58,29 @@ fn catalog_of(kind: NameKind, names: [Text], groups: [Group]) -> Catalog {
   }
 
   declared
+}
+
+// Returns the rights for an agreement or a request, with each group replaced by its members.
+pub fn Vocabulary.rights(self, listed: [Use]) -> Rights fails NameError {
+  claim succeeds == every entry in listed { @declares(entry.territories, entry.media) }
+  claim if succeeds {
+    every market: Market {
+      every month: Month { result.has(market, month) == @lists(listed, market, month) }
+    }
+  }
+
+  var all = Rights()
+  for at, entry in listed {
+    invariant every market: Market {
+      every month: Month {
+        all.has(market, month) == @lists(listed[..at], market, month)
+      }
+    }
+
+    all.add_to_each(@markets(entry.territories, entry.media), entry.months)
+  }
+
+  all
 }
 
 internal fn Vocabulary.check_licensee(self, licensee: Licensee) fails NameError {
@@ -162,4 +189,10 @@ pub spec fn Vocabulary.includes(
 ) -> Bool {
   @territories.includes(territory_names, Text(market.territory))
     and @media.includes(media_names, Text(market.medium))
+}
+
+pub spec fn Vocabulary.lists(self, listed: [Use], market: Market, month: Month) -> Bool {
+  any entry in listed {
+    @includes(entry.territories, entry.media, market) and entry.months.has(month)
+  }
 }
