@@ -30,21 +30,8 @@ spec fn contributors_match(
 }
 
 spec fn is_table(vocabulary: Vocabulary, rates: RateTable, name: Text, parsed: ShootJson) -> Bool {
-  parsed.rate_tables.get(name) is some(rows) and table_matches(vocabulary, rates, rows)
-}
-
-// Every row's rate applies to each of its markets, and no other market has a rate.
-spec fn table_matches(vocabulary: Vocabulary, rates: RateTable, rows: [RateJson]) -> Bool {
-  opaque
-  every market: Market {
-    rates.has(market)
-        == (any row in rows { vocabulary.includes(row.territories, row.media, market) })
-      and every row in rows {
-        if vocabulary.includes(row.territories, row.media, market) {
-          rates.get(market) == row.monthly
-        }
-      }
-  }
+  parsed.rate_tables.get(name) is some(rows)
+    and table_matches(vocabulary, rates, rows.map(entry => entry.row()))
 }
 
 spec fn agreements_match(

@@ -9,7 +9,7 @@ import json { Json }
 import ./agreements { Agreement, Licensee, Person, Request }
 import ./months { Month, Span }
 import ./rights { Market, Rights }
-import ./shoots { Contributor, Contributors, Rate, RateTable, Shoot }
+import ./shoots { Contributor, Contributors, Rate, RateRow, RateTable, Shoot, table_matches }
 import ./vocabularies { Declarations, Group, Vocabulary }
 
 data ShootJson {
@@ -123,8 +123,8 @@ fn contributors_of(vocabulary: Vocabulary, parsed: ShootJson) -> Contributors {
   for name, rows in parsed.rate_tables {
     invariant every done, rates in tables { is_table(vocabulary, rates, done, parsed) }
 
-    tables[name] = rate_table_of(vocabulary, rows) catch e {
-      fail invalid("rate table \"{name}\": {e.message}")
+    tables[name] = shoots.rate_table(vocabulary, rows.map(entry => entry.row())) catch e {
+      fail invalid("rate table \"{name}\": {e}")
     }
   }
 
@@ -145,33 +145,11 @@ fn contributors_of(vocabulary: Vocabulary, parsed: ShootJson) -> Contributors {
   contributors
 }
 
-fn rate_table_of(vocabulary: Vocabulary, rows: [RateJson]) -> RateTable {
-  claim if succeeds { table_matches(vocabulary, result, rows) }
+fn RateJson.row(self) -> RateRow {
+  // The claims about a file's rates call this too, so they wouldn't notice a mistake in it.
+  claim result.territories == @territories and result.media == @media and result.monthly == @monthly
 
-  var rates = Map<Market, Rate>()
-  for at, row in rows {
-    invariant table_matches(vocabulary, rates, rows[..at])
-
-    spec before = rates
-    markets = vocabulary.markets(row.territories, row.media) catch e { fail invalid("{e}") }
-    for done, market in markets {
-      invariant every other: Market {
-        rates.get(other) == if markets[..done].has(other) { row.monthly } else { before.get(other) }
-      }
-
-      invariant every other: Market {
-        if before.has(other) { rates.get(other) == before.get(other) }
-      }
-
-      if rates.get(market) is some(earlier) and earlier != row.monthly {
-        fail invalid("{market} has two rates, {earlier} and {row.monthly}")
-      }
-
-      rates[market] = row.monthly
-    }
-  }
-
-  rates
+  RateRow { territories: @territories, media: @media, monthly: @monthly }
 }
 
 fn agreement_of(vocabulary: Vocabulary, entry: AgreementJson) -> Agreement {

@@ -13,6 +13,63 @@ pub type Rate = Money where it >= 0, "can't be negative"
 
 pub type RateTable = Map<Market, Rate>
 
+// The price of one month in each of the territories and each of the media. Any name may be a
+// group's.
+pub data RateRow { territories: List<Text>, media: List<Text>, monthly: Rate }
+
+pub data TwoRates { market: Market, earlier: Rate, later: Rate }
+
+pub TwoRates is Shown {
+  fn text(self) -> Text { "{@market} has two rates, {@earlier} and {@later}" }
+}
+
+// Every row's rate applies to each of its markets, and no other market has a rate.
+pub spec fn table_matches(vocabulary: Vocabulary, rates: RateTable, rows: [RateRow]) -> Bool {
+  opaque
+  every market: Market {
+    rates.has(market)
+        == (any row in rows { vocabulary.includes(row.territories, row.media, market) })
+      and every row in rows {
+        if vocabulary.includes(row.territories, row.media, market) {
+          rates.get(market) == row.monthly
+        }
+      }
+  }
+}
+
+// Replaces each group with its members. Rows may overlap if they give the same rate.
+pub fn rate_table(vocabulary: Vocabulary, rows: [RateRow]) -> RateTable fails NameError | TwoRates {
+  claim if succeeds { table_matches(vocabulary, result, rows) }
+  claim if succeeds {
+    every row in rows { vocabulary.declares(row.territories, row.media) }
+  }
+
+  var rates = Map<Market, Rate>()
+  for at, row in rows {
+    invariant table_matches(vocabulary, rates, rows[..at])
+
+    spec before = rates
+    markets = vocabulary.markets(row.territories, row.media)
+    for done, market in markets {
+      invariant every other: Market {
+        rates.get(other) == if markets[..done].has(other) { row.monthly } else { before.get(other) }
+      }
+
+      invariant every other: Market {
+        if before.has(other) { rates.get(other) == before.get(other) }
+      }
+
+      if rates.get(market) is some(earlier) and earlier != row.monthly {
+        fail TwoRates { market, earlier, later: row.monthly }
+      }
+
+      rates[market] = row.monthly
+    }
+  }
+
+  rates
+}
+
 pub data Contributor { role: Text, rates: RateTable }
 
 // With nobody to ask, every use would look free and already permitted.

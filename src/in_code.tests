@@ -1,12 +1,15 @@
-// Goes on in code from the example shoot, through the calls that another program has.
+// Builds shoots in code, or goes on in code from a file, through the calls that another program
+// has.
 import photo_license
-import photo_license/agreements { Agreement, Conflict, Licensee, Request }
+import photo_license/agreements { Agreement, Conflict, Licensee, Person, Request }
 import photo_license/documents
+import photo_license/reports
 import photo_license/rights { Rights }
-import photo_license/shoots { Shoot }
-import photo_license/vocabularies { NameError, Use }
-import ./samples { ada, bea, example_shoot, ines, span }
+import photo_license/shoots { Contributor, Rate, RateRow, Shoot, TwoRates }
+import photo_license/vocabularies { Declarations, Group, NameError, Use, Vocabulary }
+import ./samples { ada, bea, example_shoot, ines, sam, span }
 
+const expected_quote: Str = embed "../examples/extension.txt"
 const mode = Licensee("Mode Monthly")
 const kiru = Licensee("Kiru")
 
@@ -95,4 +98,103 @@ test "a misspelled request is refused for that name, and not for an exclusive ri
     :territory,
     "Frence",
   )
+}
+
+fn row(territory: Str, medium: Str, monthly: Rate) -> RateRow {
+  RateRow { territories: [territory], media: [medium], monthly }
+}
+
+fn use_of(territory: Str, medium: Str, from: Str, through: Str) -> Use {
+  Use { territories: [territory], media: [medium], months: span(from, through) }
+}
+
+const uk_only = Declarations { territories: ["UK"], media: ["online"], licensees: ["Mode Monthly"] }
+
+fn solo_shoot(declared: Declarations, rows: [RateRow]) -> Shoot {
+  vocabulary = Vocabulary(declared)
+  photographer = Contributor { role: "photographer", rates: shoots.rate_table(vocabulary, rows) }
+  Shoot(vocabulary, Map.of_pairs([(ines, photographer)]))
+}
+
+test "a shoot that's built in code is quoted" {
+  shoot = solo_shoot(uk_only, [row("UK", "online", 45)])
+  year = shoot.vocabulary.rights([use_of("UK", "online", "2027-03", "2028-02")])
+  expect photo_license.quote(shoot, Request { licensee: mode, rights: year }).total == 540
+}
+
+test "a shoot that's built in code is refused for what a file would be" {
+  online = row("UK", "online", 45)
+  expect solo_shoot(uk_only, [online, row("Uk", "online", 45)]) fails NameError.unknown(
+    :territory,
+    "Uk",
+  )
+  expect solo_shoot(uk_only, [online, row("UK", "online", 50)]) fails TwoRates { .. }
+
+  twice = Declarations { ..uk_only, territories: ["UK", "UK"] }
+  expect solo_shoot(twice, [online]) fails NameError.repeated(:territory, "UK")
+
+  var grouped = uk_only
+  grouped.territory_groups.push(Group { name: "Europe", members: ["UK", "France"] })
+  expect solo_shoot(grouped, [online]) fails NameError.unknown(:territory, "France")
+}
+
+fn example_contributors(vocabulary: Vocabulary) -> Map<Person, Contributor> {
+  photography = [
+    row("World", "inside pages", 600),
+    row("World", "cover", 1500),
+    row("World", "online", 45),
+  ]
+  lead = [row("World", "inside pages", 300), row("World", "cover", 900), row("World", "online", 20)]
+  second = [row("World", "print", 250), row("World", "online", 27.50)]
+  styling = [row("World", "print", 120), row("Europe", "online", 10)]
+  Map.of_pairs([
+    (ines, Contributor { role: "photographer", rates: shoots.rate_table(vocabulary, photography) }),
+    (ada, Contributor { role: "model", rates: shoots.rate_table(vocabulary, lead) }),
+    (bea, Contributor { role: "model", rates: shoots.rate_table(vocabulary, second) }),
+    (sam, Contributor { role: "stylist", rates: shoots.rate_table(vocabulary, styling) }),
+  ])
+}
+
+fn grant(vocabulary: Vocabulary, title: Str, contributor: Person, granted: [Use]) -> Agreement {
+  Agreement { title, contributor, licensee: mode, rights: vocabulary.rights(granted) }
+}
+
+fn example_agreements(vocabulary: Vocabulary) -> List<Agreement> {
+  issue = use_of("UK", "inside pages", "2027-03", "2027-03")
+  online = use_of("UK", "online", "2027-03", "2027-05")
+  buyout = use_of("Europe", "print", "2027-03", "9999-12")
+  japan = use_of("Japan", "print", "2027-04", "2027-09")
+  syndication = grant(vocabulary, "Japanese syndication", ines, [japan])
+  [
+    grant(vocabulary, "Commission", ines, [issue, online]),
+    Agreement { ..grant(vocabulary, "Ada's release", ada, [issue]), same_rate_as: [bea] },
+    Agreement { ..grant(vocabulary, "Bea's release", bea, [issue]), same_rate_as: [ada] },
+    grant(vocabulary, "Styling buyout", sam, [buyout]),
+    Agreement { ..syndication, licensee: kiru, is_exclusive: true },
+  ]
+}
+
+test "the whole example, built with no JSON, gives the same report" {
+  vocabulary = Vocabulary(Declarations {
+    territories: ["UK", "France", "Japan"],
+    territory_groups: [
+      Group { name: "Europe", members: ["UK", "France"] },
+      Group { name: "World", members: ["Europe", "Japan"] },
+    ],
+    media: ["inside pages", "cover", "online"],
+    media_groups: [Group { name: "print", members: ["inside pages", "cover"] }],
+    licensees: ["Mode Monthly", "Kiru"],
+  })
+
+  var shoot = Shoot(vocabulary, example_contributors(vocabulary))
+  for agreement in example_agreements(vocabulary) { shoot.add_agreement(agreement) }
+  expect shoot == documents.read_shoot(example_shoot)
+
+  wanted = vocabulary.rights([
+    use_of("UK", "print", "2027-03", "2027-03"),
+    use_of("France", "inside pages", "2027-05", "2027-05"),
+    use_of("UK", "online", "2027-03", "2028-02"),
+  ])
+  priced = photo_license.quote(shoot, Request { licensee: mode, rights: wanted })
+  expect reports.describe_quote(shoot, priced) == expected_quote
 }
