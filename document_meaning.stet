@@ -66,7 +66,7 @@ spec fn request_matches(vocabulary: Vocabulary, request: Request, parsed: Reques
 
 // An undeclared name would stand for nothing, and so lose a use. There mustn't be one.
 spec fn rights_match(vocabulary: Vocabulary, all: Rights, entries: [UseJson]) -> Bool {
-  is_declared = every entry in entries { vocabulary.declares(entry.territories, entry.media) }
+  is_declared = every entry in entries { vocabulary.accepts(entry.territories, entry.media) }
   is_declared and every market: Market {
     every month: Month {
       all.has(market, month) == lists(vocabulary, entries, market, month)

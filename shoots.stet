@@ -41,7 +41,7 @@ pub spec fn table_matches(vocabulary: Vocabulary, rates: RateTable, rows: [RateR
 pub fn rate_table(vocabulary: Vocabulary, rows: [RateRow]) -> RateTable fails NameError | TwoRates {
   claim if succeeds { table_matches(vocabulary, result, rows) }
   claim if succeeds {
-    every row in rows { vocabulary.declares(row.territories, row.media) }
+    every row in rows { vocabulary.accepts(row.territories, row.media) }
   }
 
   var rates = Map<Market, Rate>()

@@ -38,6 +38,7 @@ pub fn Vocabulary.new(declared: Declarations) -> Vocabulary fails NameError {
     }
   }
 
+  if declared.licensees.is_empty() { fail :empty(:licensee) }
   Vocabulary {
     territories: catalog_of(:territory, declared.territories, declared.territory_groups),
     media: catalog_of(:medium, declared.media, declared.media_groups),
@@ -62,7 +63,7 @@ fn catalog_of(kind: NameKind, names: [Text], groups: [Group]) -> Catalog {
 
 // Returns the rights for an agreement or a request, with each group replaced by its members.
 pub fn Vocabulary.rights(self, listed: [Use]) -> Rights fails NameError {
-  claim succeeds == every entry in listed { @declares(entry.territories, entry.media) }
+  claim succeeds == every entry in listed { @accepts(entry.territories, entry.media) }
   claim if succeeds {
     every market: Market {
       every month: Month { result.has(market, month) == @lists(listed, market, month) }
@@ -107,7 +108,7 @@ internal fn Vocabulary.check_names(self, licensee: Licensee, all: Rights) fails 
 // Pairs each of the territories with each of the media.
 internal fn Vocabulary.markets(self, territory_names: [Text], media_names: [Text]) -> List<Market>
     fails NameError {
-  claim succeeds == @declares(territory_names, media_names)
+  claim succeeds == @accepts(territory_names, media_names)
   claim if succeeds {
     every market: Market {
       result.has(market) == @includes(territory_names, media_names, market)
@@ -144,7 +145,7 @@ spec fn is_plain(declared: Catalog, name: Text) -> Bool {
 
 // A group stands for all that its members do, and for nothing else.
 spec fn is_group(declared: Catalog, name: Text, members: [Text]) -> Bool {
-  declared.declares_all(members) and every member: Text {
+  declared.accepts(members) and every member: Text {
     declared.stands_for(name, member) == declared.includes(members, member)
   }
 }
@@ -177,8 +178,8 @@ pub spec fn Vocabulary.is_error_in(
     or any market, _ in all.by_market { @is_error_in_market(error, market) }
 }
 
-pub spec fn Vocabulary.declares(self, territory_names: [Text], media_names: [Text]) -> Bool {
-  @territories.declares_all(territory_names) and @media.declares_all(media_names)
+pub spec fn Vocabulary.accepts(self, territory_names: [Text], media_names: [Text]) -> Bool {
+  @territories.accepts(territory_names) and @media.accepts(media_names)
 }
 
 pub spec fn Vocabulary.includes(

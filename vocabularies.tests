@@ -1,3 +1,5 @@
+import ./src/samples { span }
+
 const usual = Declarations {
   territories: ["UK", "France"],
   territory_groups: [Group { name: "Europe", members: ["UK", "France"] }],
@@ -32,4 +34,16 @@ test "a group can't be declared twice, or include a later one" {
 test "a licensee may be listed twice" {
   vocabulary = Vocabulary(Declarations { ..usual, licensees: ["Mode", "Mode"] })
   vocabulary.check_licensee(Licensee("Mode"))
+}
+
+test "no list of names can be empty" {
+  expect Vocabulary(Declarations { ..usual, territories: [] }) fails :empty(:territory)
+  expect Vocabulary(Declarations { ..usual, media: [] }) fails :empty(:medium)
+  expect Vocabulary(Declarations { ..usual, licensees: [] }) fails :empty(:licensee)
+
+  hollow = Declarations { ..usual, media_groups: [Group { name: "print", members: [] }] }
+  expect Vocabulary(hollow) fails :empty(:medium)
+
+  nowhere = Use { territories: [], media: ["cover"], months: span("2027-06", "2027-06") }
+  expect Vocabulary(usual).rights([nowhere]) fails :empty(:territory)
 }

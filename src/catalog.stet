@@ -15,6 +15,7 @@ pub type NameError =
   | unknown(kind: NameKind, name: Text)
   | group(kind: NameKind, name: Text)  // A group was given where only a single name will do.
   | repeated(kind: NameKind, name: Text)
+  | empty(kind: NameKind)  // A list has no names in it.
 
 pub NameError is Shown {
   fn text(self) -> Text {
@@ -22,6 +23,7 @@ pub NameError is Shown {
       :unknown(kind, name) => "{kind.name} \"{name}\" hasn't been declared"
       :group(kind, name) => "\"{name}\" is a group, not a single {kind.name}"
       :repeated(kind, name) => "{kind.name} \"{name}\" is declared twice"
+      :empty(kind) => "at least one {kind.name} has to be listed"
     }
   }
 }
@@ -45,8 +47,9 @@ pub spec fn Catalog.is_error_for(self, error: NameError, name: Text) -> Bool {
   }
 }
 
-pub spec fn Catalog.declares_all(self, names: [Text]) -> Bool {
-  every name in names { @declares(name) }
+// An empty list is refused too, since a right that listed no names would be lost.
+pub spec fn Catalog.accepts(self, names: [Text]) -> Bool {
+  not names.is_empty() and every name in names { @declares(name) }
 }
 
 pub spec fn Catalog.includes(self, names: [Text], member: Text) -> Bool {
@@ -54,7 +57,8 @@ pub spec fn Catalog.includes(self, names: [Text], member: Text) -> Bool {
 }
 
 pub fn Catalog.new(kind: NameKind, names: [Text]) -> Catalog {
-  claim succeeds == every later, name in names { not names[..later].has(name) }
+  claim succeeds
+    == (not names.is_empty() and every later, name in names { not names[..later].has(name) })
   claim if succeeds {
     every name: Text { result.declares(name) == names.has(name) }
   }
@@ -67,6 +71,7 @@ pub fn Catalog.new(kind: NameKind, names: [Text]) -> Catalog {
     }
   }
 
+  if names.is_empty() { fail NameError.empty(kind) }
   var catalog = Catalog { kind, members: Map() }
   for name in names { catalog.declare(name, [name]) }
   catalog
@@ -76,7 +81,7 @@ pub fn Catalog.new(kind: NameKind, names: [Text]) -> Catalog {
 pub fn Catalog.add_group(edit self, name: Str, members: [Text]) {
   spec before = old self
 
-  claim succeeds == (not before.declares(name) and before.declares_all(members))
+  claim succeeds == (not before.declares(name) and before.accepts(members))
   claim if fails { identical(self, before) }
   claim if succeeds {
     every other: Text {
@@ -118,11 +123,12 @@ pub fn Catalog.check_single(self, name: Str) {
 
 // Replaces each group with its members, and drops repeats.
 pub fn Catalog.expand(self, names: [Text]) -> List<Text> {
-  claim succeeds == @declares_all(names)
+  claim succeeds == @accepts(names)
   claim if succeeds {
     every member: Text { result.has(member) == @includes(names, member) }
   }
 
+  if names.is_empty() { fail NameError.empty(@kind) }
   var expanded = Set<Text>()
   for at, name in names {
     invariant every member: Text { expanded.has(member) == @includes(names[..at], member) }
