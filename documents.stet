@@ -70,14 +70,13 @@ pub fn read_shoot(source: [u8]) -> Shoot fails InvalidDocument {
 
   parsed = json.decode_strict<ShootJson>(source) catch e { fail invalid("{e}") }
   vocabulary = Vocabulary(parsed.declarations()) catch e { fail invalid("{e}") }
-  contributors = contributors_of(vocabulary, parsed)
-  var shoot = Shoot(vocabulary, contributors) catch e { fail invalid("{e}") }
+  var shoot = Shoot.of_checked(vocabulary, contributors_of(vocabulary, parsed))
   for at, entry in parsed.agreements {
     invariant agreements_match(vocabulary, shoot.agreements, parsed.agreements[..at])
 
     place = "agreement \"{entry.title}\""
     agreement = agreement_of(vocabulary, entry) catch e { fail invalid("{place}: {e.message}") }
-    shoot.add_agreement(agreement) catch e { fail invalid("{place}: {e}") }
+    shoot.add_checked(agreement) catch e { fail invalid("{place}: {e}") }
   }
 
   shoot
@@ -87,6 +86,8 @@ pub fn read_request(shoot: Shoot, source: [u8]) -> Request fails InvalidDocument
   claim if succeeds {
     request_matches(shoot.vocabulary, result, json.decode_strict<RequestJson>(source))
   }
+
+  claim if succeeds { shoot.vocabulary.has_names(result.licensee, result.rights) }
 
   parsed = json.decode_strict<RequestJson>(source) catch e { fail invalid("{e}") }
   if parsed.wanted.any(entry => entry.through is :perpetual) {
@@ -118,6 +119,7 @@ fn ShootJson.declarations(self) -> Declarations {
 
 fn contributors_of(vocabulary: Vocabulary, parsed: ShootJson) -> Contributors {
   claim if succeeds { contributors_match(vocabulary, result, parsed) }
+  claim if succeeds { shoots.are_rates_declared(vocabulary, result) }
 
   var tables = Map<Text, RateTable>()
   for name, rows in parsed.rate_tables {
@@ -154,6 +156,7 @@ fn RateJson.row(self) -> RateRow {
 
 fn agreement_of(vocabulary: Vocabulary, entry: AgreementJson) -> Agreement {
   claim if succeeds { agreement_matches(vocabulary, result, entry) }
+  claim if succeeds { vocabulary.has_names(result.licensee, result.rights) }
 
   Agreement {
     title: entry.title,
@@ -173,6 +176,7 @@ fn licensee_of(vocabulary: Vocabulary, name: Str) -> Licensee {
 
 fn rights_of(vocabulary: Vocabulary, entries: [UseJson]) -> Rights {
   claim if succeeds { rights_match(vocabulary, result, entries) }
+  claim if succeeds { vocabulary.has_markets(result) }
 
   var all = Rights()
   for at, entry in entries {
@@ -183,6 +187,7 @@ fn rights_of(vocabulary: Vocabulary, entries: [UseJson]) -> Rights {
     all.add_to_each(markets, span)
   }
 
+  prove every market, term in all.by_market { all.has(market, term.spans[0].from) }
   all
 }
 

@@ -41,6 +41,10 @@ pub spec fn table_matches(vocabulary: Vocabulary, rates: RateTable, rows: [RateR
 pub fn rate_table(vocabulary: Vocabulary, rows: [RateRow]) -> RateTable fails NameError | TwoRates {
   claim if succeeds { table_matches(vocabulary, result, rows) }
   claim if succeeds {
+    every market, _ in result { vocabulary.has_market(market) }
+  }
+
+  claim if succeeds {
     every row in rows { vocabulary.accepts(row.territories, row.media) }
   }
 
@@ -128,6 +132,16 @@ pub fn Shoot.new(take vocabulary: Vocabulary, take contributors: Contributors) -
     for market, _ in contributor.rates { vocabulary.check_market(market) }
   }
 
+  Shoot.of_checked(vocabulary, contributors)
+}
+
+// This and `add_checked` save a second look at every market, where the names are proved already.
+internal fn Shoot.of_checked(
+  take vocabulary: Vocabulary,
+  take contributors: Contributors,
+) -> Shoot {
+  proved require are_rates_declared(vocabulary, contributors)
+
   Shoot { vocabulary, contributors, agreements: [] }
 }
 
@@ -148,6 +162,12 @@ pub fn Shoot.add_agreement(edit self, take agreement: Agreement)
   claim identical(@vocabulary, old @vocabulary) and identical(@contributors, old @contributors)
 
   @vocabulary.check_names(agreement.licensee, agreement.rights)
+  @add_checked(agreement)
+}
+
+internal fn Shoot.add_checked(edit self, take agreement: Agreement) fails UnknownContributor {
+  proved require @vocabulary.has_names(agreement.licensee, agreement.rights)
+
   for name in [agreement.contributor] + agreement.same_rate_as {
     if not @contributors.has(name) { fail UnknownContributor { name } }
   }

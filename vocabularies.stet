@@ -70,6 +70,8 @@ pub fn Vocabulary.rights(self, listed: [Use]) -> Rights fails NameError {
     }
   }
 
+  claim if succeeds { @has_markets(result) }
+
   var all = Rights()
   for at, entry in listed {
     invariant every market: Market {
@@ -81,6 +83,7 @@ pub fn Vocabulary.rights(self, listed: [Use]) -> Rights fails NameError {
     all.add_to_each(@markets(entry.territories, entry.media), entry.months)
   }
 
+  prove every market, term in all.by_market { all.has(market, term.spans[0].from) }
   all
 }
 
@@ -113,6 +116,10 @@ internal fn Vocabulary.markets(self, territory_names: [Text], media_names: [Text
     every market: Market {
       result.has(market) == @includes(territory_names, media_names, market)
     }
+  }
+
+  claim if succeeds {
+    every market in result { @has_market(market) }
   }
 
   territories = @territories.expand(territory_names)
@@ -158,8 +165,12 @@ pub spec fn Vocabulary.has_market(self, market: Market) -> Bool {
   @territories.is_single(Text(market.territory)) and @media.is_single(Text(market.medium))
 }
 
+pub spec fn Vocabulary.has_markets(self, all: Rights) -> Bool {
+  every market, _ in all.by_market { @has_market(market) }
+}
+
 pub spec fn Vocabulary.has_names(self, licensee: Licensee, all: Rights) -> Bool {
-  @has_licensee(licensee) and every market, _ in all.by_market { @has_market(market) }
+  @has_licensee(licensee) and @has_markets(all)
 }
 
 pub spec fn Vocabulary.is_error_in_market(self, error: NameError, market: Market) -> Bool {
