@@ -39,7 +39,11 @@ pub spec fn is_granted(
 }
 
 // Returns the requested uses that this contributor hasn't yet granted to the one who is asking.
-pub fn missing_rights(agreements: [Agreement], contributor: Person, request: Request) -> Rights {
+internal fn missing_rights(
+  agreements: [Agreement],
+  contributor: Person,
+  request: Request,
+) -> Rights {
   claim every market: Market {
     every month: Month {
       result.has(market, month)
@@ -101,7 +105,7 @@ fn Agreement.conflict(self, request: Request) -> Conflict? {
   Conflict { title: @title, contributor: @contributor, holder: @licensee, rights: barred }
 }
 
-pub fn find_conflicts(agreements: [Agreement], request: Request) -> List<Conflict> {
+internal fn find_conflicts(agreements: [Agreement], request: Request) -> List<Conflict> {
   claim result.is_empty() == every agreement in agreements { not agreement.bars(request) }
   claim are_all_conflicts(result, agreements, request)
 

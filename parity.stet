@@ -72,7 +72,7 @@ fn promises_by(shoot: Shoot, licensee: Licensee) -> Map<Person, List<Person>> {
 }
 
 // Returns `person` first, and then everyone whom the licensee's promises lead to from there.
-pub fn peers_of(shoot: Shoot, licensee: Licensee, person: Person) -> Set<Person> {
+internal fn peers_of(shoot: Shoot, licensee: Licensee, person: Person) -> Set<Person> {
   claim terminates
   claim every peer: Person { result.has(peer) == leads_to(shoot, licensee, person, peer) }
 
@@ -107,7 +107,7 @@ pub fn peers_of(shoot: Shoot, licensee: Licensee, person: Person) -> Set<Person>
 }
 
 // Returns the highest of these people's table rates. In a tie, the earliest of them is the source.
-pub fn best_rate(shoot: Shoot, peers: Set<Person>, market: Market) -> SourcedRate? {
+internal fn best_rate(shoot: Shoot, peers: Set<Person>, market: Market) -> SourcedRate? {
   claim if result is some(best) {
     peers.has(best.source) and shoot.table_rate(best.source, market) == best.monthly
   }

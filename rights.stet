@@ -1,4 +1,7 @@
 // Sets of uses. A use is one territory, one medium and one month.
+//
+// Other programs make one with `Vocabulary.rights`, since nothing here can tell a territory from a
+// group or a misspelling.
 pub module
 
 import ./months { Month, Months, Span }
@@ -36,7 +39,7 @@ pub fn Rights.is_empty(self) -> Bool {
   @by_market.is_empty()
 }
 
-pub fn Rights.add(edit self, market: Market, span: Span) {
+internal fn Rights.add(edit self, market: Market, span: Span) {
   claim every other: Market {
     every month: Month {
       @has(other, month) == ((old self).has(other, month) or (other == market and span.has(month)))
@@ -47,7 +50,7 @@ pub fn Rights.add(edit self, market: Market, span: Span) {
   listed.add(span)
 }
 
-pub fn Rights.add_to_each(edit self, markets: [Market], span: Span) {
+internal fn Rights.add_to_each(edit self, markets: [Market], span: Span) {
   claim every other: Market {
     every month: Month {
       is_added = markets.has(other) and span.has(month)
@@ -58,7 +61,7 @@ pub fn Rights.add_to_each(edit self, markets: [Market], span: Span) {
   for market in markets { @add(market, span) }
 }
 
-pub fn Rights.add_months(edit self, market: Market, added: Months) {
+internal fn Rights.add_months(edit self, market: Market, added: Months) {
   claim every other: Market {
     every month: Month {
       @has(other, month) == ((old self).has(other, month) or (other == market and added.has(month)))

@@ -176,7 +176,7 @@ internal fn Shoot.add_checked(edit self, take agreement: Agreement) fails Unknow
 }
 
 // Returns the rate in this person's own table, before any promise is applied.
-pub fn Shoot.table_rate(self, person: Person, market: Market) -> Rate? {
+internal fn Shoot.table_rate(self, person: Person, market: Market) -> Rate? {
   // The claims about rates call this too, so they wouldn't notice a mistake in it.
   claim result
     == if @contributors.has(person) { @contributors[person].rates.get(market) } else { none }

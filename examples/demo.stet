@@ -3,23 +3,30 @@ import photo_license
 import photo_license/agreements { Agreement, Licensee, Person, Request }
 import photo_license/months { Month, Span }
 import photo_license/reports
-import photo_license/rights { Market, Medium, Rights, Territory }
-import photo_license/shoots { Contributor, Rate, Shoot }
-import photo_license/vocabularies { Declarations, Vocabulary }
+import photo_license/shoots { Contributor, RateRow, Shoot }
+import photo_license/vocabularies { Declarations, Group, Use, Vocabulary }
 
 fn month(text: Str) -> Month { Month.read(text) else panic("the demo's months are valid") }
 
+fn new_shoot() -> Shoot {
+  vocabulary = Vocabulary(Declarations {
+    territories: ["UK", "France"],
+    territory_groups: [Group { name: "Europe", members: ["UK", "France"] }],
+    media: ["online"],
+    licensees: ["Mode Monthly"],
+  })
+
+  rows = [RateRow { territories: ["Europe"], media: ["online"], monthly: 45 }]
+  photographer = Contributor { role: "photographer", rates: shoots.rate_table(vocabulary, rows) }
+  Shoot(vocabulary, Map.of_pairs([(Person("Ines"), photographer)]))
+}
+
 fn extend_license() {
-  vocabulary =
-    Vocabulary(Declarations { territories: ["UK"], media: ["online"], licensees: ["Mode Monthly"] })
-
+  var shoot = new_shoot()
   licensee = Licensee("Mode Monthly")
-  online = Market { territory: Territory("UK"), medium: Medium("online") }
-  photographer = Contributor { role: "photographer", rates: Map.of_pairs([(online, Rate(45))]) }
-  var shoot = Shoot(vocabulary, Map.of_pairs([(Person("Ines"), photographer)]))
-
-  var request = Request { licensee, rights: Rights() }
-  request.rights.add(online, Span { from: month("2027-03"), through: month("2028-02") })
+  year = Span { from: month("2027-03"), through: month("2028-02") }
+  wanted = [Use { territories: ["UK"], media: ["online"], months: year }]
+  request = Request { licensee, rights: shoot.vocabulary.rights(wanted) }
   quote = photo_license.quote(shoot, request)
   Console.print(reports.describe_quote(shoot, quote))
 
@@ -36,8 +43,14 @@ fn extend_license() {
 }
 
 fn main() -> u8 {
-  extend_license() catch photo_license.Refusal(refusal) {
-    Console.print(reports.describe_refusal(refusal))
+  extend_license() catch e {
+    Console.print(match e {
+      photo_license.Refusal(refusal) => reports.describe_refusal(refusal)
+      vocabularies.NameError(error) => "{error}"
+      shoots.TwoRates(error) => "{error}"
+      shoots.UnknownContributor(error) => "{error}"
+    })
+
     return 1
   }
 
