@@ -1,0 +1,175 @@
+// Builds one generated shoot and request twice, from JSON and in code, with groups throughout and
+// perhaps an undeclared name.
+import photo_license
+import photo_license/agreements { Agreement, Licensee, Person, Request }
+import photo_license/documents
+import photo_license/reports
+import photo_license/shoots { Contributor, Money, Rate, RateRow, Shoot }
+import photo_license/vocabularies { Declarations, Group, Use, Vocabulary }
+import ./samples { SampleSpan }
+
+// The last two territories and the last two media are groups.
+const territories: List<Text> = ["UK", "France", "Japan", "Europe", "World"]
+const media: List<Text> = ["pages", "cover", "online", "print", "all"]
+const licensees: List<Text> = ["Mode", "Kiru"]
+const every_name: List<Text> = territories + media + licensees
+const people: List<Text> = ["Ada", "Bea"]
+
+type Pick = Int where 0 <= it < 5
+type Either = Int where 0 <= it < 2
+type AnyName = Int where 0 <= it < 12
+
+data Scope { territories: [Pick; 2], media: [Pick; 2] }
+data Part { scope: Scope, term: SampleSpan }
+data Deal { person: Either, licensee: Either, granted: [Part; 2], is_exclusive: Bool }
+
+data Plan {
+  respelled: AnyName?,  // This name is declared with another spelling than it's used with.
+  tables: [(List<Scope>, u16); 2],
+  deals: List<Deal>,
+  wanted: List<Part>,
+}
+
+fn Plan.declared(self, names: [Text]) -> List<Text> {
+  names.map(name => if @respelled is some(at) and name == every_name[at] {
+    "{name}!"
+  } else {
+    name
+  })
+}
+
+fn Plan.groups(self, names: [Text]) -> List<Group> {
+  spelled = @declared(names)
+  [
+    Group { name: spelled[3], members: [spelled[0], spelled[1]] },
+    Group { name: spelled[4], members: [spelled[3], spelled[2]] },
+  ]
+}
+
+fn Scope.territory_names(self) -> List<Text> { @territories.map(pick => territories[pick]) }
+
+fn Scope.media_names(self) -> List<Text> { @media.map(pick => media[pick]) }
+
+fn Part.listed(self) -> Use {
+  Use { territories: @scope.territory_names(), media: @scope.media_names(), months: @term.span() }
+}
+
+fn Plan.in_code(self) -> (Shoot, Request) {
+  vocabulary = Vocabulary(Declarations {
+    territories: @declared(territories[..3]),
+    territory_groups: @groups(territories),
+    media: @declared(media[..3]),
+    media_groups: @groups(media),
+    licensees: @declared(licensees),
+  })
+
+  var contributors = Map<Person, Contributor>()
+  for person, (scopes, cents) in @tables {
+    monthly = Rate(Money.units(cents))
+    rows = scopes.map(scope => {
+      RateRow { territories: scope.territory_names(), media: scope.media_names(), monthly }
+    })
+
+    rates = shoots.rate_table(vocabulary, rows)
+    contributors[Person(people[person])] = Contributor { role: "model", rates }
+  }
+
+  var shoot = Shoot(vocabulary, contributors)
+  for deal in @deals {
+    shoot.add_agreement(Agreement {
+      title: "deal",
+      contributor: Person(people[deal.person]),
+      licensee: Licensee(licensees[deal.licensee]),
+      rights: vocabulary.rights(deal.granted.map(part => part.listed())),
+      is_exclusive: deal.is_exclusive,
+    })
+  }
+
+  wanted = vocabulary.rights(@wanted.map(part => part.listed()))
+  (shoot, Request { licensee: Licensee("Mode"), rights: wanted })
+}
+
+fn names_json(names: [Text]) -> Text { "[{names.map(name => "\"{name}\"").join(", ")}]" }
+
+fn groups_json(groups: [Group]) -> Text {
+  "\{{groups.map(group => "\"{group.name}\": {names_json(group.members)}").join(", ")}}"
+}
+
+fn Scope.json(self) -> Text {
+  "\"territories\": {names_json(@territory_names())}, \"media\": {names_json(@media_names())}"
+}
+
+fn uses_json(parts: [Part]) -> Text {
+  entries = parts.map(part => {
+    span = part.term.span()
+    "\{{part.scope.json()}, \"from\": \"{span.from}\", \"through\": \"{span.through}\"}"
+  })
+
+  "[{entries.join(", ")}]"
+}
+
+fn Deal.json(self) -> Text {
+  """
+    \{"title": "deal", "contributor": "{people[@person]}", "licensee": "{licensees[@licensee]}",
+     "exclusive": {@is_exclusive}, "uses": {uses_json(@granted)}}
+    """
+}
+
+fn Plan.from_files(self) -> (Shoot, Request) {
+  tables = @tables.map(((scopes, cents)) => {
+    scopes.map(scope => "\{{scope.json()}, \"monthly\": {Money.units(cents)}}").join(", ")
+  })
+
+  source = """
+    \{"territories": {names_json(@declared(territories[..3]))},
+     "territory_groups": {groups_json(@groups(territories))},
+     "media": {names_json(@declared(media[..3]))}, "media_groups": {groups_json(@groups(media))},
+     "licensees": {names_json(@declared(licensees))},
+     "rate_tables": \{"a": [{tables[0]}], "b": [{tables[1]}]},
+     "contributors": \{"Ada": \{"role": "model", "rate_table": "a"},
+                      "Bea": \{"role": "model", "rate_table": "b"}},
+     "agreements": [{@deals.map(deal => deal.json()).join(", ")}]}
+    """
+  shoot = documents.read_shoot(source)
+  request =
+    documents.read_request(shoot, "\{\"licensee\": \"Mode\", \"uses\": {uses_json(@wanted)}}")
+  (shoot, request)
+}
+
+// Returns what both ways should say if the plan uses its respelled name. It calls nothing of the
+// library's.
+fn Plan.complaint(self) -> Text? {
+  name = every_name[try @respelled]
+  parts = @deals.flat_map(deal => copy deal.granted[..]) + @wanted
+  scopes = @tables.flat_map(table => table.0) + parts.map(part => part.scope)
+  kind = if scopes.any(scope => scope.territory_names().has(name)) {
+    "territory"
+  } else if scopes.any(scope => scope.media_names().has(name)) {
+    "medium"
+  } else if name == "Mode" or @deals.any(deal => licensees[deal.licensee] == name) {
+    "licensee"
+  } else {
+    return none
+  }
+
+  "{kind} \"{name}\" hasn't been declared"
+}
+
+fn answer(given: (Shoot, Request)) -> Text {
+  (shoot, request) = given
+  reports.describe_quote(shoot, photo_license.quote(shoot, request)) catch refusal {
+    if refusal is :bad_name(error) { "{error}" } else { reports.describe_refusal(refusal) }
+  }
+}
+
+test "files and code give the same answer, and both refuse an undeclared name" (plan: Plan) {
+  if plan.complaint() is some(complaint) {
+    expect (answer(plan.in_code()) catch e { "{e}" }) == complaint
+    expect (answer(plan.from_files()) catch e { e.message }).ends_with(complaint)
+    return
+  }
+
+  expect plan.in_code() == plan.from_files()
+  expect answer(plan.in_code()) == answer(plan.from_files())
+  expect not answer(plan.in_code()).contains("declared")
+}
