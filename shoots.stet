@@ -39,6 +39,7 @@ pub spec fn table_matches(vocabulary: Vocabulary, rates: RateTable, rows: [RateR
 
 // Replaces each group with its members. Rows may overlap if they give the same rate.
 pub fn rate_table(vocabulary: Vocabulary, rows: [RateRow]) -> RateTable fails NameError | TwoRates {
+  claim never panics
   claim if succeeds { table_matches(vocabulary, result, rows) }
   claim if succeeds {
     every market, _ in result { vocabulary.has_market(market) }
@@ -46,6 +47,12 @@ pub fn rate_table(vocabulary: Vocabulary, rows: [RateRow]) -> RateTable fails Na
 
   claim if succeeds {
     every row in rows { vocabulary.accepts(row.territories, row.media) }
+  }
+
+  claim if fails NameError.unknown(kind, name) {
+    any row in rows {
+      vocabulary.is_unknown_in(kind, name, row.territories, row.media)
+    }
   }
 
   var rates = Map<Market, Rate>()
@@ -115,6 +122,7 @@ pub UnknownContributor is Shown {
 // Fails if a rate is for anything but a single declared territory and medium.
 pub fn Shoot.new(take vocabulary: Vocabulary, take contributors: Contributors) -> Shoot
     fails NameError {
+  claim never panics
   claim succeeds == are_rates_declared(vocabulary, contributors)
   claim if succeeds {
     identical(result.vocabulary, vocabulary)
@@ -149,6 +157,7 @@ internal fn Shoot.of_checked(
 // a grant, an exclusive right or a promise.
 pub fn Shoot.add_agreement(edit self, take agreement: Agreement)
     fails NameError | UnknownContributor {
+  claim never panics
   claim (fails NameError(_)) == not @vocabulary.has_names(agreement.licensee, agreement.rights)
   claim succeeds
     == (@vocabulary.has_names(agreement.licensee, agreement.rights)

@@ -27,6 +27,7 @@ pub type Vocabulary { territories: Catalog, media: Catalog, licensees: Set<Text>
   claim @territories.kind == :territory and @media.kind == :medium
 
 pub fn Vocabulary.new(declared: Declarations) -> Vocabulary fails NameError {
+  claim never panics
   claim if succeeds { result.matches(declared) }
 
   // No group passes for a territory or a medium of its own.
@@ -63,6 +64,7 @@ fn catalog_of(kind: NameKind, names: [Text], groups: [Group]) -> Catalog {
 
 // Returns the rights for an agreement or a request, with each group replaced by its members.
 pub fn Vocabulary.rights(self, listed: [Use]) -> Rights fails NameError {
+  claim never panics
   claim succeeds == every entry in listed { @accepts(entry.territories, entry.media) }
   claim if succeeds {
     every market: Market {
@@ -71,6 +73,9 @@ pub fn Vocabulary.rights(self, listed: [Use]) -> Rights fails NameError {
   }
 
   claim if succeeds { @has_markets(result) }
+  claim if fails :unknown(kind, name) {
+    any entry in listed { @is_unknown_in(kind, name, entry.territories, entry.media) }
+  }
 
   var all = Rights()
   for at, entry in listed {
@@ -121,6 +126,8 @@ internal fn Vocabulary.markets(self, territory_names: [Text], media_names: [Text
   claim if succeeds {
     every market in result { @has_market(market) }
   }
+
+  claim if fails :unknown(kind, name) { @is_unknown_in(kind, name, territory_names, media_names) }
 
   territories = @territories.expand(territory_names)
   media = @media.expand(media_names)
@@ -191,6 +198,17 @@ pub spec fn Vocabulary.is_error_in(
 
 pub spec fn Vocabulary.accepts(self, territory_names: [Text], media_names: [Text]) -> Bool {
   @territories.accepts(territory_names) and @media.accepts(media_names)
+}
+
+pub spec fn Vocabulary.is_unknown_in(
+  self,
+  kind: NameKind,
+  name: Text,
+  territory_names: [Text],
+  media_names: [Text],
+) -> Bool {
+  (kind == :territory and territory_names.has(name) and not @territories.declares(name))
+    or (kind == :medium and media_names.has(name) and not @media.declares(name))
 }
 
 pub spec fn Vocabulary.includes(
