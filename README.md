@@ -47,16 +47,30 @@ To use it from another Stet program, run this there, with this folder as DIR:
 
 Then `import art/photo_license`, and any of the modules beside it, as in `import art/photo_license/documents`.
 
-`photo_license.quote(shoot, request)` returns a `Quote` or fails with a `Refusal`. A quote's `still_to_sign()` lists whose permission is needed. [examples/demo.stet](examples/demo.stet) builds a shoot in code, quotes it and records the new agreements. `documents` reads the JSON above, and `reports` writes the text. Only `documents` checks the spelling of territories, media and licensees, so code that builds its own values has to keep them consistent, and can't use groups. A shoot that's built with no contributors panics.
+`photo_license.quote(shoot, request)` returns a `Quote` or fails with a `Refusal`. A quote's `still_to_sign()` lists whose permission is needed, and `reports` writes the text. [examples/demo.stet](examples/demo.stet) builds a shoot in code, quotes it and records the new agreements.
+
+Every shoot declares its names, under the same rules in code as in a file, and keeps them as `shoot.vocabulary`. A group can be used wherever a file can use one.
+
+| Call | What it does |
+|-|-|
+| `documents.read_shoot(json)`, `documents.read_request(shoot, json)` | Read the files above. |
+| `Vocabulary(Declarations { … })` | Declares the territories, media, groups and licensees. |
+| `shoots.rate_table(vocabulary, rows)` | Makes a contributor's rates from `RateRow`s, which may name groups. Two different rates for one territory and medium fail with `TwoRates`. |
+| `Shoot(vocabulary, contributors)` | Makes a shoot. With no contributors, it panics. |
+| `vocabulary.rights(uses)` | Makes an agreement's or a request's rights from `Use`s, which may name groups. |
+| `shoot.add_agreement(agreement)` | Records an agreement. One that names a stranger fails with `UnknownContributor`. |
+
+A name that hasn't been declared fails with a `NameError` from the first call that sees it, such as `:unknown(:territory, "Frence")`. `quote` gives that as the refusal `:bad_name(error)`, and `documents` as an `InvalidDocument`'s message. Finished rate tables and rights hold only single territories and media, so a shoot refuses a group's name in one, as `:group(:territory, "Europe")`.
 
 ## What's proved
 
 For every shoot and request that's given to `quote`, it ends without a panic, even if promises form a circle, and the first of these that applies is its answer:
 
-1. If a requested use is another licensee's exclusively, it refuses. It lists every such agreement, each with exactly the requested uses that it bars.
-2. If a needed use has no rate in the table of its contributor, or of anyone whom their promises lead to, it refuses and names the first one.
-3. If the exact price is over 92,233,720,368,547,758.07, it refuses that as too large.
-4. Otherwise it gives a quote.
+1. If the request has a name that the shoot hasn't declared, or a group in place of a single name, it refuses. It gives one such name and its kind.
+2. If a requested use is another licensee's exclusively, it refuses. It lists every such agreement, each with exactly the requested uses that it bars.
+3. If a needed use has no rate in the table of its contributor, or of anyone whom their promises lead to, it refuses and names the first one.
+4. If the exact price is over 92,233,720,368,547,758.07, it refuses that as too large.
+5. Otherwise it gives a quote.
 
 In every quote:
 
@@ -68,7 +82,10 @@ In every quote:
 
 Of what goes into a quote:
 
-- A shoot accepts an agreement exactly when it names only the shoot's contributors. It keeps that agreement unchanged, with all the earlier ones, and a refused one changes nothing.
+- However a shoot was made, its rates and agreements have only its declared territories, media and licensees, and no group passes for one of those.
+- `Shoot(…)` accepts rates exactly when their names are of that sort. `add_agreement` accepts an agreement exactly when its names are, and it names only the shoot's contributors. It keeps that agreement unchanged, with all the earlier ones, and a refused one changes nothing.
+- `rights` accepts uses exactly when every name is declared and no list is empty, and gives exactly those uses. If `rate_table` accepts rows, their names are declared, and the table has exactly their rates.
+- A name that those four calls refuse as unknown is one that they were given, and isn't declared as the kind that they say. They never panic, given at least one contributor, and nor does declaring names.
 - A group expands to exactly its members, through any groups inside it, and adding one changes no other name's meaning.
 - If a file is accepted, the shoot or request has exactly the contributors, rates, agreements and uses that were decoded from its JSON, with every promise and exclusive right. Those agreements and requests use only declared names.
 
@@ -77,12 +94,13 @@ Of what goes into a quote:
 The proofs start at decoded JSON, and stop at the `Quote` or `Refusal`. They don't cover running out of memory. These are only tested:
 
 - Decoding the JSON: the fields' names and defaults, reading months and amounts, and refusing unknown, missing or repeated fields.
-- That a valid file is accepted, the other reasons for refusing one, and the messages.
+- That valid files, declarations and rate rows are accepted, the other reasons for refusing them, and the messages.
+- That files and code give the same answer.
 - That contributors and uses keep the files' order, which decides which missing rate is the first.
 - The printed report, the order of its rows, whose rate is named in a tie, and the exit codes.
 - That buying in two steps costs the same as in one.
 
-src/model.tests compares quotes with a slow model, and does the same for the whole way from generated JSON to the printed answer. That a report's shoot has the quote's contributors is checked at run time.
+src/model.tests compares quotes with a slow model, and does the same for the whole way from generated JSON to the printed answer. src/both_ways.tests builds generated shoots both from JSON and in code. That a report's shoot has the quote's contributors is checked at run time.
 
 test/package.sh adds the library to a new program, and runs the demo there.
 
