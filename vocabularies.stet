@@ -131,9 +131,17 @@ internal fn Vocabulary.markets(self, territory_names: [Text], media_names: [Text
 
   territories = @territories.expand(territory_names)
   media = @media.expand(media_names)
-  territories.flat_map(territory => {
+  paired = territories.flat_map(territory => {
     media.map(medium => Market { territory: Territory(territory), medium: Medium(medium) })
   })
+
+  prove every territory in territories {
+    every medium in media {
+      paired.has(Market { territory: Territory(territory), medium: Medium(medium) })
+    }
+  }
+
+  paired
 }
 
 // What the names mean. The claims above are stated in these terms.
