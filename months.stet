@@ -127,7 +127,9 @@ pub fn Months.add(edit self, added: Span) {
     }
   }
 
-  @spans = before + [joined] + after
+  before.push(joined)
+  before.append(after)
+  @spans = before
 }
 
 // Returns the months of `window` that are in this set.
