@@ -4,15 +4,16 @@
 None.
 
 ## Rules that must always hold
-1. Everything that I ask for is either already held or priced, for every contributor, and nothing else is.
+1. For each contributor, every use that I ask for or order is held, priced by the month or priced in one share, and only one of those. Nothing else is any of them.
 2. I never pay for a right that I already hold, or twice for the same right.
 3. A use that conflicts with someone else's exclusive right is refused.
-4. Nobody who was promised another contributor's rate gets less than that contributor.
-5. Promises never inflate one another: every rate is in the table of the contributor, or of someone whom their promises lead to.
-6. A top-up is exactly its months times their rates, and the total is exactly the sum of the top-ups.
+4. Nobody who was promised another contributor's rate gets a lower monthly rate than that contributor, or less than that contributor would get for the same needed uses in that request. A promise never lowers anyone's top-up.
+5. Promises never inflate one another: every rate and every fee is in the table of the contributor, or of someone whom their promises lead to.
+6. A top-up is exactly its months times their rates, plus its shares, and the total is exactly the sum of the top-ups.
 7. I'm never told that no permission is needed for a use that nobody has granted me.
-8. No shoot accepts a rate or an agreement, and no request gets a quote, with a name that the shoot hasn't declared. A group's name never passes for a territory or a medium of its own.
+8. No shoot accepts a rate, a package or an agreement, and no request gets a quote, with a name that the shoot hasn't declared. A group's name never passes for a territory or a medium of its own.
 9. The same shoot and request get the same answer, whether they come from files or are built in code.
+10. Ordering a package never costs more than asking for the same uses by the month.
 
 ## Other rules
 - A promise runs one way, and only raises a rate. For equal terms, each person's agreement names the other.
@@ -23,13 +24,17 @@ None.
 - A request is for non-exclusive use of the whole shoot.
 - A use that's both held and someone else's exclusively is refused.
 - If a contributor's own table has no rate for a use, a promised rate fills the gap.
-- A refusal is of the whole request. It gives an undeclared name, or else lists every exclusive conflict, or else the first missing rate, in the order of the contributors and then of the request. The only other refusal is of a price over 92,233,720,368,547,758.07.
+- A refusal is of the whole request. It gives an undeclared name, or else the first order that runs past 9999-12 or shares a use with an earlier one, or else lists every exclusive conflict, or else the first missing rate, in the order of the contributors and then of the request. The only other refusal is of a price over 92,233,720,368,547,758.07.
 - An exclusive right from any one contributor is enough to bar a use. Your own exclusive rights bar nothing, and count as held.
 - A report names someone else's rate only if the contributor's own is lower or missing.
 - Names are spelled exactly, including case. An undeclared one is refused even if it would have changed no price. If there are several, the failure gives any one.
-- A territory, a medium or a group can't be declared twice, but a licensee can. A shoot declares at least one territory, medium and licensee, and no group, rate or use has an empty list of names.
+- A territory, a medium, a group or a package can't be declared twice, but a licensee can. A shoot declares at least one territory, medium and licensee, and no group, rate, package or use has an empty list of names.
 - A declared licensee's request with no uses costs nothing and needs no permission. An agreement with no uses grants and bars nothing, but its promises count.
 - A use whose rate is 0 still needs permission.
+- A package's `fees` may be empty, or name a table that nobody is paid from, but can't be left out. A request with orders still needs its `uses`.
+- A package may be longer than the calendar. Only an order for it is refused.
+- Two orders can't share a use even if it's held. Uses that happen to match a package get its fee only if it's ordered.
+- A share is rounded down before it's compared with the price by the month. An order that a contributor has wholly granted has no share, and needs no permission.
 - Months in the past are priced like any others.
-- Amounts are in one currency, with two decimal places. Nothing is rounded, so a finer rate is refused.
+- Amounts are in one currency, with two decimal places. Only a share is rounded, so a finer rate or fee is refused.
 - A table that gives two different rates for one territory and medium is refused, and so is an unknown or repeated JSON field.
