@@ -1,7 +1,8 @@
-// A shoot: its names, its contributors, their rates, and the agreements that they've made.
+// A shoot: its names, its contributors, their rates and packages, and their agreements.
 pub module
 
 import ./agreements { Agreement, Person }
+import ./offers { Markets, Offer, Offers, Package }
 import ./rights { Market }
 import ./vocabularies { NameError, Vocabulary }
 
@@ -90,6 +91,7 @@ pub type Shoot {
   pub readonly vocabulary: Vocabulary,
   pub readonly contributors: Contributors,
   pub readonly agreements: List<Agreement>,
+  pub readonly packages: Offers,
 }
   claim every agreement in @agreements { names_only(agreement, @contributors) }
   // A right or a rate under any other name would never match a request.
@@ -97,6 +99,10 @@ pub type Shoot {
     @vocabulary.has_names(agreement.licensee, agreement.rights)
   }
   claim are_rates_declared(@vocabulary, @contributors)
+  claim every _, offer in @packages {
+    (every market in offer.markets { @vocabulary.has_market(market) })
+      and every person, _ in offer.fees { @contributors.has(person) }
+  }
 
 pub spec fn are_rates_declared(
   vocabulary: Vocabulary,
@@ -128,6 +134,7 @@ pub fn Shoot.new(take vocabulary: Vocabulary, take contributors: Contributors) -
     identical(result.vocabulary, vocabulary)
       and identical(result.contributors, contributors)
       and result.agreements.is_empty()
+      and result.packages.is_empty()
   }
 
   claim if fails NameError(error) {
@@ -150,7 +157,7 @@ internal fn Shoot.of_checked(
 ) -> Shoot {
   proved require are_rates_declared(vocabulary, contributors)
 
-  Shoot { vocabulary, contributors, agreements: [] }
+  Shoot { vocabulary, contributors, agreements: [], packages: Map() }
 }
 
 // Fails if the agreement has an undeclared name or names a stranger, since a misspelling would lose
@@ -169,6 +176,7 @@ pub fn Shoot.add_agreement(edit self, take agreement: Agreement)
   claim if succeeds { identical(@agreements, old @agreements + [agreement]) }
   claim if fails { identical(@agreements, old @agreements) }
   claim identical(@vocabulary, old @vocabulary) and identical(@contributors, old @contributors)
+  claim identical(@packages, old @packages)
 
   @vocabulary.check_names(agreement.licensee, agreement.rights)
   @add_checked(agreement)
@@ -182,6 +190,35 @@ internal fn Shoot.add_checked(edit self, take agreement: Agreement) fails Unknow
   }
 
   @agreements.push(agreement)
+}
+
+// Fails if the name is taken, or if the package has an undeclared name or a fee for a stranger.
+pub fn Shoot.add_package(edit self, name: Str, package: Package)
+    fails NameError | UnknownContributor {
+  claim succeeds
+    == (not (old @packages).has(name)
+      and @vocabulary.accepts(package.territories, package.media)
+      and every person, _ in package.fees { @contributors.has(person) })
+  claim if succeeds {
+    @packages.get(name) is some(offer) and offer.matches(@vocabulary, package)
+  }
+
+  claim every other: Text {
+    other == name or identical(@packages.get(other), (old @packages).get(other))
+  }
+
+  claim if fails { identical(@packages, old @packages) }
+  claim identical(@vocabulary, old @vocabulary) and identical(@contributors, old @contributors)
+  claim identical(@agreements, old @agreements)
+
+  if @packages.has(name) { fail NameError.repeated(:package, name) }
+  markets = Markets.of(Set.of(@vocabulary.markets(package.territories, package.media)))
+    else panic("that many markets wouldn't fit in memory")
+  for person, _ in package.fees {
+    if not @contributors.has(person) { fail UnknownContributor { name: person } }
+  }
+
+  @packages[name] = Offer { markets, months: package.months, fees: package.fees }
 }
 
 // Returns the rate in this person's own table, before any promise is applied.

@@ -9,7 +9,7 @@ pub type Catalog { pub readonly kind: NameKind, members: Map<Text, List<Text>> }
     every member in listed { @members.get(member) == [member] }
   }
 
-pub type NameKind = territory | medium | licensee
+pub type NameKind = territory | medium | licensee | package
 
 pub type NameError =
   | unknown(kind: NameKind, name: Text)
