@@ -5,6 +5,7 @@ spec fn shoot_matches(shoot: Shoot, parsed: ShootJson) -> Bool {
   shoot.vocabulary.matches(parsed.declarations())
     and contributors_match(shoot.vocabulary, shoot.contributors, parsed)
     and agreements_match(shoot.vocabulary, shoot.agreements, parsed.agreements)
+    and packages_match(shoot.vocabulary, shoot.packages, parsed)
 }
 
 spec fn groups_match(groups: [Group], listed: Map<Text, Names>) -> Bool {
@@ -56,6 +57,37 @@ spec fn agreement_matches(
     and agreement.is_exclusive == entry.exclusive
     and agreement.same_rate_as.size == entry.same_rate_as.size
     and every i, name in entry.same_rate_as { agreement.same_rate_as[i] == Person(name) }
+}
+
+spec fn packages_match(vocabulary: Vocabulary, kept: offers.Offers, parsed: ShootJson) -> Bool {
+  (every name: Text { kept.has(name) == parsed.packages.has(name) })
+    and every name, offer in kept { is_package(vocabulary, offer, name, parsed) }
+}
+
+spec fn is_package(
+  vocabulary: Vocabulary,
+  offer: offers.Offer,
+  name: Text,
+  parsed: ShootJson,
+) -> Bool {
+  parsed.packages.get(name) is some(entry)
+    and vocabulary.accepts(entry.territories, entry.media)
+    and offer.months == entry.months
+    and fees_match(offer.fees, entry, parsed)
+    and every market: Market {
+      offer.markets.has(market) == vocabulary.includes(entry.territories, entry.media, market)
+    }
+}
+
+spec fn fees_match(fees: Map<Person, Fee>, entry: PackageJson, parsed: ShootJson) -> Bool {
+  (every name, _ in entry.fees { parsed.rate_tables.has(name) }) and every person: Person {
+    fees.get(person)
+      == if parsed.contributors.get(Text(person)) is some(contributor) {
+        entry.fees.get(contributor.rate_table)
+      } else {
+        none
+      }
+  }
 }
 
 spec fn request_matches(vocabulary: Vocabulary, request: Request, parsed: RequestJson) -> Bool {

@@ -8,6 +8,7 @@ part document_meaning
 import json { Json }
 import ./agreements { Agreement, Licensee, Person, Request }
 import ./months { Month, Span }
+import ./offers { Fee, MonthCount, Package }
 import ./rights { Market, Rights }
 import ./shoots { Contributor, Contributors, Rate, RateRow, RateTable, Shoot, table_matches }
 import ./vocabularies { Declarations, Group, Vocabulary }
@@ -21,10 +22,12 @@ data ShootJson {
   rate_tables: Map<Text, List<RateJson>>,
   contributors: ContributorsJson,
   agreements: List<AgreementJson>,
+  packages: Map<Text, PackageJson> = Map(),
 }
 
 data RateJson { territories: Names, media: Names, monthly: Rate }
 data ContributorJson { role: Text, rate_table: Text }
+data PackageJson { territories: Names, media: Names, months: MonthCount, fees: Map<Text, Fee> }
 
 data AgreementJson {
   title: Text,
@@ -65,6 +68,10 @@ pub data InvalidDocument { message: Text }
 
 fn invalid(take message: Text) -> InvalidDocument { InvalidDocument { message } }
 
+fn unknown_table(name: Str) -> InvalidDocument {
+  invalid("rate table \"{name}\" hasn't been declared")
+}
+
 pub fn read_shoot(source: [u8]) -> Shoot fails InvalidDocument {
   claim if succeeds { shoot_matches(result, json.decode_strict<ShootJson>(source)) }
 
@@ -77,6 +84,12 @@ pub fn read_shoot(source: [u8]) -> Shoot fails InvalidDocument {
     place = "agreement \"{entry.title}\""
     agreement = agreement_of(vocabulary, entry) catch e { fail invalid("{place}: {e.message}") }
     shoot.add_checked(agreement) catch e { fail invalid("{place}: {e}") }
+  }
+
+  for name, entry in parsed.packages {
+    place = "package \"{name}\""
+    package = package_of(parsed, entry) catch e { fail invalid("{place}: {e.message}") }
+    shoot.add_package(name, package) catch e { fail invalid("{place}: {e}") }
   }
 
   shoot
@@ -139,8 +152,7 @@ fn contributors_of(vocabulary: Vocabulary, parsed: ShootJson) -> Contributors {
           and is_table(vocabulary, contributor.rates, listed.rate_table, parsed))
     }
 
-    rates = tables.get(entry.rate_table)
-      else fail invalid("rate table \"{entry.rate_table}\" hasn't been declared")
+    rates = tables.get(entry.rate_table) else fail unknown_table(entry.rate_table)
     contributors[Person(name)] = Contributor { role: entry.role, rates }
   }
 
@@ -152,6 +164,22 @@ fn RateJson.row(self) -> RateRow {
   claim result.territories == @territories and result.media == @media and result.monthly == @monthly
 
   RateRow { territories: @territories, media: @media, monthly: @monthly }
+}
+
+// Gives each table's fee to everyone who is paid from that table.
+fn package_of(parsed: ShootJson, entry: PackageJson) -> Package {
+  claim if succeeds { fees_match(result.fees, entry, parsed) }
+
+  for name, _ in entry.fees {
+    if not parsed.rate_tables.has(name) { fail unknown_table(name) }
+  }
+
+  var fees = Map<Person, Fee>()
+  for name, contributor in parsed.contributors {
+    if entry.fees.get(contributor.rate_table) is some(fee) { fees[Person(name)] = fee }
+  }
+
+  Package { territories: entry.territories, media: entry.media, months: entry.months, fees }
 }
 
 fn agreement_of(vocabulary: Vocabulary, entry: AgreementJson) -> Agreement {

@@ -135,6 +135,34 @@ test "a requested use needs a place, and months that can be counted" {
   expect request_error(`["online"]`, "[]") == `"uses[2].media": can't be empty`
 }
 
+test "a table's fee goes to everyone who is paid from it, even if that's nobody" {
+  source =
+    example_shoot.replace(`: "second model"`, `: "lead model"`).replace(`, "styling": 300`, "")
+  expect read_shoot(source).packages["Web year"].fees.map((person, fee) => "{person} {fee}")
+    == ["Ines 800.00", "Ada 400.00", "Bea 400.00"]
+}
+
+test "a package's names have to be declared" {
+  expect shoot_error(`"styling": 300`, `"Styling": 300`)
+    == `package "Web year": rate table "Styling" hasn't been declared`
+
+  scope = `["Europe"], "media": ["online"], "months"`
+  expect shoot_error(scope, scope.replace("Europe", "Frence"))
+    == `package "Web year": territory "Frence" hasn't been declared`
+  expect shoot_error(scope, scope.replace(`"online"`, ""))
+    == `"packages.*.media, line 71": can't be empty`
+}
+
+test "a fee is written like a rate, and a package lasts some whole months" {
+  expect shoot_error("800", "-1") == `"packages.*.fees.*, line 72": can't be negative`
+  expect shoot_error("800", "0.001")
+    == `"packages.*.fees.*, line 72": must have at most 2 digits after the point`
+  expect shoot_error(`"months": 12`, `"months": 0`)
+    == `"packages.*.months, line 71": must be at least 1`
+  expect shoot_error(`"months": 12`, `"months": 1.5`)
+    == `"packages.*.months, line 71": must be a whole number`
+}
+
 test "a damaged shoot never causes a panic" (position: u16, new_byte: u8?) {
   var source = copy example_shoot.bytes
   at = Int(position) % source.size

@@ -65,5 +65,11 @@
         {"territories": ["Japan"], "media": ["print"], "from": "2027-04", "through": "2027-09"}
       ]
     }
-  ]
+  ],
+  "packages": {
+    "Web year": {
+      "territories": ["Europe"], "media": ["online"], "months": 12,
+      "fees": {"photography": 800, "lead model": 400, "second model": 500, "styling": 300}
+    }
+  }
 }

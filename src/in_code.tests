@@ -3,6 +3,7 @@
 import photo_license
 import photo_license/agreements { Agreement, Conflict, Licensee, Person, Request }
 import photo_license/documents
+import photo_license/offers { Package }
 import photo_license/reports
 import photo_license/rights { Rights }
 import photo_license/shoots { Contributor, Rate, RateRow, Shoot, TwoRates }
@@ -188,6 +189,13 @@ test "the whole example, built with no JSON, gives the same report" {
 
   var shoot = Shoot(vocabulary, example_contributors(vocabulary))
   for agreement in example_agreements(vocabulary) { shoot.add_agreement(agreement) }
+  shoot.add_package("Web year", Package {
+    territories: ["Europe"],
+    media: ["online"],
+    months: 12,
+    fees: Map.of_pairs([(ines, 800), (ada, 400), (bea, 500), (sam, 300)]),
+  })
+
   expect shoot == documents.read_shoot(example_shoot)
 
   wanted = vocabulary.rights([
