@@ -2,6 +2,7 @@
 pub module
 
 import ./months { Month }
+import ./orders { Order }
 import ./rights { Market, Rights }
 
 // A contributor to the shoot, such as the photographer, a model or the stylist.
@@ -19,7 +20,8 @@ pub data Agreement {
   same_rate_as: List<Person> = [],  // The licensee promised this contributor these people's rates.
 }
 
-pub data Request { licensee: Licensee, rights: Rights }
+// A use that's both in `rights` and in an order belongs to the order.
+pub data Request { licensee: Licensee, rights: Rights, orders: List<Order> = [] }
 
 // The requested uses that an agreement reserves for another licensee.
 pub data Conflict { title: Text, contributor: Person, holder: Licensee, rights: Rights }

@@ -94,6 +94,7 @@ spec fn request_matches(vocabulary: Vocabulary, request: Request, parsed: Reques
   request.licensee == Licensee(parsed.licensee)
     and vocabulary.has_licensee(request.licensee)
     and rights_match(vocabulary, request.rights, parsed.wanted)
+    and request.orders == parsed.packages
 }
 
 // An undeclared name would stand for nothing, and so lose a use. There mustn't be one.

@@ -9,6 +9,7 @@ import json { Json }
 import ./agreements { Agreement, Licensee, Person, Request }
 import ./months { Month, Span }
 import ./offers { Fee, MonthCount, Package }
+import ./orders { Order }
 import ./rights { Market, Rights }
 import ./shoots { Contributor, Contributors, Rate, RateRow, RateTable, Shoot, table_matches }
 import ./vocabularies { Declarations, Group, Vocabulary }
@@ -38,7 +39,7 @@ data AgreementJson {
   same_rate_as: List<Text> = [],
 }
 
-data RequestJson { licensee: Text, wanted: List<UseJson> }
+data RequestJson { licensee: Text, wanted: List<UseJson>, packages: List<Order> = [] }
 data UseJson { territories: Names, media: Names, from: Month, through: End }
 
 type Names = List<Text> where not it.is_empty(), "can't be empty"
@@ -101,16 +102,21 @@ pub fn read_request(shoot: Shoot, source: [u8]) -> Request fails InvalidDocument
   }
 
   claim if succeeds { shoot.vocabulary.has_names(result.licensee, result.rights) }
+  claim if succeeds { orders.are_valid(shoot.packages, result.orders) }
 
   parsed = json.decode_strict<RequestJson>(source) catch e { fail invalid("{e}") }
   if parsed.wanted.any(entry => entry.through is :perpetual) {
     fail invalid("a request can't be perpetual, since it's priced by the month")
   }
 
-  Request {
+  request = Request {
     licensee: licensee_of(shoot.vocabulary, parsed.licensee),
     rights: rights_of(shoot.vocabulary, parsed.wanted),
+    orders: parsed.packages,
   }
+
+  orders.check_orders(shoot.packages, request.orders) catch e { fail invalid("{e}") }
+  request
 }
 
 fn ShootJson.declarations(self) -> Declarations {

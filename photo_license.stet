@@ -3,6 +3,7 @@ pub module
 
 import ./agreements { Conflict, Licensee, Person, Request, are_all_conflicts, is_granted }
 import ./months { Month, Months }
+import ./orders { Order, OrderError, is_requested, spelled_out }
 import ./parity { SourcedRate, is_promised }
 import ./src/prices {
   charge_cents, has_every_rate, is_first_missing_rate, is_needed, is_rate_owed, lacks_rate,
@@ -22,6 +23,7 @@ pub data Quote { top_ups: Map<Person, TopUp>, total: Money }
 
 pub type Refusal =
   | bad_name(error: NameError)
+  | bad_order(error: OrderError)
   | exclusive(conflicts: List<Conflict>)
   | no_rate(contributor: Person, market: Market)
   | too_large  // An amount doesn't fit in Money.
@@ -168,37 +170,43 @@ fn top_up_for(shoot: Shoot, request: Request, person: Person) -> TopUp? fails Re
 pub fn quote(shoot: Shoot, request: Request) -> Quote fails Refusal {
   spec people = shoot.contributors.keys()
   spec is_declared = shoot.vocabulary.has_names(request.licensee, request.rights)
-  spec is_barred = any agreement in shoot.agreements { agreement.bars(request) }
-  spec has_rates = every person in people { has_every_rate(shoot, request, person) }
-  spec fits = total_cents(shoot, request) <= Int.max_value()
+    and orders.are_declared(shoot.packages, request.orders)
+  spec is_valid = is_declared and orders.are_valid(shoot.packages, request.orders)
+  spec wanted = spelled_out(shoot.packages, request)
+  spec is_barred = any agreement in shoot.agreements { agreement.bars(wanted) }
+  spec has_rates = every person in people { has_every_rate(shoot, wanted, person) }
+  spec fits = total_cents(shoot, wanted) <= Int.max_value()
 
   claim terminates
   claim never panics
   claim (fails :bad_name(_)) == not is_declared
   claim if fails :bad_name(error) {
     shoot.vocabulary.is_error_in(error, request.licensee, request.rights)
+      or orders.is_unknown_in(error, shoot.packages, request.orders)
   }
 
-  claim (fails :exclusive(_)) == (is_declared and is_barred)
-  claim if fails :exclusive(listed) { are_all_conflicts(listed, shoot.agreements, request) }
-  claim if fails :no_rate(unpriced, market) { lacks_rate(shoot, request, unpriced, market) }
+  claim (fails :bad_order(_)) == (is_declared and not is_valid)
+  claim if fails :bad_order(error) { error.is_true_of(shoot.packages, request.orders) }
+  claim (fails :exclusive(_)) == (is_valid and is_barred)
+  claim if fails :exclusive(listed) { are_all_conflicts(listed, shoot.agreements, wanted) }
+  claim if fails :no_rate(unpriced, market) { lacks_rate(shoot, wanted, unpriced, market) }
   claim if fails :no_rate(unpriced, market) {
-    is_first_missing_rate(shoot, request, unpriced, market)
+    is_first_missing_rate(shoot, wanted, unpriced, market)
   }
 
-  // Every request with declared names gets a quote, unless it's barred, lacks a rate or costs more
-  // than Money can hold.
-  claim succeeds == (is_declared and not is_barred and has_rates and fits)
-  claim (fails :no_rate(_, _)) == (is_declared and not is_barred and not has_rates)
-  claim (fails :too_large) == (is_declared and not is_barred and has_rates and not fits)
-  claim if succeeds { result.total.units == total_cents(shoot, request) }
+  // Every request with declared names and valid orders gets a quote, unless it's barred, lacks a
+  // rate or costs more than Money can hold.
+  claim succeeds == (is_valid and not is_barred and has_rates and fits)
+  claim (fails :no_rate(_, _)) == (is_valid and not is_barred and not has_rates)
+  claim (fails :too_large) == (is_valid and not is_barred and has_rates and not fits)
+  claim if succeeds { result.total.units == total_cents(shoot, wanted) }
   claim if succeeds {
     every person: Person { result.top_ups.has(person) == shoot.contributors.has(person) }
   }
 
   claim if succeeds {
     every person, top_up in result.top_ups {
-      top_up.covers_exactly(shoot, request, person)
+      top_up.covers_exactly(shoot, wanted, person)
         and top_up.has_no_empty_charge()
         and top_up.has_rates_owed(shoot, request.licensee, person)
         and top_up.adds_up()
@@ -214,18 +222,26 @@ pub fn quote(shoot: Shoot, request: Request) -> Quote fails Refusal {
     fail Refusal.bad_name(error)
   }
 
-  conflicts = agreements.find_conflicts(shoot.agreements, request)
+  orders.check_orders(shoot.packages, request.orders) catch e {
+    fail match e {
+      NameError(error) => Refusal.bad_name(error)
+      OrderError(error) => Refusal.bad_order(error)
+    }
+  }
+
+  whole = if request.orders.is_empty() { request } else { spelled_out(shoot.packages, request) }
+  conflicts = agreements.find_conflicts(shoot.agreements, whole)
   if not conflicts.is_empty() { fail Refusal.exclusive(conflicts) }
 
   var top_ups = Map<Person, TopUp>(), total: Money? = 0
   for person, _ in shoot.contributors {
     invariant every done in people[..people.size - _rest.size()] {
-      has_every_rate(shoot, request, done)
+      has_every_rate(shoot, whole, done)
     }
 
     invariant is_amount(
       total,
-      people[..people.size - _rest.size()].sum(done => top_up_cents(shoot, request, done)),
+      people[..people.size - _rest.size()].sum(done => top_up_cents(shoot, whole, done)),
     )
     invariant if total is some(sum) { sum == top_ups.values().sum(top_up => top_up.amount) }
     invariant if total is not none {
@@ -234,7 +250,7 @@ pub fn quote(shoot: Shoot, request: Request) -> Quote fails Refusal {
       }
     }
 
-    priced = top_up_for(shoot, request, person)
+    priced = top_up_for(shoot, whole, person)
     total = plus(total, priced?.amount)
     if take priced is some(top_up) { top_ups[person] = top_up }
   }
@@ -326,7 +342,10 @@ pub proof fn agreements_are_honored(
 // A contributor is asked to sign exactly when there's a requested use that they haven't granted.
 pub proof fn no_permission_is_overlooked(shoot: Shoot, request: Request, person: Person) {
   spec is_asked = shoot.contributors.has(person) and any market: Market {
-    any month: Month { is_needed(shoot, request, person, market, month) }
+    any month: Month {
+      is_requested(shoot.packages, request, market, month)
+        and not is_granted(shoot.agreements, person, request.licensee, market, month)
+    }
   }
 
   claim if quote(shoot, request) returns priced { priced.still_to_sign().has(person) == is_asked }
@@ -345,7 +364,7 @@ pub proof fn nothing_is_cleared_without_a_license(
   market: Market,
   month: Month,
 ) {
-  require request.rights.has(market, month)
+  require is_requested(shoot.packages, request, market, month)
 
   claim if quote(shoot, request) returns priced and priced.still_to_sign().is_empty() {
     any agreement in shoot.agreements {

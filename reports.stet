@@ -31,6 +31,7 @@ pub fn describe_quote(shoot: Shoot, quote: Quote) -> Text {
 pub fn describe_refusal(refusal: Refusal) -> Text {
   match refusal {
     :bad_name(error) => line("Refused: {error}.")
+    :bad_order(error) => line("Refused: {error}.")
     :exclusive(conflicts) => conflicts.map(describe_conflict).join("")
     :no_rate(person, market) => line("Refused: {person} has no rate for {market}.")
     :too_large => line("Refused: the price is over {money(Money.units(Int.max_value()))}.")

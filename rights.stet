@@ -97,6 +97,8 @@ pub fn Rights.intersection(self, other: Rights) -> Rights {
   Rights { by_market }
 }
 
+internal fn Rights.overlaps(self, other: Rights) -> Bool { not @intersection(other).is_empty() }
+
 pub fn Rights.difference(self, other: Rights) -> Rights {
   claim every market: Market {
     every month: Month {
