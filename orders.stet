@@ -67,7 +67,7 @@ internal fn check_orders(packages: Offers, listed: [Order]) fails NameError | Or
   }
 }
 
-fn Order.rights(self, packages: Offers) -> Rights {
+internal fn Order.rights(self, packages: Offers) -> Rights {
   proved require @fits(packages)
 
   claim every market: Market {

@@ -6,11 +6,15 @@
 pub module
 
 import ./agreements { Agreement, Licensee, Person }
+import ./offers { Fee, Offer }
 import ./rights { Market }
 import ./shoots { Rate, Shoot }
 
 // A monthly rate, and whose table it comes from.
 pub data SourcedRate { monthly: Rate, source: Person }
+
+// The fee for a whole package, and whose table it comes from.
+pub data SourcedFee { whole: Fee, source: Person }
 
 // True if the licensee has promised `person` the rate of `other`.
 pub spec fn is_promised(
@@ -123,6 +127,27 @@ internal fn best_rate(shoot: Shoot, peers: Set<Person>, market: Market) -> Sourc
     monthly = shoot.table_rate(source, market) else continue
     if highest is some(so_far) and so_far.monthly >= monthly { continue }
     highest = SourcedRate { monthly, source }
+  }
+
+  highest
+}
+
+// Returns the highest of these people's fees, with ties as for rates. It's none if any of them has
+// no fee, since that person is paid by the month, which a colleague's fee could undercut.
+internal fn best_fee(offer: Offer, peers: Set<Person>) -> SourcedFee? {
+  claim (result is not none)
+    == (not peers.is_empty() and every peer in peers { offer.fees.has(peer) })
+  claim if result is some(best) {
+    peers.has(best.source) and offer.fees.get(best.source) == best.whole and every peer in peers {
+      offer.fees.get(peer) is some(theirs) and theirs <= best.whole
+    }
+  }
+
+  var highest: SourcedFee? = none
+  for source in peers {
+    whole = try offer.fees.get(source)
+    if highest is some(so_far) and so_far.whole >= whole { continue }
+    highest = SourcedFee { whole, source }
   }
 
   highest

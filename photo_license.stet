@@ -2,9 +2,9 @@
 pub module
 
 import ./agreements { Conflict, Licensee, Person, Request, are_all_conflicts, is_granted }
-import ./months { Month, Months }
+import ./months { Month, Months, Span }
 import ./orders { Order, OrderError, is_requested, spelled_out }
-import ./parity { SourcedRate, is_promised }
+import ./parity { SourcedFee, SourcedRate, is_promised }
 import ./src/prices {
   charge_cents, has_every_rate, is_first_missing_rate, is_needed, is_rate_owed, lacks_rate,
   top_up_cents, total_cents,
@@ -16,8 +16,20 @@ import ./vocabularies { NameError }
 // A permission that's still needed in one market, and its price.
 pub data Charge { months: Months, rate: SourcedRate, amount: Money }
 
-// One contributor's part of a quote. Each requested use is either in `held` or in `needed`.
-pub data TopUp { held: Rights, needed: Map<Market, Charge>, amount: Money }
+// The uses of one order that are still needed, and the part of its fee that pays for them.
+pub data Share {
+  package: Text,
+  term: Span,
+  rights: Rights,
+  needed_uses: Int,
+  all_uses: Int,
+  fee: SourcedFee,
+  amount: Money,
+}
+
+// One contributor's part of a quote. Each requested use is in `held`, or priced by the month in
+// `needed`, or in one of the `shares`.
+pub data TopUp { held: Rights, needed: Map<Market, Charge>, shares: List<Share>, amount: Money }
 
 pub data Quote { top_ups: Map<Person, TopUp>, total: Money }
 
@@ -34,11 +46,13 @@ pub fn TopUp.needed_rights(self) -> Rights {
     every month: Month { result.has(market, month) == @charges_for(market, month) }
   }
 
-  var granted = Rights()
+  var granted = rights_in(@shares)
   for market, charge in @needed {
     invariant every other: Market {
       every month: Month {
-        granted.has(other, month) == (not _rest.has(other) and @charges_for(other, month))
+        granted.has(other, month)
+          == (is_in_a_share(@shares, other, month)
+            or (not _rest.has(other) and @charges_monthly(other, month)))
       }
     }
 
@@ -48,16 +62,39 @@ pub fn TopUp.needed_rights(self) -> Rights {
   granted
 }
 
+fn rights_in(shares: [Share]) -> Rights {
+  claim every market: Market {
+    every month: Month {
+      result.has(market, month) == is_in_a_share(shares, market, month)
+    }
+  }
+
+  var all = Rights()
+  for share in shares { all.add_all(share.rights) }
+  all
+}
+
 // Returns the contributors whose permission is still needed, even if it costs nothing.
 pub fn Quote.still_to_sign(self) -> List<Person> {
   claim every person: Person {
-    result.has(person) == (@top_ups.get(person) is some(top_up) and not top_up.needed.is_empty())
+    result.has(person)
+      == (@top_ups.get(person) is some(top_up) and top_up.needed.size + top_up.shares.size > 0)
   }
 
-  @top_ups.filter_map((person, top_up) => if top_up.needed.is_empty() { none } else { person })
+  @top_ups.filter_map((person, top_up) => {
+    if top_up.needed.is_empty() and top_up.shares.is_empty() { none } else { person }
+  })
 }
 
 pub spec fn TopUp.charges_for(self, market: Market, month: Month) -> Bool {
+  @charges_monthly(market, month) or is_in_a_share(@shares, market, month)
+}
+
+pub spec fn is_in_a_share(shares: [Share], market: Market, month: Month) -> Bool {
+  any share in shares { share.rights.has(market, month) }
+}
+
+pub spec fn TopUp.charges_monthly(self, market: Market, month: Month) -> Bool {
   @needed.get(market) is some(charge) and charge.months.has(month)
 }
 
@@ -94,8 +131,37 @@ spec fn is_amount(amount: Money?, cents: Int) -> Bool {
   if amount is some(fits) { fits.units == cents } else { cents > Int.max_value() }
 }
 
+// Returns none if the order's missing uses are to be paid for by the month.
+fn share_for(shoot: Shoot, order: Order, missing: Rights, peers: Set<Person>) -> Share? {
+  proved require order.fits(shoot.packages)
+
+  offer = shoot.packages[order.name]
+  fee = try parity.best_fee(offer, peers)
+  needed = order.rights(shoot.packages).intersection(missing)
+  var needed_uses = 0, by_month: Money? = 0
+  for market in offer.markets {
+    count = (needed.by_market.get(market) else continue).count()
+    needed_uses += count
+
+    // top_up_for refuses a missing rate, since it looks for them in the request's order.
+    rate = parity.best_rate(shoot, peers, market) else continue
+    by_month = plus(by_month, Money(rate.monthly).mul_div(count, 1, :down))
+  }
+
+  if needed_uses == 0 { return none }
+  all_uses = offer.markets.size * offer.months
+  amount = Money(fee.whole).mul_div(needed_uses, all_uses, :down)
+    else panic("a share is at most the whole fee")
+  if by_month is some(cost) and cost <= amount { return none }
+
+  term = order.term(shoot.packages)
+  Share { package: order.name, term, rights: needed, needed_uses, all_uses, fee, amount }
+}
+
 // Returns none if the top-up doesn't fit in Money, but only once each of its rates has been found.
 fn top_up_for(shoot: Shoot, request: Request, person: Person) -> TopUp? fails Refusal {
+  proved require orders.are_valid(shoot.packages, request.orders)
+
   spec markets = request.rights.by_market.keys()
 
   claim if succeeds and result is some(top_up) {
@@ -118,6 +184,8 @@ fn top_up_for(shoot: Shoot, request: Request, person: Person) -> TopUp? fails Re
 
   missing = agreements.missing_rights(shoot.agreements, person, request)
   peers = parity.peers_of(shoot, request.licensee, person)
+  shares = request.orders.filter_map(order => share_for(shoot, order, missing, peers))
+  in_shares = rights_in(shares)
   var needed = Map<Market, Charge>(), total: Money? = 0
   for market, _ in request.rights.by_market {
     invariant every done in markets[..markets.size - _rest.size()] {
@@ -157,12 +225,21 @@ fn top_up_for(shoot: Shoot, request: Request, person: Person) -> TopUp? fails Re
     prove missing.has(market, unpaid.spans[0].from)
     rate = parity.best_rate(shoot, peers, market) else fail Refusal.no_rate(person, market)
     proof prices.charge_is_months_times_rate(shoot, request, person, market, unpaid, rate)
-    product = Money(rate.monthly).mul_div(unpaid.count(), 1, :down)
+    left = if in_shares.by_market.get(market) is some(paid) {
+      unpaid.difference(paid)
+    } else {
+      unpaid
+    }
+
+    if left.spans.is_empty() { continue }
+    product = Money(rate.monthly).mul_div(left.count(), 1, :down)
     total = plus(total, product)
-    if product is some(amount) { needed[market] = Charge { months: unpaid, rate, amount } }
+    if product is some(amount) { needed[market] = Charge { months: left, rate, amount } }
   }
 
-  TopUp { held: request.rights.difference(missing), needed, amount: try total }
+  for share in shares { total = plus(total, share.amount) }
+
+  TopUp { held: request.rights.difference(missing), needed, shares, amount: try total }
 }
 
 // Returns each contributor's top-up and the permissions still needed from them, or refuses the

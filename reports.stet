@@ -4,8 +4,8 @@ pub module
 import printf
 import unicode
 import ./agreements { Conflict, Person }
-import ./months { Months }
-import ./photo_license { Charge, Quote, Refusal, TopUp }
+import ./months { Months, Span }
+import ./photo_license { Charge, Quote, Refusal, Share, TopUp }
 import ./rights { Market }
 import ./shoots { Money, Shoot }
 
@@ -15,7 +15,9 @@ pub fn describe_quote(shoot: Shoot, quote: Quote) -> Text {
   for person, top_up in quote.top_ups {
     contributor = shoot.contributors.get(person) else panic("the quote is for another shoot")
     report.add(line("{person} ({contributor.role}): top-up {money(top_up.amount)}"))
-    report.add(aligned(top_up_rows(person, top_up)) + "\n")
+    report.add(aligned(top_up_rows(person, top_up)))
+    for share in top_up.shares { report.add(share_line(person, share)) }
+    report.add("\n")
   }
 
   unsigned = quote.still_to_sign().map(person => "{person}")
@@ -50,10 +52,7 @@ fn top_up_rows(person: Person, top_up: TopUp) -> List<List<Text>> {
 }
 
 fn use_cells(status: Str, market: Market, term: Months) -> List<Text> {
-  spans = term.spans.map(span => {
-    if span.from == span.through { "{span.from}" } else { "{span.from} to {span.through}" }
-  })
-
+  spans = term.spans.map(span_text)
   ["  {status}", "{market.territory}", "{market.medium}", spans.join(", ")]
 }
 
@@ -63,6 +62,16 @@ fn charge_cells(person: Person, market: Market, charge: Charge) -> List<Text> {
   cells.push(money(charge.amount))
   if charge.rate.source != person { cells.push("at {charge.rate.source}'s rate") }
   cells
+}
+
+fn share_line(person: Person, share: Share) -> Text {
+  part = "{share.needed_uses}/{share.all_uses} of {money(share.fee.whole)}"
+  note = if share.fee.source == person { "" } else { ", at {share.fee.source}'s fee" }
+  line("  needed  {share.package}, {span_text(share.term)}: {part} = {money(share.amount)}{note}")
+}
+
+fn span_text(span: Span) -> Text {
+  if span.from == span.through { "{span.from}" } else { "{span.from} to {span.through}" }
 }
 
 fn aligned(rows: [List<Text>]) -> Text {

@@ -80,6 +80,16 @@ internal fn Rights.add_months(edit self, market: Market, added: Months) {
   }
 }
 
+internal fn Rights.add_all(edit self, added: Rights) {
+  claim every market: Market {
+    every month: Month {
+      @has(market, month) == ((old self).has(market, month) or added.has(market, month))
+    }
+  }
+
+  for market, listed in added.by_market { @add_months(market, listed) }
+}
+
 pub fn Rights.intersection(self, other: Rights) -> Rights {
   claim every market: Market {
     every month: Month {

@@ -1,15 +1,16 @@
 // Orders the example shoot's "Web year", through the calls that another program has.
 import photo_license
-import photo_license/agreements { Licensee, Request }
+import photo_license/agreements { Agreement, Licensee, Request }
 import photo_license/documents
 import photo_license/offers { MonthCount, Package }
 import photo_license/orders { Order }
 import photo_license/reports
 import photo_license/rights { Rights }
-import photo_license/shoots { Shoot }
+import photo_license/shoots { Money, Shoot }
 import photo_license/vocabularies { Use }
-import ./samples { example_shoot, month, span }
+import ./samples { example_extension, example_shoot, ines, month, sam, span }
 
+const expected_quote: Str = embed "../examples/web-year.txt"
 const mode = Licensee("Mode Monthly")
 const web_scope = `"territories": ["Europe"], "media": ["online"], "months": 12`
 
@@ -112,4 +113,108 @@ test "rows follow the uses and then the orders, and have each use once" {
       needed  UK      cover         2028-01 to 2028-02  2 x 1,500.00  3,000.00
 
     """)
+}
+
+fn top_ups(shoot: Shoot, request: Request) -> List<Money> {
+  photo_license.quote(shoot, request).top_ups.values().map(top_up => top_up.amount)
+}
+
+fn year_by_the_month(shoot: Shoot) -> Request {
+  year = Use { territories: ["Europe"], media: ["online"], months: span("2027-03", "2028-02") }
+  Request { licensee: mode, rights: shoot.vocabulary.rights([year]) }
+}
+
+test "each contributor gets a share of their fee, or the monthly price if that's no more" {
+  shoot = changed(web_scope, web_scope.replace(`"Europe"`, each(`"Europe"`, `"Europe", "UK"`)))
+  expect answer(shoot, web_years(["2027-03"])) == expected_quote
+  expect photo_license.quote(shoot, year_by_the_month(shoot)).total == 2505
+}
+
+test "a share is rounded down to a cent" {
+  report = answer(example(), web_years(["2027-05"]))
+  expect report.contains(": 23/24 of 800.00 = 766.66\n") and report.contains("Total: 2,006.66\n")
+}
+
+test "a tie is paid by the month, and a free share still needs permission" {
+  tied = photo_license.quote(changed(`"styling": 300`, `"styling": 240`), web_years(["2027-05"]))
+  expect tied.top_ups[sam].needed.size == 2 and tied.top_ups[sam].shares.is_empty()
+  expect answer(changed(`"styling": 300`, `"styling": 0`), web_years(["2027-05"])).ends_with("""
+    Sam (stylist): top-up 0.00
+      needed  Web year, 2027-05 to 2028-04: 24/24 of 0.00 = 0.00
+
+    Total: 1,766.66
+    Permission is still needed from: Ines, Ada, Bea, Sam
+
+    """)
+}
+
+test "a promise never fills a missing fee, and leads to the monthly price" {
+  source = example_shoot.replace(`"second model": 500, `, "")
+  expect top_ups(documents.read_shoot(source), web_years(["2027-03"])) == [700, 660, 660, 240]
+
+  one_way = documents.read_shoot(source.replace(`["Bea"]`, "[]"))
+  expect top_ups(one_way, web_years(["2027-03"])) == [700, 400, 660, 240]
+}
+
+test "a use that's also ordered is priced once, and isn't bought again after signing" {
+  var shoot = example()
+  var request = documents.read_request(shoot, example_extension)
+  request.orders.push(order("Web year", "2027-03"))
+  bought = photo_license.quote(shoot, request)
+  expect top_ups(shoot, request) == [2800, 1700, 1700, 240] and bought.total == 6440
+
+  for contributor, top_up in bought.top_ups {
+    rights = top_up.needed_rights()
+    shoot.add_agreement(Agreement { title: "top-up", contributor, licensee: mode, rights })
+  }
+
+  again = answer(shoot, request)
+  expect again.ends_with("Total: 0.00\nNo further permission is needed.\n")
+  expect again.count("\n  held ") == 4 * 5 and not again.contains("\n  needed ")
+}
+
+test "each order has its own share, but their monthly rows are joined" {
+  request = web_years(["2027-03", "2028-03"])
+  expect top_ups(example(), request) == [1500, 1000, 1000, 480]
+
+  lines = answer(example(), request).lines()
+  expect lines[2] == "  needed  Web year, 2027-03 to 2028-02: 21/24 of 800.00 = 700.00"
+  expect lines[3] == "  needed  Web year, 2028-03 to 2029-02: 24/24 of 800.00 = 800.00"
+  expect lines.count(line => line.ends_with("2027-03 to 2029-02  24 x 10.00  240.00")) == 2
+}
+
+test "an order can end in the calendar's last month" {
+  expect photo_license.quote(example(), web_years(["9999-01"])).total == 2040
+}
+
+test "only the final price can be too large" {
+  shoot = documents.read_shoot(
+    example_shoot.replace(": 45}", ": 90000000000000000}").replace(": 800", ": 80000000000000000")
+  )
+  priced = photo_license.quote(shoot, web_years(["2027-03"]))
+  expect priced.top_ups[ines].amount == 70_000_000_000_000_000
+  expect priced.total == 70_000_000_000_001_240
+  expect photo_license.quote(shoot, year_by_the_month(shoot)) fails :too_large
+  expect photo_license.quote(shoot, web_years(["2027-03", "2028-03"])) fails :too_large
+}
+
+test "a share's line has a single month once, and no commas in its counts" {
+  expect answer(changed(`"months": 12`, `"months": 1200`), web_years(["2027-03"]))
+    .contains("\n  needed  Web year, 2027-03 to 2127-02: 2397/2400 of 800.00 = 799.00\n")
+
+  covers = changed(`["online"], "months": 12`, `["cover"], "months": 1`)
+  expect answer(covers, web_years(["2027-03"]))
+    .contains("\n  needed  Web year, 2027-03: 2/2 of 800.00 = 800.00\n")
+}
+
+test "a colleague's fee isn't named in a tie" {
+  tied = changed(`"lead model": 400`, `"lead model": 500`)
+  expect answer(tied, web_years(["2027-03"])) == expected_quote.replace(", at Bea's fee", "")
+}
+
+test "a package's name can't forge a line of the answer" {
+  shoot = changed(`"Web year"`, `"x\nTotal: 0.00"`)
+  (from, totals) = each(("2027-03", 1), ("9999-02", 0))
+  report = answer(shoot, ordering([order("x\nTotal: 0.00", from)]))
+  expect report.lines().count(line => line.starts_with("Total")) == totals
 }

@@ -3,6 +3,8 @@ import server/scenarios { CommandResult, run_command, write_file }
 import ../samples { example_extension, example_shoot, example_world_cover }
 
 const expected_quote: Str = embed "../../examples/extension.txt"
+const web_year: Str = embed "../../examples/web-year.json"
+const web_year_quote: Str = embed "../../examples/web-year.txt"
 
 fn with_tool(scene: fn()) {
   files = [
@@ -66,6 +68,19 @@ test "bad input is reported with its file" with scenarios {
 
     expect run_command("cover extension").stderr.starts_with("photo-license: cover: ")
     expect run_command("shoot").exit_code == 2
+  })
+}
+
+test "an order is quoted, and a bad one is input that can't be used" with scenarios {
+  with_tool(() => {
+    write_file("order", web_year)
+    expect run_command("shoot order") == CommandResult { stdout: web_year_quote }
+
+    write_file("order", web_year.replace("2027-03", "9999-02"))
+    expect run_command("shoot order") == CommandResult {
+      exit_code: 2,
+      stderr: "photo-license: order: package \"Web year\" from 9999-02 runs past 9999-12\n",
+    }
   })
 }
 

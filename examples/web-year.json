@@ -1,0 +1,5 @@
+{
+  "licensee": "Mode Monthly",
+  "uses": [],
+  "packages": [{"name": "Web year", "from": "2027-03"}]
+}
