@@ -3,6 +3,8 @@
 import photo_license
 import photo_license/agreements { Agreement, Licensee, Person, Request }
 import photo_license/documents
+import photo_license/offers { Fee, Package }
+import photo_license/orders { Order }
 import photo_license/reports
 import photo_license/shoots { Contributor, Money, Rate, RateRow, Shoot }
 import photo_license/vocabularies { Declarations, Group, Use, Vocabulary }
@@ -22,12 +24,14 @@ type AnyName = Int where 0 <= it < 12
 data Scope { territories: [Pick; 2], media: [Pick; 2] }
 data Part { scope: Scope, term: SampleSpan }
 data Deal { person: Either, licensee: Either, granted: [Part; 2], is_exclusive: Bool }
+data Bundle { part: Part, fees: [u16?; 2], is_ordered: Bool }
 
 data Plan {
   respelled: AnyName?,  // This name is declared with another spelling than it's used with.
   tables: [(List<Scope>, u16); 2],
   deals: List<Deal>,
   wanted: List<Part>,
+  bundle: Bundle?,
 }
 
 fn Plan.declared(self, names: [Text]) -> List<Text> {
@@ -52,6 +56,21 @@ fn Scope.media_names(self) -> List<Text> { @media.map(pick => media[pick]) }
 
 fn Part.listed(self) -> Use {
   Use { territories: @scope.territory_names(), media: @scope.media_names(), months: @term.span() }
+}
+
+fn Bundle.package(self) -> Package {
+  var fees = Map<Person, Fee>()
+  for person, fee in @fees {
+    if fee is some(cents) { fees[Person(people[person])] = Fee(Money.units(cents)) }
+  }
+
+  listed = @part.listed()
+  Package {
+    territories: listed.territories,
+    media: listed.media,
+    months: listed.months.month_count(),
+    fees,
+  }
 }
 
 fn Plan.in_code(self) -> (Shoot, Request) {
@@ -85,8 +104,16 @@ fn Plan.in_code(self) -> (Shoot, Request) {
     })
   }
 
+  var orders = List<Order>()
+  if @bundle is some(bundle) {
+    shoot.add_package("Bundle", bundle.package())
+    if bundle.is_ordered {
+      orders.push(Order { name: "Bundle", from: bundle.part.term.span().from })
+    }
+  }
+
   wanted = vocabulary.rights(@wanted.map(part => part.listed()))
-  (shoot, Request { licensee: Licensee("Mode"), rights: wanted })
+  (shoot, Request { licensee: Licensee("Mode"), rights: wanted, orders })
 }
 
 fn names_json(names: [Text]) -> Text { "[{names.map(name => "\"{name}\"").join(", ")}]" }
@@ -115,6 +142,26 @@ fn Deal.json(self) -> Text {
     """
 }
 
+fn Bundle.json(self) -> Text {
+  var fees = List<Text>()
+  for person, name in ["a", "b"] {
+    if @fees[person] is some(cents) { fees.push("\"{name}\": {Money.units(cents)}") }
+  }
+
+  """
+    "Bundle": \{{@part.scope.json()}, "months": {@part.term.span().month_count()},
+                "fees": \{{fees.join(", ")}}}
+    """
+}
+
+fn Bundle.order_json(self) -> Text {
+  if @is_ordered {
+    "\{\"name\": \"Bundle\", \"from\": \"{@part.term.span().from}\"}"
+  } else {
+    ""
+  }
+}
+
 fn Plan.from_files(self) -> (Shoot, Request) {
   tables = @tables.map(((scopes, cents)) => {
     scopes.map(scope => "\{{scope.json()}, \"monthly\": {Money.units(cents)}}").join(", ")
@@ -128,11 +175,14 @@ fn Plan.from_files(self) -> (Shoot, Request) {
      "rate_tables": \{"a": [{tables[0]}], "b": [{tables[1]}]},
      "contributors": \{"Ada": \{"role": "model", "rate_table": "a"},
                       "Bea": \{"role": "model", "rate_table": "b"}},
+     "packages": \{{@bundle?.json() else ""}},
      "agreements": [{@deals.map(deal => deal.json()).join(", ")}]}
     """
   shoot = documents.read_shoot(source)
-  request =
-    documents.read_request(shoot, "\{\"licensee\": \"Mode\", \"uses\": {uses_json(@wanted)}}")
+  request = documents.read_request(shoot, """
+    \{"licensee": "Mode", "uses": {uses_json(@wanted)},
+     "packages": [{@bundle?.order_json() else ""}]}
+    """)
   (shoot, request)
 }
 
@@ -140,7 +190,8 @@ fn Plan.from_files(self) -> (Shoot, Request) {
 // library's.
 fn Plan.complaint(self) -> Text? {
   name = every_name[try @respelled]
-  parts = @deals.flat_map(deal => copy deal.granted[..]) + @wanted
+  var parts = @deals.flat_map(deal => copy deal.granted[..]) + @wanted
+  if @bundle is some(bundle) { parts.push(bundle.part) }
   scopes = @tables.flat_map(table => table.0) + parts.map(part => part.scope)
   kind = if scopes.any(scope => scope.territory_names().has(name)) {
     "territory"

@@ -5,8 +5,8 @@ import ../documents
 import ../photo_license
 import ../reports
 import ./samples {
-  SampleMarket, SampleUse, ada, bea, includes, magazine, rival, sam, sample_markets, sample_months,
-  sample_vocabulary, sampled_rights, times_listed,
+  SampleMarket, SampleSpan, SampleUse, ada, bea, includes, magazine, rival, sam, sample_markets,
+  sample_months, sample_vocabulary, sampled_rights, times_listed,
 }
 import ../shoots { Contributor, Money, Rate, Shoot }
 
@@ -59,12 +59,14 @@ fn World.shoot(self) -> Shoot {
 
 const no_rate = -1
 
-// Returns each person's rate, once no promise is left to keep.
 fn World.settled_cents(self, market: SampleMarket) -> List<Int> {
-  var rates = List.filled_by(people.size, person => {
+  @settled(List.filled_by(people.size, person => {
     if @unpriced.has((person, market)) { no_rate } else { Int(@cents[person][market]) }
-  })
+  }))
+}
 
+// Returns each person's rate, once no promise is left to keep.
+fn World.settled(self, take rates: List<Int>) -> List<Int> {
   loop {
     before = copy rates
     for deal in @deals {
@@ -202,13 +204,70 @@ fn World.table_json(self, person: SamplePerson) -> Text {
   "[{rows.join(", ")}]"
 }
 
-fn World.json(self) -> Text {
+// An order, with a package of its own that's named for its place in the request.
+data Bundle { scope: Scope, term: SampleSpan, fees: [u16; 3], lacks_fee: SamplePerson? }
+
+table Scope    | territories: Str | media: Str {
+  french_print | `"France"`       | `"print"`
+  web          | `"UK"`           | `"online"`
+  uk           | `"UK"`           | `"print", "online"`
+  print        | `"France", "UK"` | `"print"`
+}
+
+fn Bundle.parts(self) -> List<SampleUse> {
+  markets: List<SampleMarket> = match @scope {
+    :french_print => [2]
+    :web => [1]
+    :uk => [0, 1]
+    :print => [2, 0]
+  }
+
+  markets.map(market => SampleUse { market, term: @term })
+}
+
+fn Bundle.first(self) -> Int { min(@term.one_end, @term.other_end) }
+
+fn Bundle.last(self) -> Int { max(@term.one_end, @term.other_end) }
+
+// Lists each market and month.
+fn Bundle.each_use(self) -> List<(SampleMarket, Int)> {
+  @parts()
+    .flat_map(part => List.filled_by(@last() - @first() + 1, i => (part.market, @first() + i)))
+}
+
+fn Bundle.overlaps(self, other: Bundle) -> Bool {
+  @each_use().any(one => other.each_use().has(one))
+}
+
+fn Bundle.json(self) -> Text {
+  var fees = List<Text>()
+  for person, name in ["a", "b", "c"] {
+    if @lacks_fee != person { fees.push("\"{name}\": {money_text(@fees[person])}") }
+  }
+
+  """
+    \{"territories": [{@scope.territories}], "media": [{@scope.media}],
+     "months": {@last() - @first() + 1}, "fees": \{{fees.join(", ")}}}
+    """
+}
+
+fn request_json(listed: [SampleUse], bundles: [Bundle]) -> Text {
+  orders = List.filled_by(bundles.size, at => {
+    "\{\"name\": \"P{at}\", \"from\": \"{month_text(bundles[at].first())}\"}"
+  })
+
+  "\{\"licensee\": \"Mode\", \"uses\": {uses_json(listed)}, \"packages\": [{orders.join(", ")}]}"
+}
+
+fn World.json(self, bundles: [Bundle]) -> Text {
+  packages = List.filled_by(bundles.size, at => "\"P{at}\": {bundles[at].json()}")
   """
     \{"territories": ["UK", "France"], "media": ["print", "online"], "licensees": ["Mode", "Rival"],
      "rate_tables": \{"c": {@table_json(2)}, "a": {@table_json(0)}, "b": {@table_json(1)}},
      "contributors": \{"Ada": \{"role": "model", "rate_table": "a"},
                       "Bea": \{"role": "model", "rate_table": "b"},
                       "Sam": \{"role": "model", "rate_table": "c"}},
+     "packages": \{{packages.join(", ")}},
      "agreements": [{@deals.map(deal => deal.json()).join(", ")}]}
     """
 }
@@ -234,12 +293,27 @@ fn markets_in(wanted: [SampleUse]) -> List<SampleMarket> {
   Set.of(wanted.map(part => part.market)).keys()
 }
 
-fn World.needs(self, wanted: [SampleUse], person: Int, market: Int, month: Int) -> Bool {
-  includes(wanted, market, month) and not @holds(person, market, month)
+fn World.needs(
+  self,
+  wanted: [SampleUse],
+  paid: [SampleUse],
+  person: Int,
+  market: Int,
+  month: Int,
+) -> Bool {
+  includes(wanted, market, month)
+    and not includes(paid, market, month)
+    and not @holds(person, market, month)
 }
 
-fn World.months_needed(self, wanted: [SampleUse], person: Int, market: Int) -> Int {
-  List.filled_by(sample_months, month => Int(@needs(wanted, person, market, month))).sum()
+fn World.months_needed(
+  self,
+  wanted: [SampleUse],
+  paid: [SampleUse],
+  person: Int,
+  market: Int,
+) -> Int {
+  List.filled_by(sample_months, month => Int(@needs(wanted, paid, person, market, month))).sum()
 }
 
 fn Deal.conflict_lines(self, wanted: [SampleUse]) -> List<Text> {
@@ -251,13 +325,47 @@ fn Deal.conflict_lines(self, wanted: [SampleUse]) -> List<Text> {
   ["Refused: Rival has an exclusive right from {people[@person]}, under \"deal\"."] + rows
 }
 
-fn World.answer_lines(self, wanted: [SampleUse]) -> List<Text> {
+// This is above every fee, so it spreads along promises as the highest fee does.
+const no_fee = Int.max_value()
+
+fn World.settled_fees(self, bundle: Bundle) -> List<Int> {
+  @settled(List.filled_by(people.size, person => {
+    if bundle.lacks_fee == person { no_fee } else { Int(bundle.fees[person]) }
+  }))
+}
+
+// Returns a share's cents and the end of its line, or none if the order is paid by the month.
+fn World.share(self, bundle: Bundle, person: Int) -> (Int, Text)? {
+  fee = @settled_fees(bundle)[person]
+  if fee == no_fee { return none }
+
+  all = bundle.each_use()
+  needed = all.filter(((market, month)) => not @holds(person, market, month))
+  cents = fee * needed.size / all.size
+  if cents >= needed.sum(((market, _)) => @settled_cents(market)[person]) { return none }
+
+  end = if bundle.last() == bundle.first() { "" } else { " to {month_text(bundle.last())}" }
+  note = if fee == bundle.fees[person] { "" } else { ", at another's fee" }
+  part = "{needed.size}/{all.size} of {money_text(fee)}"
+  (cents, "{month_text(bundle.first())}{end}: {part} = {money_text(cents)}{note}")
+}
+
+fn World.answer_lines(self, listed: [SampleUse], bundles: [Bundle]) -> List<Text> {
+  wanted = listed + bundles.flat_map(bundle => bundle.parts())
   conflicts = @deals.flat_map(deal => deal.conflict_lines(wanted))
   if not conflicts.is_empty() { return conflicts }
 
   var lines = List<Text>(), unsigned = List<Text>(), total = 0
   for person, name in people {
     var held = List<Text>(), charges = List<Text>(), top_up = 0
+    var shares = List<Text>(), in_shares = List<SampleUse>()
+    for at, bundle in bundles {
+      (cents, text) = @share(bundle, person) else continue
+      shares.push("needed P{at}, {text}")
+      in_shares += bundle.parts()
+      top_up += cents
+    }
+
     for market in markets_in(wanted) {
       start = row(
         "held",
@@ -266,21 +374,22 @@ fn World.answer_lines(self, wanted: [SampleUse]) -> List<Text> {
       )
       if start is some(text) { held.push(text) }
 
-      needed = row("needed", market, month => @needs(wanted, person, market, month)) else continue
       rate = @settled_cents(market)[person]
-      if rate == no_rate {
+      if rate == no_rate and @months_needed(wanted, [], person, market) > 0 {
         return ["Refused: {name} has no rate for {sample_markets[market]}."]
       }
 
-      count = @months_needed(wanted, person, market)
+      needed = row("needed", market, month => @needs(wanted, in_shares, person, market, month))
+        else continue
+      count = @months_needed(wanted, in_shares, person, market)
       is_own = not @unpriced.has((person, market)) and rate == @cents[person][market]
       note = if is_own { "" } else { " at another's rate" }
       charges.push("{needed} {count} x {money_text(rate)} {money_text(count * rate)}{note}")
       top_up += count * rate
     }
 
-    lines += ["{name} (model): top-up {money_text(top_up)}"] + held + charges + [""]
-    if not charges.is_empty() { unsigned.push("{name}") }
+    lines += ["{name} (model): top-up {money_text(top_up)}"] + held + charges + shares + [""]
+    if charges.size + shares.size > 0 { unsigned.push("{name}") }
     total += top_up
   }
 
@@ -294,16 +403,39 @@ fn simplified(line: Str) -> Text {
   line.words().map(word => if word.ends_with("'s") { "another's" } else { word }).join(" ")
 }
 
+fn World.printed(self, listed: [SampleUse], bundles: [Bundle]) -> Text {
+  shoot = documents.read_shoot(@json(bundles))
+  request = documents.read_request(shoot, request_json(listed, bundles))
+  reports.describe_quote(shoot, photo_license.quote(shoot, request)) catch refusal {
+    reports.describe_refusal(refusal)
+  }
+}
+
 test "the printed answer to two JSON files agrees with the model" (
   world: World,
   wanted: List<SampleUse>,
 ) {
-  shoot = documents.read_shoot(world.json())
-  request =
-    documents.read_request(shoot, "\{\"licensee\": \"Mode\", \"uses\": {uses_json(wanted)}}")
-  answer = reports.describe_quote(shoot, photo_license.quote(shoot, request)) catch refusal {
-    reports.describe_refusal(refusal)
+  expect world.printed(wanted, []).lines().map(simplified) == world.answer_lines(wanted, [])
+}
+
+test "the printed answer to a request with orders agrees with the model" (
+  world: World,
+  listed: List<SampleUse>,
+  drawn: List<Bundle>,
+) {
+  var bundles = List<Bundle>()
+  for bundle in drawn {
+    if not bundles.any(earlier => earlier.overlaps(bundle)) { bundles.push(bundle) }
   }
 
-  expect answer.lines().map(simplified) == world.answer_lines(wanted)
+  if bundles.size < drawn.size {
+    expect (world.printed(listed, drawn) catch e { e.message }).contains("shares a use with")
+  }
+
+  // Most worlds refuse a large request, so each is also tried with no reason to.
+  willing = World { ..world, unpriced: [], deals: world.deals.filter(deal => deal.is_ours()) }
+  for tried in [world, willing] {
+    expect tried.printed(listed, bundles).lines().map(simplified)
+      == tried.answer_lines(listed, bundles)
+  }
 }
