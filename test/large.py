@@ -1,6 +1,6 @@
 #!/usr/bin/env python3
 """Quotes a very large shoot with the built program: 250 territories, 20 media, the whole calendar,
-and 40 contributors whose promises form one circle."""
+and 40 contributors whose promises form one circle. Then it orders packages on that shoot."""
 import json
 import os
 import subprocess
@@ -38,16 +38,30 @@ shoot = {
 }
 request = {"licensee": "Mode", "uses": [everywhere({"from": "0000-01", "through": "9999-12"})]}
 
-with tempfile.TemporaryDirectory() as scratch:
-    for name, document in [("shoot.json", shoot), ("request.json", request)]:
-        with open(os.path.join(scratch, name), "w") as file:
-            json.dump(document, file)
 
-    command = [os.environ["PROGRAM"], "shoot.json", "request.json"]
-    report = subprocess.check_output(command, cwd=scratch, text=True)
+def quote():
+    with tempfile.TemporaryDirectory() as scratch:
+        for name, document in [("shoot.json", shoot), ("request.json", request)]:
+            with open(os.path.join(scratch, name), "w") as file:
+                json.dump(document, file)
 
+        command = [os.environ["PROGRAM"], "shoot.json", "request.json"]
+        return subprocess.check_output(command, cwd=scratch, text=True)
+
+
+report = quote()
 highest_rate = PEOPLE
 months = 10_000 * 12 - HELD_YEARS * 6
 total = PEOPLE * TERRITORIES * MEDIA * months * highest_rate
 assert f"\nTotal: {total:,}.00\n" in report, report[-1000:]
 assert report.count("\n  needed ") == PEOPLE * TERRITORIES * MEDIA
+
+# Ten orders cover the same uses, and the third is partly held.
+fees = {name: 1_000_000 * (n + 1) for n, name in enumerate(people)}
+shoot["packages"] = {"Millennium": everywhere({"months": 12_000, "fees": fees})}
+request["packages"] = [{"name": "Millennium", "from": f"{n}000-01"} for n in range(10)]
+report = quote()
+fee = max(fees.values())
+total = PEOPLE * (9 * fee + fee * (12_000 - HELD_YEARS * 6) // 12_000)
+assert f"\nTotal: {total:,}.00\n" in report, report[-1000:]
+assert report.count("\n  needed ") == PEOPLE * 10
