@@ -80,14 +80,13 @@ spec fn is_package(
 }
 
 spec fn fees_match(fees: Map<Person, Fee>, entry: PackageJson, parsed: ShootJson) -> Bool {
-  (every name, _ in entry.fees { parsed.rate_tables.has(name) }) and every person: Person {
-    fees.get(person)
-      == if parsed.contributors.get(Text(person)) is some(contributor) {
-        entry.fees.get(contributor.rate_table)
-      } else {
-        none
-      }
-  }
+  (every name, _ in entry.fees { parsed.rate_tables.has(name) })
+    and every person: Person { fees.get(person) == fee_of(person, entry, parsed) }
+}
+
+spec fn fee_of(person: Person, entry: PackageJson, parsed: ShootJson) -> Fee? {
+  contributor = try parsed.contributors.get(Text(person))
+  entry.fees.get(contributor.rate_table)
 }
 
 spec fn request_matches(vocabulary: Vocabulary, request: Request, parsed: RequestJson) -> Bool {

@@ -88,6 +88,12 @@ pub fn read_shoot(source: [u8]) -> Shoot fails InvalidDocument {
   }
 
   for name, entry in parsed.packages {
+    invariant every done: Text {
+      shoot.packages.has(done) == (parsed.packages.has(done) and not _rest.has(done))
+    }
+
+    invariant every done, offer in shoot.packages { is_package(vocabulary, offer, done, parsed) }
+
     place = "package \"{name}\""
     package = package_of(parsed, entry) catch e { fail invalid("{place}: {e.message}") }
     shoot.add_package(name, package) catch e { fail invalid("{place}: {e}") }
@@ -182,6 +188,10 @@ fn package_of(parsed: ShootJson, entry: PackageJson) -> Package {
 
   var fees = Map<Person, Fee>()
   for name, contributor in parsed.contributors {
+    invariant every done: Person {
+      fees.get(done) == if _rest.has(Text(done)) { none } else { fee_of(done, entry, parsed) }
+    }
+
     if entry.fees.get(contributor.rate_table) is some(fee) { fees[Person(name)] = fee }
   }
 

@@ -2,7 +2,6 @@
 pub module
 
 import ./agreements { Person }
-import ./months { last_month }
 import ./rights { Market }
 import ./shoots { Money }
 import ./vocabularies { Vocabulary }
@@ -23,12 +22,7 @@ pub data Package {
 }
 
 // A package as a shoot keeps it, with each group replaced by its members.
-pub data Offer { markets: Markets, months: MonthCount, fees: Map<Person, Fee> }
-
-// No memory could hold this many markets. The bound shows that an order's uses fit in an Int.
-const most_markets = Int.max_value() / (Int(last_month) + 1)
-
-pub type Markets = Set<Market> where it.size <= most_markets
+pub data Offer { markets: Set<Market>, months: MonthCount, fees: Map<Person, Fee> }
 
 // A shoot's packages, by name.
 pub type Offers = Map<Text, Offer>

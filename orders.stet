@@ -92,24 +92,15 @@ fn Order.add_to(self, edit all: Rights, packages: Offers) {
 }
 
 // Returns the same request, with the uses of its orders listed in its rights too, after its own.
-internal fn spelled_out(packages: Offers, request: Request) -> Request {
+internal fn with_ordered_uses(packages: Offers, request: Request) -> Request {
   proved require are_valid(packages, request.orders)
 
   claim terminates
   claim never panics
-
-  // The claims about quotes call this too, so they wouldn't notice a mistake in it.
-  claim result.licensee == request.licensee and result.orders == request.orders
-  claim if request.orders.is_empty() { identical(result, request) }
-  claim every market: Market {
-    every month: Month {
-      result.rights.has(market, month) == is_requested(packages, request, market, month)
-    }
-  }
+  claim spells_out(result, packages, request)
 
   var all = request.rights
   for at, order in request.orders {
-    invariant if at == 0 { identical(all, request.rights) }
     invariant every market: Market {
       every month: Month {
         all.has(market, month)
@@ -150,6 +141,21 @@ pub spec fn is_ordered(packages: Offers, listed: [Order], market: Market, month:
 
 pub spec fn is_requested(packages: Offers, request: Request, market: Market, month: Month) -> Bool {
   request.rights.has(market, month) or is_ordered(packages, request.orders, market, month)
+}
+
+pub spec fn spells_out(whole: Request, packages: Offers, request: Request) -> Bool {
+  whole.licensee == request.licensee and whole.orders == request.orders and every market: Market {
+    every month: Month {
+      whole.rights.has(market, month) == is_requested(packages, request, market, month)
+    }
+  }
+}
+
+// The request that a quote is judged against. It takes only the order of its markets from the code,
+// since `spells_out` settles the rest.
+pub spec fn spelled_out(packages: Offers, request: Request) -> Request {
+  if request.orders.is_empty() or not are_valid(packages, request.orders) { return request }
+  with_ordered_uses(packages, request)
 }
 
 pub spec fn are_declared(packages: Offers, listed: [Order]) -> Bool {

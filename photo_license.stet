@@ -6,8 +6,8 @@ import ./months { Month, Months, Span }
 import ./orders { Order, OrderError, is_requested, spelled_out }
 import ./parity { SourcedFee, SourcedRate, is_promised }
 import ./src/prices {
-  charge_cents, has_every_rate, is_first_missing_rate, is_needed, is_rate_owed, lacks_rate,
-  top_up_cents, total_cents,
+  charge_cents, has_every_rate, is_first_missing_rate, is_monthly, is_needed, is_share_owed,
+  is_rate_owed, lacks_rate, top_up_cents, total_cents,
 }
 import ./rights { Market, Rights }
 import ./shoots { Money, Rate, Shoot }
@@ -110,17 +110,79 @@ pub spec fn TopUp.covers_exactly(self, shoot: Shoot, request: Request, person: P
   }
 }
 
-// An empty charge would ask for a permission that isn't needed.
+// A use that's in a share is in no other, and isn't priced by the month.
+pub spec fn TopUp.charges_once(self) -> Bool {
+  are_apart(@shares) and every market: Market {
+    every month: Month {
+      not (@charges_monthly(market, month) and is_in_a_share(@shares, market, month))
+    }
+  }
+}
+
+pub spec fn are_apart(shares: [Share]) -> Bool {
+  every market: Market {
+    every month: Month { shares.count(share => share.rights.has(market, month)) <= 1 }
+  }
+}
+
+// An empty charge or share would ask for a permission that isn't needed.
 pub spec fn TopUp.has_no_empty_charge(self) -> Bool {
-  every _, charge in @needed { not charge.months.spans.is_empty() }
+  (every _, charge in @needed { not charge.months.spans.is_empty() })
+    and every share in @shares { not share.rights.by_market.is_empty() }
 }
 
 pub spec fn TopUp.has_rates_owed(self, shoot: Shoot, licensee: Licensee, person: Person) -> Bool {
   every market, charge in @needed { is_rate_owed(shoot, licensee, person, market, charge.rate) }
 }
 
+pub spec fn Share.has_uses_of(
+  self,
+  shoot: Shoot,
+  request: Request,
+  person: Person,
+  order: Order,
+) -> Bool {
+  every market: Market {
+    every month: Month {
+      @rights.has(market, month)
+        == (order.has(shoot.packages, market, month)
+          and is_needed(shoot, request, person, market, month))
+    }
+  }
+}
+
+pub spec fn Share.describes(
+  self,
+  shoot: Shoot,
+  request: Request,
+  person: Person,
+  order: Order,
+) -> Bool {
+  @package == order.name
+    and @term.from == order.from
+    and shoot.packages.get(order.name)?.months == @term.month_count()
+    and @has_uses_of(shoot, request, person, order)
+    and @needed_uses == prices.uses_needed(shoot, request, person, order)
+    and @all_uses == prices.uses_ordered(shoot, order)
+    and prices.is_fee_owed(shoot, request.licensee, person, order, @fee)
+    and @amount.units == prices.share_cents(shoot, request, person, order)
+}
+
+// True if there's one share for each order that's cheaper that way, as they're listed.
+pub spec fn are_shares_owed(
+  shares: [Share],
+  shoot: Shoot,
+  request: Request,
+  person: Person,
+  listed: [Order],
+) -> Bool {
+  owed = listed.filter(order => is_share_owed(shoot, request, person, order))
+  shares.size == owed.size
+    and every i, share in shares { share.describes(shoot, request, person, owed[i]) }
+}
+
 pub spec fn TopUp.adds_up(self) -> Bool {
-  @amount == @needed.values().sum(charge => charge.amount)
+  @amount == @needed.values().sum(charge => charge.amount) + @shares.sum(share => share.amount)
     and every _, charge in @needed { charge.amount == charge.rate.monthly * charge.months.count() }
 }
 
@@ -131,31 +193,156 @@ spec fn is_amount(amount: Money?, cents: Int) -> Bool {
   if amount is some(fits) { fits.units == cents } else { cents > Int.max_value() }
 }
 
+fn total_of(shares: [Share]) -> Money? {
+  proved require every share in shares { share.amount >= 0 }
+
+  claim is_amount(result, shares.sum(share => share.amount.units))
+
+  var total: Money? = 0
+  for at, share in shares {
+    invariant is_amount(total, shares[..at].sum(done => done.amount.units))
+
+    total = plus(total, share.amount)
+  }
+
+  total
+}
+
+// True if these are the uses that are needed from this person, and those whom their promises lead
+// to.
+spec fn is_standing(
+  shoot: Shoot,
+  request: Request,
+  person: Person,
+  missing: Rights,
+  peers: Set<Person>,
+) -> Bool {
+  (every peer: Person {
+    peers.has(peer) == parity.leads_to(shoot, request.licensee, person, peer)
+  })
+    and every market: Market {
+      every month: Month {
+        missing.has(market, month) == is_needed(shoot, request, person, market, month)
+      }
+    }
+}
+
 // Returns none if the order's missing uses are to be paid for by the month.
-fn share_for(shoot: Shoot, order: Order, missing: Rights, peers: Set<Person>) -> Share? {
-  proved require order.fits(shoot.packages)
+fn share_for(
+  shoot: Shoot,
+  request: Request,
+  person: Person,
+  missing: Rights,
+  peers: Set<Person>,
+  order: Order,
+) -> Share? {
+  proved require order.fits(shoot.packages), is_standing(shoot, request, person, missing, peers)
+
+  claim (result is not none) == is_share_owed(shoot, request, person, order)
+  claim if result is some(share) {
+    share.describes(shoot, request, person, order) and not share.rights.by_market.is_empty()
+  }
 
   offer = shoot.packages[order.name]
+  prove peers.has(person)
   fee = try parity.best_fee(offer, peers)
+  proof prices.fee_owed_is_highest(shoot, request.licensee, person, order, fee)
   needed = order.rights(shoot.packages).intersection(missing)
+  spec markets = offer.markets.keys()
   var needed_uses = 0, by_month: Money? = 0
   for market in offer.markets {
-    count = (needed.by_market.get(market) else continue).count()
+    invariant needed_uses == markets[..markets.size - _rest.size()].sum(
+      done => prices.months_needed(shoot, request, person, order, done)
+    )
+    invariant is_amount(
+      by_month,
+      markets[..markets.size - _rest.size()].sum(
+        done => prices.market_cents(shoot, request, person, order, done)
+      ),
+    )
+    invariant 0 <= needed_uses <= (markets.size - _rest.size()) * offer.months
+    invariant if needed_uses == 0 { by_month == 0 } else { not needed.by_market.is_empty() }
+
+    proof prices.needed_months_are_counted(shoot, request, person, order, market, needed)
+    unpaid = needed.by_market.get(market) else continue
+    count = unpaid.count()
     needed_uses += count
 
     // top_up_for refuses a missing rate, since it looks for them in the request's order.
-    rate = parity.best_rate(shoot, peers, market) else continue
+    rate = parity.best_rate(shoot, peers, market) else {
+      prove prices.monthly_cents(shoot, request.licensee, person, market) == 0
+      continue
+    }
+
+    proof prices.rate_owed_is_highest(shoot, request.licensee, person, market, rate)
+    prove prices.market_cents(shoot, request, person, order, market) == rate.monthly.units * count
     by_month = plus(by_month, Money(rate.monthly).mul_div(count, 1, :down))
   }
 
+  prove needed_uses == prices.uses_needed(shoot, request, person, order)
+  prove is_amount(by_month, prices.by_month_cents(shoot, request, person, order))
   if needed_uses == 0 { return none }
   all_uses = offer.markets.size * offer.months
   amount = Money(fee.whole).mul_div(needed_uses, all_uses, :down)
     else panic("a share is at most the whole fee")
+  prove amount.units == prices.share_cents(shoot, request, person, order)
   if by_month is some(cost) and cost <= amount { return none }
 
   term = order.term(shoot.packages)
   Share { package: order.name, term, rights: needed, needed_uses, all_uses, fee, amount }
+}
+
+fn shares_for(
+  shoot: Shoot,
+  request: Request,
+  person: Person,
+  missing: Rights,
+  peers: Set<Person>,
+) -> List<Share> {
+  proved require orders.are_valid(shoot.packages, request.orders)
+  proved require is_standing(shoot, request, person, missing, peers)
+
+  claim are_shares_owed(result, shoot, request, person, request.orders)
+  claim are_apart(result)
+  claim every share in result { share.amount >= 0 and not share.rights.by_market.is_empty() }
+  claim result.sum(share => share.amount.units) == prices.all_shares_cents(shoot, request, person)
+  claim every market: Market {
+    every month: Month {
+      is_in_a_share(result, market, month)
+        == (is_needed(shoot, request, person, market, month)
+          and not is_monthly(shoot, request, person, market, month))
+    }
+  }
+
+  var shares = List<Share>()
+  for at, order in request.orders {
+    invariant are_shares_owed(shares, shoot, request, person, request.orders[..at])
+    invariant are_apart(shares)
+    invariant every share in shares { share.amount >= 0 and not share.rights.by_market.is_empty() }
+    invariant shares.sum(share => share.amount.units)
+      == request.orders[..at].sum(done => prices.order_cents(shoot, request, person, done))
+    invariant every market: Market {
+      every month: Month {
+        is_in_a_share(shares, market, month)
+          == (is_needed(shoot, request, person, market, month)
+            and any done in request.orders[..at] {
+              done.has(shoot.packages, market, month)
+                and is_share_owed(shoot, request, person, done)
+            })
+      }
+    }
+
+    share = share_for(shoot, request, person, missing, peers, order) else continue
+    prove every market: Market {
+      every month: Month {
+        if share.rights.has(market, month) { not is_in_a_share(shares, market, month) }
+      }
+    }
+
+    shares.push(share)
+  }
+
+  shares
 }
 
 // Returns none if the top-up doesn't fit in Money, but only once each of its rates has been found.
@@ -166,6 +353,8 @@ fn top_up_for(shoot: Shoot, request: Request, person: Person) -> TopUp? fails Re
 
   claim if succeeds and result is some(top_up) {
     top_up.covers_exactly(shoot, request, person)
+      and top_up.charges_once()
+      and are_shares_owed(top_up.shares, shoot, request, person, request.orders)
       and top_up.has_no_empty_charge()
       and top_up.has_rates_owed(shoot, request.licensee, person)
       and top_up.adds_up()
@@ -184,9 +373,9 @@ fn top_up_for(shoot: Shoot, request: Request, person: Person) -> TopUp? fails Re
 
   missing = agreements.missing_rights(shoot.agreements, person, request)
   peers = parity.peers_of(shoot, request.licensee, person)
-  shares = request.orders.filter_map(order => share_for(shoot, order, missing, peers))
+  shares = shares_for(shoot, request, person, missing, peers)
   in_shares = rights_in(shares)
-  var needed = Map<Market, Charge>(), total: Money? = 0
+  var needed = Map<Market, Charge>(), total = total_of(shares)
   for market, _ in request.rights.by_market {
     invariant every done in markets[..markets.size - _rest.size()] {
       not lacks_rate(shoot, request, person, done)
@@ -194,17 +383,23 @@ fn top_up_for(shoot: Shoot, request: Request, person: Person) -> TopUp? fails Re
 
     invariant is_amount(
       total,
-      markets[..markets.size - _rest.size()].sum(
+      prices.all_shares_cents(shoot, request, person) + markets[..markets.size - _rest.size()].sum(
         done => charge_cents(shoot, request, person, done)
       ),
     )
     invariant if total is not none {
       every done: Market {
-        needed.has(done) == (missing.by_market.has(done) and not _rest.has(done))
+        every month: Month {
+          (needed.get(done) is some(charge) and charge.months.has(month))
+            == (is_monthly(shoot, request, person, done, month) and not _rest.has(done))
+        }
       }
     }
 
-    invariant every done, charge in needed { missing.by_market.get(done) == charge.months }
+    invariant every done, charge in needed {
+      not _rest.has(done) and not charge.months.spans.is_empty()
+    }
+
     invariant every done, charge in needed {
       is_rate_owed(shoot, request.licensee, person, done, charge.rate)
     }
@@ -214,30 +409,33 @@ fn top_up_for(shoot: Shoot, request: Request, person: Person) -> TopUp? fails Re
     }
 
     invariant if total is some(sum) {
-      sum >= 0 and sum == needed.values().sum(charge => charge.amount)
+      sum >= 0
+        and sum == needed.values().sum(charge => charge.amount) + shares.sum(share => share.amount)
     }
 
     unpaid = missing.by_market.get(market) else {
-      proof prices.held_market_is_free(shoot, request, person, market)
+      proof prices.no_months_cost_nothing(shoot, request, person, market)
       continue
     }
 
     prove missing.has(market, unpaid.spans[0].from)
     rate = parity.best_rate(shoot, peers, market) else fail Refusal.no_rate(person, market)
-    proof prices.charge_is_months_times_rate(shoot, request, person, market, unpaid, rate)
     left = if in_shares.by_market.get(market) is some(paid) {
       unpaid.difference(paid)
     } else {
       unpaid
     }
 
-    if left.spans.is_empty() { continue }
+    if left.spans.is_empty() {
+      proof prices.no_months_cost_nothing(shoot, request, person, market)
+      continue
+    }
+
+    proof prices.charge_is_months_times_rate(shoot, request, person, market, left, rate)
     product = Money(rate.monthly).mul_div(left.count(), 1, :down)
     total = plus(total, product)
     if product is some(amount) { needed[market] = Charge { months: left, rate, amount } }
   }
-
-  for share in shares { total = plus(total, share.amount) }
 
   TopUp { held: request.rights.difference(missing), needed, shares, amount: try total }
 }
@@ -264,6 +462,7 @@ pub fn quote(shoot: Shoot, request: Request) -> Quote fails Refusal {
 
   claim (fails :bad_order(_)) == (is_declared and not is_valid)
   claim if fails :bad_order(error) { error.is_true_of(shoot.packages, request.orders) }
+  claim if is_valid { orders.spells_out(wanted, shoot.packages, request) }
   claim (fails :exclusive(_)) == (is_valid and is_barred)
   claim if fails :exclusive(listed) { are_all_conflicts(listed, shoot.agreements, wanted) }
   claim if fails :no_rate(unpriced, market) { lacks_rate(shoot, wanted, unpriced, market) }
@@ -284,10 +483,13 @@ pub fn quote(shoot: Shoot, request: Request) -> Quote fails Refusal {
   claim if succeeds {
     every person, top_up in result.top_ups {
       top_up.covers_exactly(shoot, wanted, person)
+        and top_up.charges_once()
+        and are_shares_owed(top_up.shares, shoot, wanted, person, request.orders)
         and top_up.has_no_empty_charge()
         and top_up.has_rates_owed(shoot, request.licensee, person)
         and top_up.adds_up()
         and top_up.amount >= 0
+        and top_up.amount.units == top_up_cents(shoot, wanted, person)
     }
   }
 
@@ -306,7 +508,12 @@ pub fn quote(shoot: Shoot, request: Request) -> Quote fails Refusal {
     }
   }
 
-  whole = if request.orders.is_empty() { request } else { spelled_out(shoot.packages, request) }
+  whole = if request.orders.is_empty() {
+    request
+  } else {
+    orders.with_ordered_uses(shoot.packages, request)
+  }
+
   conflicts = agreements.find_conflicts(shoot.agreements, whole)
   if not conflicts.is_empty() { fail Refusal.exclusive(conflicts) }
 
@@ -429,7 +636,15 @@ pub proof fn no_permission_is_overlooked(shoot: Shoot, request: Request, person:
 
   prove if quote(shoot, request) returns priced and priced.top_ups.get(person) is some(top_up) {
     every market, charge in top_up.needed {
-      top_up.charges_for(market, charge.months.spans[0].from)
+      top_up.charges_for(market, charge.months.spans[0].from) and is_asked
+    }
+  }
+
+  prove if quote(shoot, request) returns priced and priced.top_ups.get(person) is some(top_up) {
+    if top_up.shares.first() is some(share) {
+      market = share.rights.by_market.keys()[0]
+      month = share.rights.by_market[market].spans[0].from
+      top_up.charges_for(market, month) and is_asked
     }
   }
 }
@@ -448,4 +663,6 @@ pub proof fn nothing_is_cleared_without_a_license(
       agreement.licensee == request.licensee and agreement.rights.has(market, month)
     }
   }
+
+  no_permission_is_overlooked(shoot, request, shoot.contributors.keys()[0])
 }

@@ -87,7 +87,16 @@ internal fn Rights.add_all(edit self, added: Rights) {
     }
   }
 
-  for market, listed in added.by_market { @add_months(market, listed) }
+  for market, listed in added.by_market {
+    invariant every other: Market {
+      every month: Month {
+        is_added = not _rest.has(other) and added.has(other, month)
+        @has(other, month) == ((old self).has(other, month) or is_added)
+      }
+    }
+
+    @add_months(market, listed)
+  }
 }
 
 pub fn Rights.intersection(self, other: Rights) -> Rights {

@@ -2,7 +2,7 @@
 pub module
 
 import ./agreements { Agreement, Person }
-import ./offers { Markets, Offer, Offers, Package }
+import ./offers { Offer, Offers, Package }
 import ./rights { Market }
 import ./vocabularies { NameError, Vocabulary }
 
@@ -195,6 +195,7 @@ internal fn Shoot.add_checked(edit self, take agreement: Agreement) fails Unknow
 // Fails if the name is taken, or if the package has an undeclared name or a fee for a stranger.
 pub fn Shoot.add_package(edit self, name: Str, package: Package)
     fails NameError | UnknownContributor {
+  claim never panics
   claim succeeds
     == (not (old @packages).has(name)
       and @vocabulary.accepts(package.territories, package.media)
@@ -212,8 +213,7 @@ pub fn Shoot.add_package(edit self, name: Str, package: Package)
   claim identical(@agreements, old @agreements)
 
   if @packages.has(name) { fail NameError.repeated(:package, name) }
-  markets = Markets.of(Set.of(@vocabulary.markets(package.territories, package.media)))
-    else panic("that many markets wouldn't fit in memory")
+  markets = Set.of(@vocabulary.markets(package.territories, package.media))
   for person, _ in package.fees {
     if not @contributors.has(person) { fail UnknownContributor { name: person } }
   }
