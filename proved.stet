@@ -1,0 +1,139 @@
+// The rules that packages mustn't break, proved of the real `quote`.
+import ./agreements { Agreement, Person, Request, is_granted }
+import ./months { Month }
+import ./orders { is_requested, spelled_out, spells_out }
+import ./parity { is_promised, leads_to }
+import ./photo_license { quote }
+import ./src/price_lemmas { better_terms_pay_no_less, orders_only_save }
+import ./src/prices { has_every_rate, top_up_cents, total_cents }
+import ./rights { Market }
+import ./shoots { Shoot }
+
+// A requested use is held, priced by the month or priced in one share, and only one of those. No
+// other use is any of them.
+pub proof fn each_use_is_counted_once(
+  shoot: Shoot,
+  request: Request,
+  person: Person,
+  market: Market,
+  month: Month,
+) {
+  spec is_wanted = is_requested(shoot.packages, request, market, month)
+  spec is_held = is_wanted and is_granted(shoot.agreements, person, request.licensee, market, month)
+
+  claim if quote(shoot, request) returns priced and priced.top_ups.get(person) is some(top_up) {
+    shares = top_up.shares.count(share => share.rights.has(market, month))
+    top_up.held.has(market, month) == is_held
+      and Int(is_held) + Int(top_up.charges_monthly(market, month)) + shares == Int(is_wanted)
+  }
+}
+
+// If the same uses are quoted by the month, in any order, then valid orders for them are quoted
+// too, and neither the total nor any top-up is higher.
+pub proof fn ordering_never_costs_more(shoot: Shoot, request: Request, plain: Request) {
+  require orders.are_valid(shoot.packages, request.orders)
+  require plain.orders.is_empty(), plain.licensee == request.licensee
+  require every market: Market {
+    every month: Month {
+      plain.rights.has(market, month) == is_requested(shoot.packages, request, market, month)
+    }
+  }
+
+  claim if quote(shoot, plain) returns monthly {
+    priced = quote(shoot, request)
+    priced.total <= monthly.total
+      and every person, top_up in priced.top_ups { top_up.amount <= monthly.top_ups[person].amount }
+  }
+
+  prove every market, term in request.rights.by_market {
+    plain.rights.has(market, term.spans[0].from)
+  }
+
+  wanted = spelled_out(shoot.packages, request)
+  if spells_out(wanted, shoot.packages, request) {
+    prove every agreement in shoot.agreements { agreement.bars(wanted) == agreement.bars(plain) }
+    prove every person: Person {
+      has_every_rate(shoot, wanted, person) == has_every_rate(shoot, plain, person)
+    }
+
+    prove every person: Person {
+      top_up_cents(shoot, wanted, person) <= top_up_cents(shoot, plain, person)
+    } by {
+      orders_only_save(shoot, wanted, plain, person)
+    }
+
+    prove total_cents(shoot, wanted) <= total_cents(shoot, plain)
+  }
+}
+
+// True if the shoots have the same tables and packages, and `shoot` has all the promises of
+// `other`.
+spec fn keeps_terms_of(shoot: Shoot, other: Shoot, request: Request) -> Bool {
+  identical(shoot.contributors, other.contributors)
+    and identical(shoot.packages, other.packages)
+    and every person: Person {
+      every peer: Person {
+        if is_promised(other.agreements, request.licensee, person, peer) {
+          is_promised(shoot.agreements, request.licensee, person, peer)
+        }
+      }
+    }
+}
+
+spec fn need_same_uses(
+  shoot: Shoot,
+  person: Person,
+  their_shoot: Shoot,
+  other: Person,
+  request: Request,
+) -> Bool {
+  every market: Market {
+    every month: Month {
+      if is_requested(shoot.packages, request, market, month) {
+        is_granted(shoot.agreements, person, request.licensee, market, month)
+          == is_granted(their_shoot.agreements, other, request.licensee, market, month)
+      }
+    }
+  }
+}
+
+// `after` is `before` with any more promises, to this person or to anyone else.
+pub proof fn promises_never_lower_a_top_up(
+  before: Shoot,
+  after: Shoot,
+  request: Request,
+  person: Person,
+) {
+  require keeps_terms_of(after, before, request), before.contributors.has(person)
+  require need_same_uses(after, person, before, person, request)
+
+  claim if quote(before, request) returns lower and quote(after, request) returns higher {
+    higher.top_ups[person].amount >= lower.top_ups[person].amount
+  }
+
+  if quote(after, request) returns _ {
+    better_terms_pay_no_less(after, person, before, person, spelled_out(after.packages, request))
+  }
+}
+
+// In the `supposed` shoot, the uses that are needed from `other` are those that are really needed
+// from `person`.
+pub proof fn promised_terms_are_matched(
+  shoot: Shoot,
+  supposed: Shoot,
+  request: Request,
+  person: Person,
+  other: Person,
+) {
+  require is_promised(shoot.agreements, request.licensee, person, other)
+  require keeps_terms_of(shoot, supposed, request)
+  require need_same_uses(shoot, person, supposed, other, request)
+
+  claim if quote(shoot, request) returns ours and quote(supposed, request) returns theirs {
+    ours.top_ups[person].amount >= theirs.top_ups[other].amount
+  }
+
+  if quote(shoot, request) returns _ {
+    better_terms_pay_no_less(shoot, person, supposed, other, spelled_out(shoot.packages, request))
+  }
+}

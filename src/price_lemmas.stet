@@ -1,0 +1,386 @@
+// Compares the prices in prices.stet, for the laws in proved.stet.
+//
+// The idea is to split a top-up into the uses outside every order, and one price for each order.
+// Two top-ups can then be compared part by part.
+import ../agreements { Person, Request }
+import ../months { Month, last_month }
+import ../offers { Offers }
+import ../orders { Order, are_valid, is_ordered }
+import ../parity { leads_to }
+import ./prices {
+  by_month_cents, charge_cents, fee_cents, has_fee, is_monthly, is_needed, is_share_owed,
+  market_cents, markets_of, monthly_cents, months_needed, share_cents, top_up_cents, uses_needed,
+  uses_ordered,
+}
+import ../rights { Market }
+import ../shoots { Shoot }
+
+spec fn months_outside(
+  shoot: Shoot,
+  request: Request,
+  person: Person,
+  listed: [Order],
+  market: Market,
+) -> Int {
+  claim result >= 0
+
+  range_list(0, Int(last_month) + 1).count(number => {
+    Month.of(number) is some(month)
+      and is_needed(shoot, request, person, market, month)
+      and not is_ordered(shoot.packages, listed, market, month)
+  })
+}
+
+// The monthly price of a market's needed uses that are in none of these orders.
+spec fn outside_cents(
+  shoot: Shoot,
+  request: Request,
+  person: Person,
+  listed: [Order],
+  market: Market,
+) -> Int {
+  opaque
+  months_outside(shoot, request, person, listed, market)
+    * monthly_cents(shoot, request.licensee, person, market)
+}
+
+spec fn all_outside_cents(shoot: Shoot, request: Request, person: Person, listed: [Order]) -> Int {
+  request.rights.by_market.keys()
+    .sum(market => outside_cents(shoot, request, person, listed, market))
+}
+
+spec fn paid_cents(shoot: Shoot, request: Request, person: Person, order: Order) -> Int {
+  if is_share_owed(shoot, request, person, order) {
+    share_cents(shoot, request, person, order)
+  } else {
+    by_month_cents(shoot, request, person, order)
+  }
+}
+
+proof fn sum_of_one(markets: [Market], chosen: Market, cents: Int) {
+  require markets.all_distinct(market => market)
+
+  claim markets.sum(market => if market == chosen { cents } else { 0 })
+    == if markets.has(chosen) { cents } else { 0 }
+
+  if markets.size > 0 { sum_of_one(markets[..markets.size - 1], chosen, cents) }
+}
+
+// Neither the order of the markets nor those that cost nothing change a sum.
+proof fn sums_agree(ours: [Market], theirs: [Market], cents: fn(Market) -> Int) {
+  require ours.all_distinct(market => market), theirs.all_distinct(market => market)
+  require every market in ours { theirs.has(market) or cents(market) == 0 }
+  require every market in theirs { ours.has(market) or cents(market) == 0 }
+
+  claim ours.sum(cents) == theirs.sum(cents)
+
+  prove every row in ours {
+    cents(row) == theirs.sum(column => if column == row { cents(row) } else { 0 })
+  } by {
+    sum_of_one(theirs, row, cents(row))
+  }
+
+  prove every column in theirs {
+    cents(column) == ours.sum(row => if column == row { cents(row) } else { 0 })
+  } by {
+    sum_of_one(ours, column, cents(column))
+  }
+
+  sum_by_rows_or_columns(
+    ours,
+    theirs,
+    (row, column) => if column == row { cents(row) } else { 0 },
+    cents,
+    cents,
+  )
+}
+
+proof fn last_order_splits_market(
+  shoot: Shoot,
+  request: Request,
+  person: Person,
+  listed: [Order],
+  market: Market,
+) {
+  require listed.size > 0, are_valid(shoot.packages, listed)
+
+  spec earlier = listed[..listed.size - 1]
+  spec last = listed[listed.size - 1]
+
+  claim outside_cents(shoot, request, person, earlier, market)
+    == outside_cents(shoot, request, person, listed, market)
+      + market_cents(shoot, request, person, last, market)
+
+  prove every month: Month {
+    Int(is_ordered(shoot.packages, listed, market, month))
+      == Int(is_ordered(shoot.packages, earlier, market, month))
+        + Int(last.has(shoot.packages, market, month))
+  }
+
+  prove months_outside(shoot, request, person, earlier, market)
+    == months_outside(shoot, request, person, listed, market)
+      + months_needed(shoot, request, person, last, market)
+}
+
+proof fn order_is_within_markets(shoot: Shoot, request: Request, person: Person, order: Order) {
+  spec markets = request.rights.by_market.keys()
+
+  claim by_month_cents(shoot, request, person, order)
+    == markets.sum(market => market_cents(shoot, request, person, order, market))
+
+  prove every market: Market {
+    if not (markets.has(market) and markets_of(shoot, order).has(market)) {
+      market_cents(shoot, request, person, order, market) == 0
+    }
+  } by {
+    prove months_needed(shoot, request, person, order, market) == 0
+  }
+
+  sums_agree(
+    markets_of(shoot, order),
+    markets,
+    market => market_cents(shoot, request, person, order, market),
+  )
+}
+
+proof fn orders_split_the_months(shoot: Shoot, request: Request, person: Person, listed: [Order]) {
+  require are_valid(shoot.packages, listed)
+
+  claim all_outside_cents(shoot, request, person, [])
+    == all_outside_cents(shoot, request, person, listed)
+      + listed.sum(order => by_month_cents(shoot, request, person, order))
+
+  if listed.last() is some(last) {
+    earlier = listed[..listed.size - 1]
+    orders_split_the_months(shoot, request, person, earlier)
+    order_is_within_markets(shoot, request, person, last)
+    prove every market in request.rights.by_market.keys() {
+      outside_cents(shoot, request, person, earlier, market)
+        == outside_cents(shoot, request, person, listed, market)
+          + market_cents(shoot, request, person, last, market)
+    } by {
+      last_order_splits_market(shoot, request, person, listed, market)
+    }
+
+    prove all_outside_cents(shoot, request, person, earlier)
+      == all_outside_cents(shoot, request, person, listed)
+        + by_month_cents(shoot, request, person, last)
+  }
+}
+
+proof fn fewer_orders_are_valid(packages: Offers, listed: [Order], keeps: fn(Order) -> Bool) {
+  require are_valid(packages, listed)
+
+  claim are_valid(packages, listed.filter(keeps))
+
+  if listed.last() is some(last) {
+    earlier = listed[..listed.size - 1]
+    fewer_orders_are_valid(packages, earlier, keeps)
+    prove every order in earlier.filter(keeps) { not order.overlaps(last, packages) }
+    prove listed.filter(keeps)
+      == if keeps(last) { earlier.filter(keeps) + [last] } else { earlier.filter(keeps) }
+  }
+}
+
+// A top-up is the monthly price of every needed use, less what each order saves.
+proof fn shares_replace_months(shoot: Shoot, request: Request, person: Person) {
+  require are_valid(shoot.packages, request.orders)
+
+  claim top_up_cents(shoot, request, person)
+    == all_outside_cents(shoot, request, person, [])
+      - request.orders.sum(order => by_month_cents(shoot, request, person, order))
+      + request.orders.sum(order => paid_cents(shoot, request, person, order))
+
+  owed = request.orders.filter(order => is_share_owed(shoot, request, person, order))
+  fewer_orders_are_valid(
+    shoot.packages,
+    request.orders,
+    order => is_share_owed(shoot, request, person, order),
+  )
+  orders_split_the_months(shoot, request, person, owed)
+  prove every market in request.rights.by_market.keys() {
+    charge_cents(shoot, request, person, market)
+      == outside_cents(shoot, request, person, owed, market)
+  } by {
+    prove every month: Month {
+      is_monthly(shoot, request, person, market, month)
+        == (is_needed(shoot, request, person, market, month)
+          and not is_ordered(shoot.packages, owed, market, month))
+    }
+
+    prove prices.months_charged(shoot, request, person, market)
+      == months_outside(shoot, request, person, owed, market)
+  }
+
+  prove top_up_cents(shoot, request, person)
+    == all_outside_cents(shoot, request, person, owed)
+      + prices.all_shares_cents(shoot, request, person)
+  filter_sum(
+    request.orders,
+    order => is_share_owed(shoot, request, person, order),
+    order => by_month_cents(shoot, request, person, order),
+  )
+}
+
+pub spec fn have_same_uses(request: Request, other: Request) -> Bool {
+  request.licensee == other.licensee and every market: Market {
+    every month: Month {
+      request.rights.has(market, month) == other.rights.has(market, month)
+    }
+  }
+}
+
+pub proof fn orders_only_save(shoot: Shoot, request: Request, plain: Request, person: Person) {
+  require are_valid(shoot.packages, request.orders),
+    plain.orders.is_empty(),
+    have_same_uses(request, plain)
+
+  claim top_up_cents(shoot, request, person) <= top_up_cents(shoot, plain, person)
+
+  shares_replace_months(shoot, request, person)
+  shares_replace_months(shoot, plain, person)
+  sum_le(
+    request.orders,
+    order => paid_cents(shoot, request, person, order),
+    order => by_month_cents(shoot, request, person, order),
+  )
+  prove every market, term in request.rights.by_market {
+    plain.rights.has(market, term.spans[0].from)
+  }
+
+  prove every market, term in plain.rights.by_market {
+    request.rights.has(market, term.spans[0].from)
+  }
+
+  sums_agree(
+    request.rights.by_market.keys(),
+    plain.rights.by_market.keys(),
+    market => outside_cents(shoot, request, person, [], market),
+  )
+  prove every market in plain.rights.by_market.keys() {
+    outside_cents(shoot, request, person, [], market)
+      == outside_cents(shoot, plain, person, [], market)
+  } by {
+    prove months_outside(shoot, request, person, [], market)
+      == months_outside(shoot, plain, person, [], market)
+  }
+}
+
+// The shoots have the same tables and packages, and the same uses are needed from both people. But
+// `person`'s promises lead to everyone whom `other`'s do.
+pub spec fn has_better_terms(
+  shoot: Shoot,
+  person: Person,
+  their_shoot: Shoot,
+  other: Person,
+  request: Request,
+) -> Bool {
+  identical(shoot.contributors, their_shoot.contributors)
+    and identical(shoot.packages, their_shoot.packages)
+    and (every peer: Person {
+      if leads_to(their_shoot, request.licensee, other, peer) {
+        leads_to(shoot, request.licensee, person, peer)
+      }
+    })
+    and every market: Market {
+      every month: Month {
+        is_needed(shoot, request, person, market, month)
+          == is_needed(their_shoot, request, other, market, month)
+      }
+    }
+}
+
+proof fn rate_is_no_lower(
+  shoot: Shoot,
+  person: Person,
+  their_shoot: Shoot,
+  other: Person,
+  request: Request,
+  market: Market,
+) {
+  require has_better_terms(shoot, person, their_shoot, other, request)
+
+  claim monthly_cents(shoot, request.licensee, person, market)
+    >= monthly_cents(their_shoot, request.licensee, other, market)
+}
+
+proof fn order_pays_no_less(
+  shoot: Shoot,
+  person: Person,
+  their_shoot: Shoot,
+  other: Person,
+  request: Request,
+  order: Order,
+) {
+  require has_better_terms(shoot, person, their_shoot, other, request)
+
+  claim paid_cents(shoot, request, person, order) >= paid_cents(their_shoot, request, other, order)
+
+  prove every market in markets_of(shoot, order) {
+    months_needed(shoot, request, person, order, market)
+      == months_needed(their_shoot, request, other, order, market)
+  }
+
+  prove every market in markets_of(shoot, order) {
+    market_cents(shoot, request, person, order, market)
+      >= market_cents(their_shoot, request, other, order, market)
+  } by {
+    rate_is_no_lower(shoot, person, their_shoot, other, request, market)
+  }
+
+  prove by_month_cents(shoot, request, person, order)
+    >= by_month_cents(their_shoot, request, other, order)
+  prove uses_needed(shoot, request, person, order)
+    == uses_needed(their_shoot, request, other, order)
+  prove uses_ordered(shoot, order) == uses_ordered(their_shoot, order)
+  prove fee_cents(shoot, request.licensee, person, order)
+    >= fee_cents(their_shoot, request.licensee, other, order)
+  prove share_cents(shoot, request, person, order)
+    >= share_cents(their_shoot, request, other, order)
+
+  // This would be false if a promise could fill a missing fee.
+  prove if has_fee(shoot, request.licensee, person, order) {
+    has_fee(their_shoot, request.licensee, other, order)
+  }
+}
+
+pub proof fn better_terms_pay_no_less(
+  shoot: Shoot,
+  person: Person,
+  their_shoot: Shoot,
+  other: Person,
+  request: Request,
+) {
+  require are_valid(shoot.packages, request.orders)
+  require has_better_terms(shoot, person, their_shoot, other, request)
+
+  claim top_up_cents(shoot, request, person) >= top_up_cents(their_shoot, request, other)
+
+  listed = request.orders
+  prove every order in listed {
+    paid_cents(shoot, request, person, order) >= paid_cents(their_shoot, request, other, order)
+  } by {
+    order_pays_no_less(shoot, person, their_shoot, other, request, order)
+  }
+
+  sum_le(
+    listed,
+    order => paid_cents(their_shoot, request, other, order),
+    order => paid_cents(shoot, request, person, order),
+  )
+  prove every market in request.rights.by_market.keys() {
+    outside_cents(shoot, request, person, listed, market)
+      >= outside_cents(their_shoot, request, other, listed, market)
+  } by {
+    rate_is_no_lower(shoot, person, their_shoot, other, request, market)
+    prove months_outside(shoot, request, person, listed, market)
+      == months_outside(their_shoot, request, other, listed, market)
+  }
+
+  prove all_outside_cents(shoot, request, person, listed)
+    >= all_outside_cents(their_shoot, request, other, listed)
+  shares_replace_months(shoot, request, person)
+  shares_replace_months(their_shoot, request, other)
+  orders_split_the_months(shoot, request, person, listed)
+  orders_split_the_months(their_shoot, request, other, listed)
+}
