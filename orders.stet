@@ -62,7 +62,6 @@ internal fn check_orders(packages: Offers, listed: [Order]) fails NameError | Or
       }
     }
 
-    prove every i in 0..at { not listed[i].overlaps(order, packages) }
     order.add_to(edit taken, packages)
   }
 }

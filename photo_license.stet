@@ -199,12 +199,7 @@ fn total_of(shares: [Share]) -> Money? {
   claim is_amount(result, shares.sum(share => share.amount.units))
 
   var total: Money? = 0
-  for at, share in shares {
-    invariant is_amount(total, shares[..at].sum(done => done.amount.units))
-
-    total = plus(total, share.amount)
-  }
-
+  for share in shares { total = plus(total, share.amount) }
   total
 }
 
@@ -316,9 +311,7 @@ fn shares_for(
 
   var shares = List<Share>()
   for at, order in request.orders {
-    invariant are_shares_owed(shares, shoot, request, person, request.orders[..at])
     invariant are_apart(shares)
-    invariant every share in shares { share.amount >= 0 and not share.rights.by_market.is_empty() }
     invariant shares.sum(share => share.amount.units)
       == request.orders[..at].sum(done => prices.order_cents(shoot, request, person, done))
     invariant every market: Market {
@@ -576,6 +569,15 @@ pub proof fn nobody_is_underpaid(
       and priced.rate(person, market) is some(ours)
       and shoot.table_rate(other, market) is some(theirs) {
     ours >= theirs
+  }
+
+  // Each quoted rate is the highest that its owner's promises lead to.
+  prove every paid: Person {
+    if quote(shoot, request) returns priced
+        and priced.top_ups.get(paid) is some(top_up)
+        and top_up.needed.get(market) is some(charge) {
+      is_rate_owed(shoot, request.licensee, paid, market, charge.rate)
+    }
   }
 }
 

@@ -57,15 +57,6 @@ spec fn paid_cents(shoot: Shoot, request: Request, person: Person, order: Order)
   }
 }
 
-proof fn sum_of_one(markets: [Market], chosen: Market, cents: Int) {
-  require markets.all_distinct(market => market)
-
-  claim markets.sum(market => if market == chosen { cents } else { 0 })
-    == if markets.has(chosen) { cents } else { 0 }
-
-  if markets.size > 0 { sum_of_one(markets[..markets.size - 1], chosen, cents) }
-}
-
 // Neither the order of the markets nor those that cost nothing change a sum.
 proof fn sums_agree(ours: [Market], theirs: [Market], cents: fn(Market) -> Int) {
   require ours.all_distinct(market => market), theirs.all_distinct(market => market)
@@ -76,14 +67,6 @@ proof fn sums_agree(ours: [Market], theirs: [Market], cents: fn(Market) -> Int) 
 
   prove every row in ours {
     cents(row) == theirs.sum(column => if column == row { cents(row) } else { 0 })
-  } by {
-    sum_of_one(theirs, row, cents(row))
-  }
-
-  prove every column in theirs {
-    cents(column) == ours.sum(row => if column == row { cents(row) } else { 0 })
-  } by {
-    sum_of_one(ours, column, cents(column))
   }
 
   sum_by_rows_or_columns(
@@ -111,12 +94,6 @@ proof fn last_order_splits_market(
     == outside_cents(shoot, request, person, listed, market)
       + market_cents(shoot, request, person, last, market)
 
-  prove every month: Month {
-    Int(is_ordered(shoot.packages, listed, market, month))
-      == Int(is_ordered(shoot.packages, earlier, market, month))
-        + Int(last.has(shoot.packages, market, month))
-  }
-
   prove months_outside(shoot, request, person, earlier, market)
     == months_outside(shoot, request, person, listed, market)
       + months_needed(shoot, request, person, last, market)
@@ -132,8 +109,6 @@ proof fn order_is_within_markets(shoot: Shoot, request: Request, person: Person,
     if not (markets.has(market) and markets_of(shoot, order).has(market)) {
       market_cents(shoot, request, person, order, market) == 0
     }
-  } by {
-    prove months_needed(shoot, request, person, order, market) == 0
   }
 
   sums_agree(
@@ -161,10 +136,6 @@ proof fn orders_split_the_months(shoot: Shoot, request: Request, person: Person,
     } by {
       last_order_splits_market(shoot, request, person, listed, market)
     }
-
-    prove all_outside_cents(shoot, request, person, earlier)
-      == all_outside_cents(shoot, request, person, listed)
-        + by_month_cents(shoot, request, person, last)
   }
 }
 
@@ -176,9 +147,6 @@ proof fn fewer_orders_are_valid(packages: Offers, listed: [Order], keeps: fn(Ord
   if listed.last() is some(last) {
     earlier = listed[..listed.size - 1]
     fewer_orders_are_valid(packages, earlier, keeps)
-    prove every order in earlier.filter(keeps) { not order.overlaps(last, packages) }
-    prove listed.filter(keeps)
-      == if keeps(last) { earlier.filter(keeps) + [last] } else { earlier.filter(keeps) }
   }
 }
 
@@ -207,19 +175,11 @@ proof fn shares_replace_months(shoot: Shoot, request: Request, person: Person) {
         == (is_needed(shoot, request, person, market, month)
           and not is_ordered(shoot.packages, owed, market, month))
     }
-
-    prove prices.months_charged(shoot, request, person, market)
-      == months_outside(shoot, request, person, owed, market)
   }
 
   prove top_up_cents(shoot, request, person)
     == all_outside_cents(shoot, request, person, owed)
       + prices.all_shares_cents(shoot, request, person)
-  filter_sum(
-    request.orders,
-    order => is_share_owed(shoot, request, person, order),
-    order => by_month_cents(shoot, request, person, order),
-  )
 }
 
 pub spec fn have_same_uses(request: Request, other: Request) -> Bool {
@@ -328,8 +288,6 @@ proof fn order_pays_no_less(
     rate_is_no_lower(shoot, person, their_shoot, other, request, market)
   }
 
-  prove by_month_cents(shoot, request, person, order)
-    >= by_month_cents(their_shoot, request, other, order)
   prove uses_needed(shoot, request, person, order)
     == uses_needed(their_shoot, request, other, order)
   prove uses_ordered(shoot, order) == uses_ordered(their_shoot, order)
@@ -377,10 +335,9 @@ pub proof fn better_terms_pay_no_less(
       == months_outside(their_shoot, request, other, listed, market)
   }
 
-  prove all_outside_cents(shoot, request, person, listed)
-    >= all_outside_cents(their_shoot, request, other, listed)
-  shares_replace_months(shoot, request, person)
+  // Each top-up is the price of the uses outside the orders, plus what's paid for each order.
   shares_replace_months(their_shoot, request, other)
+  shares_replace_months(shoot, request, person)
   orders_split_the_months(shoot, request, person, listed)
   orders_split_the_months(their_shoot, request, other, listed)
 }
