@@ -1,4 +1,5 @@
 import ./agreements { Agreement }
+import ./offers { Package }
 import ./src/samples { ada, bea, ines, magazine, promise, rival, sam, shoot_of, uk_print }
 
 // Describes each contributor's rate, in their order.
@@ -45,4 +46,20 @@ test "another licensee's promise doesn't bind this one" {
   theirs = Agreement { ..promise(ada, bea), licensee: rival }
   expect rates(shoot_of([(ada, 100), (bea, 150)], [theirs]))
     == ["100.00 from Ada", "150.00 from Bea"]
+}
+
+test "a tie between colleagues' fees goes the same way as one between their rates" {
+  (first, second) = each((ada, bea), (bea, ada))
+  var shoot =
+    shoot_of([(sam, 50), (ada, 100), (bea, 100)], [promise(sam, first), promise(sam, second)])
+  shoot.add_package("Issue", Package {
+    territories: ["UK"],
+    media: ["print"],
+    months: 1,
+    fees: Map.of_pairs([(sam, 5), (ada, 10), (bea, 10)]),
+  })
+
+  peers = peers_of(shoot, magazine, sam)
+  expect best_fee(shoot.packages["Issue"], peers)?.source
+    == best_rate(shoot, peers, uk_print)?.source
 }
