@@ -1,6 +1,6 @@
 # Extending a photo license
 
-A library, with a small command, that prices wider use of a shoot that's already licensed. It subtracts the rights that you hold, refuses uses that are exclusively someone else's, applies same-rate promises, and returns each contributor's top-up and the permissions still needed.
+A library, with a small command, that prices wider use of a shoot that's already licensed. It subtracts the rights that you hold, refuses uses that are exclusively someone else's, applies package fees and same-rate promises, and returns each contributor's top-up and the permissions still needed.
 
 ## The command
 
@@ -36,8 +36,37 @@ A [shoot](examples/shoot.json) has these fields. Every name has to be declared, 
 | `rate_tables` | For each table, rows of `territories`, `media` and `monthly`. That's the price of one month in *each* of those territories and *each* of those media. |
 | `contributors` | For each person, a `role` and a `rate_table`. There has to be at least one. |
 | `agreements` | Each has a `title`, a `contributor`, a `licensee` and its `uses`. It may be `exclusive`, and `same_rate_as` may list the people whose rate the contributor is promised. |
+| `packages` | Optional. For each [package](#packages), its `territories`, `media`, `months` and `fees`. |
 
-A [request](examples/extension.json) has a `licensee` and its `uses`. A use has `territories`, `media`, and the months `from` and `through`, which are both included. In an agreement, `through` may be `"perpetual"`.
+A [request](examples/extension.json) has a `licensee` and its `uses`, and may order `packages`. A use has `territories`, `media`, and the months `from` and `through`, which are both included. In an agreement, `through` may be `"perpetual"`.
+
+## Packages
+
+A package sells some months in a row, in each of its territories and media, at one fee. `months` is a whole number, at least 1, and `fees` gives any of the rate tables a fee for the whole package. The example shoot has this one:
+
+    "packages": {"Web year": {"territories": ["Europe"], "media": ["online"], "months": 12,
+      "fees": {"photography": 800, "lead model": 400, "second model": 500, "styling": 300}}}
+
+A request orders it beside its `uses`, which may be empty, with `"packages": [{"name": "Web year", "from": "2027-03"}]`:
+
+    tmp/photo-license examples/shoot.json examples/web-year.json
+
+That costs 1,940.00, where the same uses by the month cost 2,505.00. Here is part of [the answer](examples/web-year.txt):
+
+    Ines (photographer): top-up 700.00
+      held  UK  online  2027-03 to 2027-05
+      needed  Web year, 2027-03 to 2028-02: 21/24 of 800.00 = 700.00
+
+    Ada (model): top-up 500.00
+      needed  Web year, 2027-03 to 2028-02: 24/24 of 500.00 = 500.00, at Bea's fee
+
+Each order is priced separately for each contributor:
+
+1. They have a fee only if their own table has one, and so does the table of everyone whom their promises lead to. It's the highest of those.
+2. Their share is that fee, times the order's uses that are still needed from them, divided by all of its uses, rounded down to a cent. Here a use is one territory, medium and month.
+3. They're paid that share if it's less than those needed uses cost by the month. Otherwise, or with no fee, they're paid by the month.
+
+A use that's also in `uses` belongs to the order, and is priced once. Rows follow `uses` and then the orders, and shares come after them. Ordered uses are refused like any others, for an exclusive right or a missing monthly rate, even where there's a fee. The command exits with 2 if an order names an undeclared package, runs past 9999-12 or shares a use with another.
 
 ## The library
 
@@ -47,7 +76,7 @@ To use it from another Stet program, run this there, with this folder as DIR:
 
 Then `import art/photo_license`, and any of the modules beside it, as in `import art/photo_license/documents`.
 
-`photo_license.quote(shoot, request)` returns a `Quote` or fails with a `Refusal`. A quote's `still_to_sign()` lists whose permission is needed, and `reports` writes the text. [examples/demo.stet](examples/demo.stet) builds a shoot in code, quotes it and records the new agreements.
+`photo_license.quote(shoot, request)` returns a `Quote` or fails with a `Refusal`. A quote's `still_to_sign()` lists whose permission is needed, and `reports` writes the text. [examples/demo.stet](examples/demo.stet) builds a shoot in code, quotes it, records the new agreements and orders a package.
 
 Every shoot declares its names, under the same rules in code as in a file, and keeps them as `shoot.vocabulary`. A group can be used wherever a file can use one.
 
@@ -59,35 +88,48 @@ Every shoot declares its names, under the same rules in code as in a file, and k
 | `Shoot(vocabulary, contributors)` | Makes a shoot. With no contributors, it panics. |
 | `vocabulary.rights(uses)` | Makes an agreement's or a request's rights from `Use`s, which may name groups. |
 | `shoot.add_agreement(agreement)` | Records an agreement. One that names a stranger fails with `UnknownContributor`. |
+| `shoot.add_package(name, Package { … })` | Declares a package. Rate tables have no names in code, so its `fees` are by contributor. A stranger's fee fails with `UnknownContributor`, and a name that's taken with a `NameError`. |
+
+A `Request` lists its `orders`, each an `Order { name, from }`. `quote` refuses one that runs past 9999-12, or two that share a use, as `:bad_order(error)`. A top-up has its monthly charges in `needed` and its shares in `shares`, and `needed_rights()` gives the uses of both, to record after signing.
 
 A name that hasn't been declared fails with a `NameError` from the first call that sees it, such as `:unknown(:territory, "Frence")`. `quote` gives that as the refusal `:bad_name(error)`, and `documents` as an `InvalidDocument`'s message. Finished rate tables and rights hold only single territories and media, so a shoot refuses a group's name in one, as `:group(:territory, "Europe")`.
 
 ## What's proved
 
-For every shoot and request that's given to `quote`, it ends without a panic, even if promises form a circle, and the first of these that applies is its answer:
+An ordered use counts as requested. For every shoot and request that's given to `quote`, it ends without a panic, even if promises form a circle, and the first of these that applies is its answer:
 
 1. If the request has a name that the shoot hasn't declared, or a group in place of a single name, it refuses. It gives one such name and its kind.
-2. If a requested use is another licensee's exclusively, it refuses. It lists every such agreement, each with exactly the requested uses that it bars.
-3. If a needed use has no rate in the table of its contributor, or of anyone whom their promises lead to, it refuses and names the first one.
-4. If the exact price is over 92,233,720,368,547,758.07, it refuses that as too large.
-5. Otherwise it gives a quote.
+2. If an order runs past 9999-12, or two share a use, it refuses. It gives such an order or pair.
+3. If a requested use is another licensee's exclusively, it refuses. It lists every such agreement, each with exactly the requested uses that it bars.
+4. If a needed use has no rate in the table of its contributor, or of anyone whom their promises lead to, it refuses and names the first one.
+5. If the exact final price is over 92,233,720,368,547,758.07, it refuses that as too large.
+6. Otherwise it gives a quote.
 
 In every quote:
 
-- For each contributor, every requested use is either held or charged for, never both, and nothing else is. It's held exactly when that contributor has granted it to you.
-- A contributor's rate is never below their own table's, or below the rate of someone whose rate you promised them.
+- For each contributor, every requested use is held, charged by the month or in one share, and only one of those. Nothing else is any of them. It's held exactly when that contributor has granted it to you.
+- A contributor's monthly rate is never below their own table's, or below the rate of someone whose rate you promised them.
 - Each rate is the highest in the tables of the contributor and of those whom their promises lead to, and no higher.
-- Each charge is its months times its rate, each top-up is the sum of its charges and isn't negative, and the total is the sum of the top-ups.
+- A contributor has a share for exactly the orders that the three rules for [packages](#packages) say, as they're listed. Each has that order's needed uses, and the fee, counts and amount that those rules give.
+- Each charge is its months times its rate, each top-up is the sum of its charges and shares and isn't negative, and the total is the sum of the top-ups.
 - `still_to_sign` lists exactly the contributors who haven't yet granted some requested use, even a free one. If it lists nobody, then some agreement has granted you each requested use.
+- `needed_rights` has exactly the uses that are charged by the month or in a share.
+
+Between two quotes ([proved.stet](proved.stet)):
+
+- If some uses get a quote by the month, then so does a request that has the same uses with valid orders among them. Neither its total nor any top-up is higher.
+- Adding promises never lowers anyone's top-up.
+- Nobody gets less than someone whose rate they were promised would get, for the same needed uses in that request.
 
 Of what goes into a quote:
 
-- However a shoot was made, its rates and agreements have only its declared territories, media and licensees, and no group passes for one of those.
+- However a shoot was made, its rates, packages and agreements have only its declared territories, media and licensees, and no group passes for one of those.
 - `Shoot(…)` accepts rates exactly when their names are of that sort. `add_agreement` accepts an agreement exactly when its names are, and it names only the shoot's contributors. It keeps that agreement unchanged, with all the earlier ones, and a refused one changes nothing.
+- `add_package` never panics. It accepts a package exactly when its name is new, it lists territories and media that are all declared, and its fees are contributors'. It keeps exactly those terms, and changes nothing else.
 - `rights` accepts uses exactly when every name is declared and no list is empty, and gives exactly those uses. If `rate_table` accepts rows, their names are declared, and the table has exactly their rates.
-- A name that those four calls refuse as unknown is one that they were given, and isn't declared as the kind that they say. They never panic, given at least one contributor, and nor does declaring names.
+- A name that `Shoot(…)`, `add_agreement`, `rights` or `rate_table` refuses as unknown is one that they were given, and isn't declared as the kind that they say. They never panic, given at least one contributor, and nor does declaring names.
 - A group expands to exactly its members, through any groups inside it, and adding one changes no other name's meaning.
-- If a file is accepted, the shoot or request has exactly the contributors, rates, agreements and uses that were decoded from its JSON, with every promise and exclusive right. Those agreements and requests use only declared names.
+- If a file is accepted, the shoot or request has exactly the contributors, rates, packages, agreements, uses and orders that were decoded from its JSON, with every promise and exclusive right. Each contributor has their table's fees. Those agreements and requests use only declared names, and the orders are valid.
 
 ## What's only tested
 
@@ -96,12 +138,12 @@ The proofs start at decoded JSON, and stop at the `Quote` or `Refusal`. They don
 - Decoding the JSON: the fields' names and defaults, reading months and amounts, and refusing unknown, missing or repeated fields.
 - That valid files, declarations and rate rows are accepted, the other reasons for refusing them, and the messages.
 - That files and code give the same answer.
-- That contributors and uses keep the files' order, which decides which missing rate is the first.
-- The printed report, the order of its rows, whose rate is named in a tie, and the exit codes.
-- That buying in two steps costs the same as in one.
+- That contributors and uses keep the files' order, with ordered uses after the others, which decides which missing rate is the first.
+- The printed report, the order of its rows, whose rate or fee is named in a tie, and the exit codes.
+- That buying by the month in two steps costs the same as in one.
 
 src/model.tests compares quotes with a slow model, and does the same for the whole way from generated JSON to the printed answer. src/both_ways.tests builds generated shoots both from JSON and in code. That a report's shoot has the quote's contributors is checked at run time.
 
 test/package.sh adds the library to a new program, and runs the demo there.
 
-test/large.py quotes 40 contributors with 400 agreements, each over 250 territories and 20 media. That takes under 3 seconds and about 900 MB.
+test/large.py quotes 40 contributors with 400 agreements, each over 250 territories and 20 media. That takes under 3 seconds and about 900 MB. It then places ten orders over all of those territories and media, which takes about 9 seconds. Each order takes time and memory in proportion to its territories and media, however many months it has.

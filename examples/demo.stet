@@ -1,7 +1,10 @@
 // Uses the library without JSON: quotes a year online, records the new agreement and asks again.
+// Then it orders a package that has that year in it.
 import photo_license
 import photo_license/agreements { Agreement, Licensee, Person, Request }
 import photo_license/months { Month, Span }
+import photo_license/offers { Package }
+import photo_license/orders { Order }
 import photo_license/reports
 import photo_license/shoots { Contributor, RateRow, Shoot }
 import photo_license/vocabularies { Declarations, Group, Use, Vocabulary }
@@ -40,6 +43,16 @@ fn extend_license() {
   }
 
   Console.print(reports.describe_quote(shoot, photo_license.quote(shoot, request)))
+
+  shoot.add_package("Web year", Package {
+    territories: ["Europe"],
+    media: ["online"],
+    months: 12,
+    fees: Map.of_pairs([(Person("Ines"), 800)]),
+  })
+
+  wider = Request { ..request, orders: [Order { name: "Web year", from: year.from }] }
+  Console.print(reports.describe_quote(shoot, photo_license.quote(shoot, wider)))
 }
 
 fn main() -> u8 {

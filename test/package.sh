@@ -26,4 +26,11 @@ Ines (photographer): top-up 0.00
 Total: 0.00
 No further permission is needed.
 
+Ines (photographer): top-up 400.00
+  held  UK  online  2027-03 to 2028-02
+  needed  Web year, 2027-03 to 2028-02: 12/24 of 800.00 = 400.00
+
+Total: 400.00
+Permission is still needed from: Ines
+
 END
