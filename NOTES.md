@@ -1,24 +1,27 @@
 # Notes
 
 ## Open questions for the owner
-None.
+- Does a promise of someone's rate bring their minimum too? The ticket for minimums raises a top-up only to its own table's minimum, but that can break rule 4. With a minimum of 100 for "second model" alone, a month online would pay Bea 100.00 and Ada, who was promised Bea's rate, 27.50. The ticket doesn't name that rule, so it's kept, and both get 100.00. If a minimum is meant to be personal, rule 4 has to compare top-ups before minimums.
 
 ## Rules that must always hold
 1. For each contributor, every use that I ask for or order is held, priced by the month or priced in one share, and only one of those. Nothing else is any of them.
 2. I never pay for a right that I already hold, or twice for the same right.
 3. A use that conflicts with someone else's exclusive right is refused.
 4. Nobody who was promised another contributor's rate gets a lower monthly rate than that contributor, or less than that contributor would get for the same needed uses in that request. A promise never lowers anyone's top-up.
-5. Promises never inflate one another: every rate and every fee is in the table of the contributor, or of someone whom their promises lead to.
-6. A top-up is exactly its months times their rates, plus its shares, and the total is exactly the sum of the top-ups.
+5. Promises never inflate one another: every rate, fee and minimum is in the table of the contributor, or of someone whom their promises lead to.
+6. A top-up is exactly its months times their rates, plus its shares, plus what a minimum adds, and the total is exactly the sum of the top-ups.
 7. I'm never told that no permission is needed for a use that nobody has granted me.
 8. No shoot accepts a rate, a package or an agreement, and no request gets a quote, with a name that the shoot hasn't declared. A group's name never passes for a territory or a medium of its own.
 9. The same shoot and request get the same answer, whether they come from files or are built in code.
 10. Ordering a package never costs more than asking for the same uses by the month.
+11. Nobody is asked to sign for less than their table's minimum, and someone with nothing to sign gets 0.00.
 
 ## Other rules
-- A promise runs one way, and only raises a rate. For equal terms, each person's agreement names the other.
+- A promise runs one way, and only raises a price. For equal terms, each person's agreement names the other.
 - A promise binds only the licensee of its agreement. It covers every territory and medium, and outlasts that agreement's months.
 - A promise compares rates, even if the other person isn't being paid this time.
+- A contributor's minimum is the highest in their own table and those that their promises lead to, even the table of someone who has nothing to sign, or no rate for these uses. The report doesn't say whose it is.
+- A minimum of 0 is the same as none. What a minimum adds is no credit toward a later request.
 - There's no back pay. A promise never reopens the price of a right that's held.
 - A rate is so much a month, for one territory and one medium.
 - A request is for non-exclusive use of the whole shoot.
