@@ -29,7 +29,13 @@ pub data Share {
 
 // One contributor's part of a quote. Each requested use is in `held`, or priced by the month in
 // `needed`, or in one of the `shares`.
-pub data TopUp { held: Rights, needed: Map<Market, Charge>, shares: List<Share>, amount: Money }
+pub data TopUp {
+  held: Rights,
+  needed: Map<Market, Charge>,
+  shares: List<Share>,
+  added_by_minimum: Money = 0,  // Unless this is 0, `amount` is the minimum.
+  amount: Money,
+}
 
 pub data Quote { top_ups: Map<Person, TopUp>, total: Money }
 
@@ -430,7 +436,11 @@ fn top_up_for(shoot: Shoot, request: Request, person: Person) -> TopUp? fails Re
     if product is some(amount) { needed[market] = Charge { months: left, rate, amount } }
   }
 
-  TopUp { held: request.rights.difference(missing), needed, shares, amount: try total }
+  subtotal = try total
+  minimum: Money = if missing.is_empty() { 0 } else { shoot.contributors[person].minimum }
+  amount = max(subtotal, minimum)
+  held = request.rights.difference(missing)
+  TopUp { held, needed, shares, added_by_minimum: amount - subtotal, amount }
 }
 
 // Returns each contributor's top-up and the permissions still needed from them, or refuses the

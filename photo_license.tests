@@ -87,3 +87,23 @@ test "a price that's too large doesn't hide a missing rate" {
   two_markets = request_for([(uk_print, spring), (uk_online, spring)])
   expect missing_rate(shoot_of([(ada, largest)], []), two_markets) == (ada, uk_online)
 }
+
+test "a top-up is raised only if it's less than the minimum" {
+  cases: List<(shoots.Minimum, Money)> = [(0, 0), (299.99, 0), (300, 0), (300.01, 0.01)]
+  for (minimum, added) in cases {
+    priced = quote(shoot_of([(ada, 100)], [], [(ada, minimum)]), request_for([(uk_print, spring)]))
+    expect priced.top_ups[ada].added_by_minimum == added
+    expect priced.top_ups[ada].amount == 300 + added and priced.total == 300 + added
+  }
+}
+
+test "a minimum isn't paid to someone who has nothing to sign" {
+  shoot = shoot_of([(ada, 100)], [grant(ada, magazine, [(uk_print, march)])], [(ada, 250)])
+  expect quote(shoot, request_for([(uk_print, march)])).total == 0
+  expect quote(shoot, request_for([])).total == 0
+}
+
+test "a minimum doesn't stand in for a missing rate" {
+  shoot = shoot_of([(ada, none)], [], [(ada, 250)])
+  expect missing_rate(shoot, request_for([(uk_print, march)])) == (ada, uk_print)
+}

@@ -17,6 +17,7 @@ pub fn describe_quote(shoot: Shoot, quote: Quote) -> Text {
     report.add(line("{person} ({contributor.role}): top-up {money(top_up.amount)}"))
     report.add(aligned(top_up_rows(person, top_up)))
     for share in top_up.shares { report.add(share_line(person, share)) }
+    if top_up.added_by_minimum > 0 { report.add(minimum_line(top_up)) }
     report.add("\n")
   }
 
@@ -68,6 +69,10 @@ fn share_line(person: Person, share: Share) -> Text {
   part = "{share.needed_uses}/{share.all_uses} of {money(share.fee.whole)}"
   note = if share.fee.source == person { "" } else { ", at {share.fee.source}'s fee" }
   line("  needed  {share.package}, {span_text(share.term)}: {part} = {money(share.amount)}{note}")
+}
+
+fn minimum_line(top_up: TopUp) -> Text {
+  line("  minimum  {money(top_up.amount)}, which adds {money(top_up.added_by_minimum)}")
 }
 
 fn span_text(span: Span) -> Text {

@@ -45,6 +45,22 @@ test "permission is needed for a free use, but not for one that's held" {
     """
 }
 
+test "only a raised top-up has a line for its minimum, outside the columns" {
+  shoot = shoot_of([(ada, 0), (bea, 150)], [], [(ada, 1250.50), (bea, 150)])
+  expect answer(shoot, request_for([(uk_print, march)])) == """
+    Ada (model): top-up 1,250.50
+      needed  UK  print  2027-03  1 x 0.00  0.00
+      minimum  1,250.50, which adds 1,250.50
+
+    Bea (model): top-up 150.00
+      needed  UK  print  2027-03  1 x 150.00  150.00
+
+    Total: 1,400.50
+    Permission is still needed from: Ada, Bea
+
+    """
+}
+
 test "a refusal lists every conflict, market and span" {
   first = grant(ada, rival, [(uk_print, march), (uk_print, summer), (uk_online, march)])
   second = grant(bea, Licensee("Kiru"), [(uk_online, span("2026-01", "2027-02"))])

@@ -82,7 +82,11 @@ pub fn rate_table(vocabulary: Vocabulary, rows: [RateRow]) -> RateTable fails Na
   rates
 }
 
-pub data Contributor { role: Text, rates: RateTable }
+// The least that a contributor is paid for signing, in one request.
+pub type Minimum = Money where it >= 0, "can't be negative"
+
+// Rate tables have no names in code, so each person who is paid from one is given its minimum.
+pub data Contributor { role: Text, rates: RateTable, minimum: Minimum = 0 }
 
 // With nobody to ask, every use would look free and already permitted.
 pub type Contributors = Map<Person, Contributor> where not it.is_empty()

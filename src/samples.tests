@@ -2,7 +2,7 @@
 import ../agreements { Agreement, Licensee, Person, Request }
 import ../months { Month, Span }
 import ../rights { Market, Medium, Rights, Territory }
-import ../shoots { Contributor, Rate, Shoot }
+import ../shoots { Contributor, Minimum, Rate, Shoot }
 import ../vocabularies { Declarations, Vocabulary }
 
 pub fn month(text: Str) -> Month { Month.read(text) else panic("a test names a real month") }
@@ -79,7 +79,11 @@ pub fn sample_vocabulary() -> Vocabulary {
 }
 
 // Makes a shoot whose contributors have a rate for print in the UK at most.
-pub fn shoot_of(rates: [(Person, Rate?)], earlier: [Agreement]) -> Shoot {
+pub fn shoot_of(
+  rates: [(Person, Rate?)],
+  earlier: [Agreement],
+  minimums: [(Person, Minimum)] = [],
+) -> Shoot {
   var contributors = Map<Person, Contributor>()
   for (person, rate) in rates {
     var contributor = Contributor { role: "model", rates: Map() }
@@ -87,6 +91,7 @@ pub fn shoot_of(rates: [(Person, Rate?)], earlier: [Agreement]) -> Shoot {
     contributors[person] = contributor
   }
 
+  for (person, minimum) in minimums { contributors[person].minimum = minimum }
   var shoot = Shoot(sample_vocabulary(), contributors)
   for agreement in earlier { shoot.add_agreement(agreement) }
   shoot
