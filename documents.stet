@@ -11,7 +11,9 @@ import ./months { Month, Span }
 import ./offers { Fee, MonthCount, Package }
 import ./orders { Order }
 import ./rights { Market, Rights }
-import ./shoots { Contributor, Contributors, Rate, RateRow, RateTable, Shoot, table_matches }
+import ./shoots {
+  Contributor, Contributors, Minimum, Rate, RateRow, RateTable, Shoot, table_matches,
+}
 import ./vocabularies { Declarations, Group, Vocabulary }
 
 data ShootJson {
@@ -21,6 +23,7 @@ data ShootJson {
   media_groups: Map<Text, Names> = Map(),
   licensees: Names,
   rate_tables: Map<Text, List<RateJson>>,
+  minimums: Map<Text, Minimum> = Map(),
   contributors: ContributorsJson,
   agreements: List<AgreementJson>,
   packages: Map<Text, PackageJson> = Map(),
@@ -155,6 +158,10 @@ fn contributors_of(vocabulary: Vocabulary, parsed: ShootJson) -> Contributors {
     }
   }
 
+  for name, _ in parsed.minimums {
+    if not parsed.rate_tables.has(name) { fail invalid("minimums: {unknown_table(name).message}") }
+  }
+
   var contributors = Map<Person, Contributor>()
   for name, entry in parsed.contributors {
     invariant every done, listed in parsed.contributors {
@@ -165,7 +172,8 @@ fn contributors_of(vocabulary: Vocabulary, parsed: ShootJson) -> Contributors {
     }
 
     rates = tables.get(entry.rate_table) else fail unknown_table(entry.rate_table)
-    contributors[Person(name)] = Contributor { role: entry.role, rates }
+    minimum = parsed.minimums.get(entry.rate_table) else 0
+    contributors[Person(name)] = Contributor { role: entry.role, rates, minimum }
   }
 
   contributors

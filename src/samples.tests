@@ -100,3 +100,7 @@ pub fn shoot_of(
 pub const example_shoot: Str = embed "../examples/shoot.json"
 pub const example_extension: Str = embed "../examples/extension.json"
 pub const example_world_cover: Str = embed "../examples/world-cover.json"
+
+pub fn example_with_minimums(entries: Str) -> Text {
+  example_shoot.replace(`"contributors":`, "\"minimums\": \{{entries}}, \"contributors\":")
+}

@@ -1,6 +1,6 @@
 // These tests run the real main on a simulated machine.
 import server/scenarios { CommandResult, run_command, write_file }
-import ../samples { example_extension, example_shoot, example_world_cover }
+import ../samples { example_extension, example_shoot, example_with_minimums, example_world_cover }
 
 const expected_quote: Str = embed "../../examples/extension.txt"
 const web_year: Str = embed "../../examples/web-year.json"
@@ -80,6 +80,37 @@ test "an order is quoted, and a bad one is input that can't be used" with scenar
     expect run_command("shoot order") == CommandResult {
       exit_code: 2,
       stderr: "photo-license: order: package \"Web year\" from 9999-02 runs past 9999-12\n",
+    }
+  })
+}
+
+test "a bad minimum is input that can't be used" with scenarios {
+  (minimums, complaint) = each(
+    (`"styling": -1`, `"minimums.*, line 27": can't be negative`),
+    (`"styling": 0.001`, `"minimums.*, line 27": must have at most 2 digits after the point`),
+    (`"styling": 75, "styling": 80`, `"minimums.*, line 27": appears twice`),
+    (`"Styling": 75`, `minimums: rate table "Styling" hasn't been declared`),
+  )
+  with_tool(() => {
+    write_file("shoot", example_with_minimums(minimums))
+    expect run_command("shoot extension")
+      == CommandResult { exit_code: 2, stderr: "photo-license: shoot: {complaint}\n" }
+  })
+}
+
+test "a minimum can make the total too large" with scenarios {
+  with_tool(() => {
+    june = `{"territories":["UK"],"media":["online"],"from":"2027-06","through":"2027-06"}`
+    write_file("june", `{"licensee":"Mode Monthly","uses":[` + june + `]}`)
+    dearest = example_with_minimums(`"photography": 92233720368547628.07, "styling": 75`)
+    write_file("shoot", dearest)
+    quoted = run_command("shoot june")
+    expect quoted.exit_code == 0 and quoted.stdout.contains("\nTotal: 92,233,720,368,547,758.07\n")
+
+    write_file("shoot", dearest.replace("628.07", "628.08"))
+    expect run_command("shoot june") == CommandResult {
+      exit_code: 1,
+      stdout: "Refused: the price is over 92,233,720,368,547,758.07.\n",
     }
   })
 }

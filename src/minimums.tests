@@ -1,0 +1,137 @@
+// Gives the example shoot some minimums, through the calls that another program has.
+import photo_license
+import photo_license/agreements { Agreement, Licensee, Request }
+import photo_license/documents
+import photo_license/orders { Order }
+import photo_license/reports
+import photo_license/rights { Rights }
+import photo_license/shoots { Money, Shoot }
+import ./samples {
+  ada, bea, example_extension, example_shoot, example_with_minimums, month, rights_of, sam, span,
+  uk_online,
+}
+
+const extension_quote: Str = embed "../examples/extension.txt"
+const mode = Licensee("Mode Monthly")
+const usual = `"photography": 250, "styling": 75`
+
+fn shoot_with(minimums: Str) -> Shoot { documents.read_shoot(example_with_minimums(minimums)) }
+
+fn online_in(wanted: Str) -> Request {
+  Request { licensee: mode, rights: rights_of([(uk_online, span(wanted, wanted))]) }
+}
+
+fn web_years(starts: [Text]) -> Request {
+  orders = starts.map(from => Order { name: "Web year", from: month(from) })
+  Request { licensee: mode, rights: Rights(), orders }
+}
+
+fn answer(shoot: Shoot, request: Request) -> Text {
+  reports.describe_quote(shoot, photo_license.quote(shoot, request))
+}
+
+fn top_ups(shoot: Shoot, request: Request) -> List<Money> {
+  photo_license.quote(shoot, request).top_ups.values().map(top_up => top_up.amount)
+}
+
+fn added(shoot: Shoot, request: Request) -> List<Money> {
+  photo_license.quote(shoot, request).top_ups.values().map(top_up => top_up.added_by_minimum)
+}
+
+test "one more month online is raised to each table's minimum" {
+  expect photo_license.quote(shoot_with(""), online_in("2027-06")).total == 110
+  expect answer(shoot_with(usual), online_in("2027-06")) == """
+    Ines (photographer): top-up 250.00
+      needed  UK  online  2027-06  1 x 45.00  45.00
+      minimum  250.00, which adds 205.00
+
+    Ada (model): top-up 27.50
+      needed  UK  online  2027-06  1 x 27.50  27.50  at Bea's rate
+
+    Bea (model): top-up 27.50
+      needed  UK  online  2027-06  1 x 27.50  27.50
+
+    Sam (stylist): top-up 75.00
+      needed  UK  online  2027-06  1 x 10.00  10.00
+      minimum  75.00, which adds 65.00
+
+    Total: 380.00
+    Permission is still needed from: Ines, Ada, Bea, Sam
+
+    """
+}
+
+test "a top-up that reaches its minimum is left alone, and one that's a cent short isn't" {
+  request = documents.read_request(shoot_with(usual), example_extension)
+  expect answer(shoot_with(usual.replace("75", each("75", "120"))), request) == extension_quote
+  expect answer(shoot_with(usual.replace("75", "120.01")), request)
+    .contains("120.00\n  minimum  120.01, which adds 0.01\n\nTotal: 5,685.01\n")
+}
+
+test "someone who has granted every use gets nothing, and doesn't sign" {
+  shoot = shoot_with(usual)
+  april = online_in("2027-04")
+  expect top_ups(shoot, april) == [0, 27.50, 27.50, 75]
+  expect answer(shoot, april)
+    .starts_with("Ines (photographer): top-up 0.00\n  held  UK  online  2027-04\n\n")
+  expect photo_license.quote(shoot, april).still_to_sign() == [ada, bea, sam]
+}
+
+test "a minimum applies once, after each order has been priced" {
+  shoot = shoot_with(`"photography": 750, "styling": 280`)
+  expect answer(shoot, web_years(["2027-03"])) == """
+    Ines (photographer): top-up 750.00
+      held  UK  online  2027-03 to 2027-05
+      needed  Web year, 2027-03 to 2028-02: 21/24 of 800.00 = 700.00
+      minimum  750.00, which adds 50.00
+
+    Ada (model): top-up 500.00
+      needed  Web year, 2027-03 to 2028-02: 24/24 of 500.00 = 500.00, at Bea's fee
+
+    Bea (model): top-up 500.00
+      needed  Web year, 2027-03 to 2028-02: 24/24 of 500.00 = 500.00
+
+    Sam (stylist): top-up 280.00
+      needed  UK      online  2027-03 to 2028-02  12 x 10.00  120.00
+      needed  France  online  2027-03 to 2028-02  12 x 10.00  120.00
+      minimum  280.00, which adds 40.00
+
+    Total: 2,030.00
+    Permission is still needed from: Ines, Ada, Bea, Sam
+
+    """
+
+  two_years = answer(shoot, web_years(["2027-03", "2028-03"]))
+  expect two_years.contains("\nTotal: 3,980.00\n") and not two_years.contains("minimum")
+}
+
+test "everyone who is paid from a table gets its minimum, even for a free use" {
+  source = example_with_minimums(usual)
+    .replace(`"Sam": {`, `"Lou": {"role": "hair", "rate_table": "styling"}, "Sam": {`)
+    .replace(`"monthly": 10}`, `"monthly": 0}`)
+  shoot = documents.read_shoot(source)
+  june = online_in("2027-06")
+  expect top_ups(shoot, june) == [250, 27.50, 27.50, 75, 75]
+  expect added(shoot, june) == [205, 0, 0, 75, 75]
+  expect photo_license.quote(shoot, june).total == 455
+}
+
+test "a minimum grants no further rights, and is paid again for the next signature" {
+  var shoot = shoot_with(usual)
+  bought = photo_license.quote(shoot, online_in("2027-06"))
+  for contributor, top_up in bought.top_ups {
+    rights = top_up.needed_rights()
+    shoot.add_agreement(Agreement { title: "June", contributor, licensee: mode, rights })
+  }
+
+  again = photo_license.quote(shoot, online_in("2027-06"))
+  expect again.total == 0 and again.still_to_sign().is_empty()
+  expect photo_license.quote(shoot, online_in("2027-07")).total == 380
+}
+
+test "no minimums, a minimum of 0 and one for a table that pays nobody all change nothing" {
+  unused =
+    example_with_minimums(`"hair": 900`).replace(`"rate_tables": {`, `"rate_tables": {"hair": [],`)
+  source = each(example_with_minimums(""), example_with_minimums(`"styling": 0`), unused)
+  expect documents.read_shoot(source) == documents.read_shoot(example_shoot)
+}
