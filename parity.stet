@@ -8,7 +8,7 @@ pub module
 import ./agreements { Agreement, Licensee, Person }
 import ./offers { Fee, Offer }
 import ./rights { Market }
-import ./shoots { Rate, Shoot }
+import ./shoots { Minimum, Rate, Shoot }
 
 // A monthly rate, and whose table it comes from.
 pub data SourcedRate { monthly: Rate, source: Person }
@@ -148,6 +148,18 @@ internal fn best_fee(offer: Offer, peers: Set<Person>) -> SourcedFee? {
     whole = try offer.fees.get(source)
     if highest is some(so_far) and so_far.whole >= whole { continue }
     highest = SourcedFee { whole, source }
+  }
+
+  highest
+}
+
+// Returns the highest of these people's minimums. With only their own, someone could be paid less
+// than a colleague whose rate they were promised.
+internal fn best_minimum(shoot: Shoot, peers: Set<Person>) -> Minimum {
+  var highest: Minimum = 0
+  for peer in peers {
+    contributor = shoot.contributors.get(peer) else continue
+    highest = max(highest, contributor.minimum)
   }
 
   highest

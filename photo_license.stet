@@ -437,7 +437,7 @@ fn top_up_for(shoot: Shoot, request: Request, person: Person) -> TopUp? fails Re
   }
 
   subtotal = try total
-  minimum: Money = if missing.is_empty() { 0 } else { shoot.contributors[person].minimum }
+  minimum: Money = if missing.is_empty() { 0 } else { parity.best_minimum(shoot, peers) }
   amount = max(subtotal, minimum)
   held = request.rights.difference(missing)
   TopUp { held, needed, shares, added_by_minimum: amount - subtotal, amount }

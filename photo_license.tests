@@ -1,7 +1,7 @@
 import ./agreements { Agreement }
 import ./src/samples {
-  ada, bea, france_print, grant, magazine, promise, request_for, rights_of, rival, shoot_of, span,
-  uk_online, uk_print,
+  ada, bea, france_print, grant, magazine, promise, request_for, rights_of, rival, sam, shoot_of,
+  span, uk_online, uk_print,
 }
 
 const march = span("2027-03", "2027-03")
@@ -106,4 +106,32 @@ test "a minimum isn't paid to someone who has nothing to sign" {
 test "a minimum doesn't stand in for a missing rate" {
   shoot = shoot_of([(ada, none)], [], [(ada, 250)])
   expect missing_rate(shoot, request_for([(uk_print, march)])) == (ada, uk_print)
+}
+
+test "a minimum follows a chain of promises one way, and never lowers another" {
+  earlier = [promise(ada, bea), promise(bea, sam)]
+  cases: List<([shoots.Minimum; 3], List<Money>)> = [
+    ([0, 50, 90], [90, 90, 90]),
+    ([90, 50, 0], [90, 50, 10]),
+  ]
+  for (own, expected) in cases {
+    minimums = [(ada, own[0]), (bea, own[1]), (sam, own[2])]
+    shoot = shoot_of([(ada, 10), (bea, 10), (sam, 10)], earlier, minimums)
+    priced = quote(shoot, request_for([(uk_print, march)]))
+    expect priced.top_ups.values().map(top_up => top_up.amount) == expected
+  }
+}
+
+test "a promised minimum counts even when the other person has already signed" {
+  earlier = [promise(ada, bea), grant(bea, magazine, [(uk_print, march)])]
+  their_rate: Rate? = each(10, none)
+  shoot = shoot_of([(ada, 10), (bea, their_rate)], earlier, [(bea, 90)])
+  priced = quote(shoot, request_for([(uk_print, march)]))
+  expect priced.top_ups[ada].amount == 90 and priced.top_ups[bea].amount == 0
+}
+
+test "another licensee's promise brings no minimum" {
+  theirs = Agreement { ..promise(ada, bea), licensee: rival }
+  shoot = shoot_of([(ada, 10), (bea, 10)], [theirs], [(bea, 90)])
+  expect quote(shoot, request_for([(uk_print, march)])).top_ups[ada].amount == 10
 }

@@ -135,3 +135,9 @@ test "no minimums, a minimum of 0 and one for a table that pays nobody all chang
   source = each(example_with_minimums(""), example_with_minimums(`"styling": 0`), unused)
   expect documents.read_shoot(source) == documents.read_shoot(example_shoot)
 }
+
+test "the models, who were promised equal terms, are raised together" {
+  shoot = shoot_with(each(`"second model": 100`, `"lead model": 100, "second model": 60`))
+  expect top_ups(shoot, online_in("2027-06")) == [45, 100, 100, 10]
+  expect answer(shoot, online_in("2027-06")).count("\n  minimum  100.00, which adds 72.50\n") == 2
+}
