@@ -345,7 +345,8 @@ fn shares_for(
 }
 
 // Returns none if the top-up doesn't fit in Money, but only once each of its rates has been found.
-fn top_up_for(shoot: Shoot, request: Request, person: Person) -> TopUp? fails Refusal {
+fn top_up_for(shoot: Shoot, request: Request, person: Person, has_minimums: Bool) -> TopUp?
+    fails Refusal {
   proved require orders.are_valid(shoot.packages, request.orders)
 
   spec markets = request.rights.by_market.keys()
@@ -437,7 +438,8 @@ fn top_up_for(shoot: Shoot, request: Request, person: Person) -> TopUp? fails Re
   }
 
   subtotal = try total
-  minimum: Money = if missing.is_empty() { 0 } else { parity.best_minimum(shoot, peers) }
+  has_to_sign = not missing.is_empty()
+  minimum: Money = if has_minimums and has_to_sign { parity.best_minimum(shoot, peers) } else { 0 }
   amount = max(subtotal, minimum)
   held = request.rights.difference(missing)
   TopUp { held, needed, shares, added_by_minimum: amount - subtotal, amount }
@@ -520,6 +522,8 @@ pub fn quote(shoot: Shoot, request: Request) -> Quote fails Refusal {
   conflicts = agreements.find_conflicts(shoot.agreements, whole)
   if not conflicts.is_empty() { fail Refusal.exclusive(conflicts) }
 
+  // This saves a shoot with no minimums from searching each contributor's peers for one.
+  has_minimums = shoot.contributors.any((_, contributor) => contributor.minimum > 0)
   var top_ups = Map<Person, TopUp>(), total: Money? = 0
   for person, _ in shoot.contributors {
     invariant every done in people[..people.size - _rest.size()] {
@@ -537,7 +541,7 @@ pub fn quote(shoot: Shoot, request: Request) -> Quote fails Refusal {
       }
     }
 
-    priced = top_up_for(shoot, whole, person)
+    priced = top_up_for(shoot, whole, person, has_minimums)
     total = plus(total, priced?.amount)
     if take priced is some(top_up) { top_ups[person] = top_up }
   }
