@@ -6,7 +6,7 @@ import photo_license/documents
 import photo_license/offers { Fee, Package }
 import photo_license/orders { Order }
 import photo_license/reports
-import photo_license/shoots { Contributor, Money, Rate, RateRow, Shoot }
+import photo_license/shoots { Contributor, Minimum, Money, Rate, RateRow, Shoot }
 import photo_license/vocabularies { Declarations, Group, Use, Vocabulary }
 import ./samples { SampleSpan }
 
@@ -29,6 +29,7 @@ data Bundle { part: Part, fees: [u16?; 2], is_ordered: Bool }
 data Plan {
   respelled: AnyName?,  // This name is declared with another spelling than it's used with.
   tables: [(List<Scope>, u16); 2],
+  minimums: [u16?; 2],
   deals: List<Deal>,
   wanted: List<Part>,
   bundle: Bundle?,
@@ -90,7 +91,8 @@ fn Plan.in_code(self) -> (Shoot, Request) {
     })
 
     rates = shoots.rate_table(vocabulary, rows)
-    contributors[Person(people[person])] = Contributor { role: "model", rates }
+    minimum = Minimum(Money.units(@minimums[person] else 0))
+    contributors[Person(people[person])] = Contributor { role: "model", rates, minimum }
   }
 
   var shoot = Shoot(vocabulary, contributors)
@@ -142,15 +144,19 @@ fn Deal.json(self) -> Text {
     """
 }
 
-fn Bundle.json(self) -> Text {
-  var fees = List<Text>()
+fn by_table_json(amounts: [u16?; 2]) -> Text {
+  var entries = List<Text>()
   for person, name in ["a", "b"] {
-    if @fees[person] is some(cents) { fees.push("\"{name}\": {Money.units(cents)}") }
+    if amounts[person] is some(cents) { entries.push("\"{name}\": {Money.units(cents)}") }
   }
 
+  "\{{entries.join(", ")}}"
+}
+
+fn Bundle.json(self) -> Text {
   """
     "Bundle": \{{@part.scope.json()}, "months": {@part.term.span().month_count()},
-                "fees": \{{fees.join(", ")}}}
+                "fees": {by_table_json(@fees)}}
     """
 }
 
@@ -173,6 +179,7 @@ fn Plan.from_files(self) -> (Shoot, Request) {
      "media": {names_json(@declared(media[..3]))}, "media_groups": {groups_json(@groups(media))},
      "licensees": {names_json(@declared(licensees))},
      "rate_tables": \{"a": [{tables[0]}], "b": [{tables[1]}]},
+     "minimums": {by_table_json(@minimums)},
      "contributors": \{"Ada": \{"role": "model", "rate_table": "a"},
                       "Bea": \{"role": "model", "rate_table": "b"}},
      "packages": \{{@bundle?.json() else ""}},

@@ -8,7 +8,7 @@ import ./samples {
   SampleMarket, SampleSpan, SampleUse, ada, bea, includes, magazine, rival, sam, sample_markets,
   sample_months, sample_vocabulary, sampled_rights, times_listed,
 }
-import ../shoots { Contributor, Money, Rate, Shoot }
+import ../shoots { Contributor, Minimum, Money, Rate, Shoot }
 
 const people: List<Person> = [ada, bea, sam]
 
@@ -25,6 +25,7 @@ data Deal {
 data World {
   cents: [[u16; 3]; 3],  // The rates, by person and then by market.
   unpriced: List<(SamplePerson, SampleMarket)>,
+  minimums: [u16?; 3],
   deals: List<Deal>,
 }
 
@@ -39,6 +40,7 @@ fn World.shoot(self) -> Shoot {
       contributor.rates[sample_markets[market]] = Rate(Money.units(cents))
     }
 
+    if @minimums[person] is some(cents) { contributor.minimum = Minimum(Money.units(cents)) }
     contributors[name] = contributor
   }
 
@@ -64,6 +66,8 @@ fn World.settled_cents(self, market: SampleMarket) -> List<Int> {
     if @unpriced.has((person, market)) { no_rate } else { Int(@cents[person][market]) }
   }))
 }
+
+fn World.settled_minimums(self) -> List<Int> { @settled(@minimums.map(cents => Int(cents else 0))) }
 
 // Returns each person's rate, once no promise is left to keep.
 fn World.settled(self, take rates: List<Int>) -> List<Int> {
@@ -93,7 +97,7 @@ fn request_of(wanted: [SampleUse]) -> Request {
 }
 
 test "a quote agrees with the model" (world: World, wanted: List<SampleUse>) {
-  var is_barred = false, is_unpriced = false, owed = [0; 3]
+  var is_barred = false, is_unpriced = false, owed = [0; 3], signs = [false; 3]
   for market in 0..sample_markets.size {
     rates = world.settled_cents(market)
     for month in 0..sample_months {
@@ -101,6 +105,7 @@ test "a quote agrees with the model" (world: World, wanted: List<SampleUse>) {
       if world.is_barred(market, month) { is_barred = true }
       for person, rate in rates {
         if world.holds(person, market, month) { continue }
+        signs[person] = true
         if rate == no_rate { is_unpriced = true } else { owed[person] += rate }
       }
     }
@@ -116,11 +121,17 @@ test "a quote agrees with the model" (world: World, wanted: List<SampleUse>) {
     return
   }
 
+  var added = [0; 3]
+  for person, minimum in world.settled_minimums() {
+    if signs[person] and owed[person] < minimum { added[person] = minimum - owed[person] }
+  }
+
   priced = photo_license.quote(world.shoot(), request_of(wanted))
-  expect priced.total.units == owed.sum()
+  expect priced.total.units == owed.sum() + added.sum()
   for person, name in people {
     top_up = priced.top_ups[name]
-    expect top_up.amount.units == owed[person]
+    expect top_up.amount.units == owed[person] + added[person]
+    expect top_up.added_by_minimum.units == added[person]
     needed = top_up.needed_rights()
     for market in 0..sample_markets.size {
       for month in 0..=sample_months {
@@ -131,6 +142,11 @@ test "a quote agrees with the model" (world: World, wanted: List<SampleUse>) {
       }
     }
   }
+}
+
+// A minimum is paid for each signature, so two steps may need it twice.
+fn before_minimums(priced: photo_license.Quote) -> Money {
+  priced.total - priced.top_ups.values().sum(top_up => top_up.added_by_minimum)
 }
 
 test "buying in two steps costs the same as in one, and nothing is bought again" (
@@ -155,7 +171,10 @@ test "buying in two steps costs the same as in one, and nothing is bought again"
 
   expect photo_license.quote(shoot, request_of(first)).top_ups
     .all((_, top_up) => top_up.needed.is_empty())
-  expect bought.total + photo_license.quote(shoot, request_of(second)).total == at_once.total
+
+  rest = photo_license.quote(shoot, request_of(second))
+  expect before_minimums(bought) + before_minimums(rest) == before_minimums(at_once)
+  expect bought.total + rest.total >= at_once.total
 }
 
 // The rest of this file takes the model from JSON to the printed answer, which is further than the
@@ -202,6 +221,15 @@ fn World.table_json(self, person: SamplePerson) -> Text {
   }
 
   "[{rows.join(", ")}]"
+}
+
+fn World.minimums_json(self) -> Text {
+  var entries = List<Text>()
+  for person, name in ["a", "b", "c"] {
+    if @minimums[person] is some(cents) { entries.push("\"{name}\": {money_text(cents)}") }
+  }
+
+  "\{{entries.join(", ")}}"
 }
 
 // An order, with a package of its own that's named for its place in the request.
@@ -264,6 +292,7 @@ fn World.json(self, bundles: [Bundle]) -> Text {
   """
     \{"territories": ["UK", "France"], "media": ["print", "online"], "licensees": ["Mode", "Rival"],
      "rate_tables": \{"c": {@table_json(2)}, "a": {@table_json(0)}, "b": {@table_json(1)}},
+     "minimums": {@minimums_json()},
      "contributors": \{"Ada": \{"role": "model", "rate_table": "a"},
                       "Bea": \{"role": "model", "rate_table": "b"},
                       "Sam": \{"role": "model", "rate_table": "c"}},
@@ -388,8 +417,16 @@ fn World.answer_lines(self, listed: [SampleUse], bundles: [Bundle]) -> List<Text
       top_up += count * rate
     }
 
-    lines += ["{name} (model): top-up {money_text(top_up)}"] + held + charges + shares + [""]
-    if charges.size + shares.size > 0 { unsigned.push("{name}") }
+    var rows = held + charges + shares
+    signs = charges.size + shares.size > 0
+    minimum = @settled_minimums()[person]
+    if signs and top_up < minimum {
+      rows.push("minimum {money_text(minimum)}, which adds {money_text(minimum - top_up)}")
+      top_up = minimum
+    }
+
+    lines += ["{name} (model): top-up {money_text(top_up)}"] + rows + [""]
+    if signs { unsigned.push("{name}") }
     total += top_up
   }
 

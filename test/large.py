@@ -1,6 +1,7 @@
 #!/usr/bin/env python3
 """Quotes a very large shoot with the built program: 250 territories, 20 media, the whole calendar,
-and 40 contributors whose promises form one circle. Then it orders packages on that shoot."""
+and 40 contributors whose promises form one circle. Then it orders packages on that shoot,
+and gives it minimums."""
 import json
 import os
 import subprocess
@@ -65,3 +66,12 @@ fee = max(fees.values())
 total = PEOPLE * (9 * fee + fee * (12_000 - HELD_YEARS * 6) // 12_000)
 assert f"\nTotal: {total:,}.00\n" in report, report[-1000:]
 assert report.count("\n  needed ") == PEOPLE * 10
+
+# The highest minimum goes around the whole circle, and is paid once to each person.
+shoot["minimums"] = {name: 10_000 * (n + 1) for n, name in enumerate(people)}
+request = {"licensee": "Mode", "uses": [everywhere({"from": "2020-07", "through": "2020-07"})]}
+report = quote()
+minimum = max(shoot["minimums"].values())
+added = minimum - TERRITORIES * MEDIA * highest_rate
+assert f"\nTotal: {PEOPLE * minimum:,}.00\n" in report, report[-1000:]
+assert report.count(f"\n  minimum  {minimum:,}.00, which adds {added:,}.00\n") == PEOPLE
