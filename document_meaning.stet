@@ -23,9 +23,11 @@ spec fn contributors_match(
   parsed: ShootJson,
 ) -> Bool {
   (every person, _ in contributors { parsed.contributors.has(Text(person)) })
+    and (every name, _ in parsed.minimums { parsed.rate_tables.has(name) })
     and every name, entry in parsed.contributors {
       contributors.get(Person(name)) is some(contributor)
         and contributor.role == entry.role
+        and contributor.minimum == (parsed.minimums.get(entry.rate_table) else 0)
         and is_table(vocabulary, contributor.rates, entry.rate_table, parsed)
     }
 }

@@ -168,6 +168,7 @@ fn contributors_of(vocabulary: Vocabulary, parsed: ShootJson) -> Contributors {
       _rest.has(done)
         or (contributors.get(Person(done)) is some(contributor)
           and contributor.role == listed.role
+          and contributor.minimum == (parsed.minimums.get(listed.rate_table) else 0)
           and is_table(vocabulary, contributor.rates, listed.rate_table, parsed))
     }
 

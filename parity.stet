@@ -156,6 +156,11 @@ internal fn best_fee(offer: Offer, peers: Set<Person>) -> SourcedFee? {
 // Returns the highest of these people's minimums. With only their own, someone could be paid less
 // than a colleague whose rate they were promised.
 internal fn best_minimum(shoot: Shoot, peers: Set<Person>) -> Minimum {
+  claim result == 0 or any peer in peers { shoot.contributors.get(peer)?.minimum == result }
+  claim every peer in peers {
+    if shoot.contributors.get(peer) is some(theirs) { theirs.minimum <= result }
+  }
+
   var highest: Minimum = 0
   for peer in peers {
     contributor = shoot.contributors.get(peer) else continue

@@ -7,7 +7,7 @@ import ./orders { Order, OrderError, is_requested, spelled_out }
 import ./parity { SourcedFee, SourcedRate, is_promised }
 import ./src/prices {
   charge_cents, has_every_rate, is_first_missing_rate, is_monthly, is_needed, is_share_owed,
-  is_rate_owed, lacks_rate, top_up_cents, total_cents,
+  is_rate_owed, lacks_rate, subtotal_cents, top_up_cents, total_cents,
 }
 import ./rights { Market, Rights }
 import ./shoots { Money, Rate, Shoot }
@@ -188,7 +188,10 @@ pub spec fn are_shares_owed(
 }
 
 pub spec fn TopUp.adds_up(self) -> Bool {
-  @amount == @needed.values().sum(charge => charge.amount) + @shares.sum(share => share.amount)
+  @amount
+      == @needed.values().sum(charge => charge.amount)
+        + @shares.sum(share => share.amount)
+        + @added_by_minimum
     and every _, charge in @needed { charge.amount == charge.rate.monthly * charge.months.count() }
 }
 
@@ -348,6 +351,8 @@ fn shares_for(
 fn top_up_for(shoot: Shoot, request: Request, person: Person, has_minimums: Bool) -> TopUp?
     fails Refusal {
   proved require orders.are_valid(shoot.packages, request.orders)
+  proved require has_minimums
+    or every _, contributor in shoot.contributors { contributor.minimum == 0 }
 
   spec markets = request.rights.by_market.keys()
 
@@ -359,6 +364,8 @@ fn top_up_for(shoot: Shoot, request: Request, person: Person, has_minimums: Bool
       and top_up.has_rates_owed(shoot, request.licensee, person)
       and top_up.adds_up()
       and top_up.amount >= 0
+      and top_up.amount.units - top_up.added_by_minimum.units
+        == subtotal_cents(shoot, request, person)
   }
 
   claim if succeeds {
@@ -440,6 +447,11 @@ fn top_up_for(shoot: Shoot, request: Request, person: Person, has_minimums: Bool
   subtotal = try total
   has_to_sign = not missing.is_empty()
   minimum: Money = if has_minimums and has_to_sign { parity.best_minimum(shoot, peers) } else { 0 }
+  prove has_to_sign == prices.has_to_sign(shoot, request, person)
+  prove if has_to_sign {
+    minimum.units == prices.minimum_cents(shoot, request.licensee, person)
+  }
+
   amount = max(subtotal, minimum)
   held = request.rights.difference(missing)
   TopUp { held, needed, shares, added_by_minimum: amount - subtotal, amount }
@@ -495,6 +507,8 @@ pub fn quote(shoot: Shoot, request: Request) -> Quote fails Refusal {
         and top_up.adds_up()
         and top_up.amount >= 0
         and top_up.amount.units == top_up_cents(shoot, wanted, person)
+        and top_up.amount.units - top_up.added_by_minimum.units
+          == subtotal_cents(shoot, wanted, person)
     }
   }
 

@@ -1,4 +1,4 @@
-// The rules that packages mustn't break, proved of the real `quote`.
+// The rules that packages and minimums mustn't break, proved of the real `quote`.
 import ./agreements { Agreement, Person, Request, is_granted }
 import ./months { Month }
 import ./orders { is_requested, spelled_out, spells_out }
@@ -135,5 +135,30 @@ pub proof fn promised_terms_are_matched(
 
   if quote(shoot, request) returns _ {
     better_terms_pay_no_less(shoot, person, supposed, other, spelled_out(shoot.packages, request))
+  }
+}
+
+// Nobody is asked to sign for less than their table's minimum, or paid if they've nothing to sign.
+pub proof fn nobody_signs_for_less(shoot: Shoot, request: Request, person: Person) {
+  claim if quote(shoot, request) returns priced and priced.top_ups.get(person) is some(top_up) {
+    if priced.still_to_sign().has(person) {
+      top_up.amount >= shoot.contributors[person].minimum
+    } else {
+      top_up.amount == 0
+    }
+  }
+
+  photo_license.no_permission_is_overlooked(shoot, request, person)
+}
+
+// A minimum never takes anything off. If it adds anything, the whole top-up is just the minimum of
+// one table that this person's promises lead to, however many uses and orders there are.
+pub proof fn minimums_never_pile_up(shoot: Shoot, request: Request, person: Person) {
+  claim if quote(shoot, request) returns priced
+      and priced.top_ups.get(person) is some(top_up)
+      and top_up.added_by_minimum != 0 {
+    top_up.added_by_minimum > 0 and any peer, theirs in shoot.contributors {
+      leads_to(shoot, request.licensee, person, peer) and top_up.amount == theirs.minimum
+    }
   }
 }

@@ -8,9 +8,9 @@ import ../offers { Offers }
 import ../orders { Order, are_valid, is_ordered }
 import ../parity { leads_to }
 import ./prices {
-  by_month_cents, charge_cents, fee_cents, has_fee, is_monthly, is_needed, is_share_owed,
-  market_cents, markets_of, monthly_cents, months_needed, share_cents, top_up_cents, uses_needed,
-  uses_ordered,
+  by_month_cents, charge_cents, fee_cents, has_fee, has_to_sign, is_monthly, is_needed,
+  is_share_owed, market_cents, markets_of, minimum_cents, monthly_cents, months_needed, share_cents,
+  subtotal_cents, top_up_cents, uses_needed, uses_ordered,
 }
 import ../rights { Market }
 import ../shoots { Shoot }
@@ -150,11 +150,11 @@ proof fn fewer_orders_are_valid(packages: Offers, listed: [Order], keeps: fn(Ord
   }
 }
 
-// A top-up is the monthly price of every needed use, less what each order saves.
+// A subtotal is the monthly price of every needed use, less what each order saves.
 proof fn shares_replace_months(shoot: Shoot, request: Request, person: Person) {
   require are_valid(shoot.packages, request.orders)
 
-  claim top_up_cents(shoot, request, person)
+  claim subtotal_cents(shoot, request, person)
     == all_outside_cents(shoot, request, person, [])
       - request.orders.sum(order => by_month_cents(shoot, request, person, order))
       + request.orders.sum(order => paid_cents(shoot, request, person, order))
@@ -177,7 +177,7 @@ proof fn shares_replace_months(shoot: Shoot, request: Request, person: Person) {
     }
   }
 
-  prove top_up_cents(shoot, request, person)
+  prove subtotal_cents(shoot, request, person)
     == all_outside_cents(shoot, request, person, owed)
       + prices.all_shares_cents(shoot, request, person)
 }
@@ -199,6 +199,7 @@ pub proof fn orders_only_save(shoot: Shoot, request: Request, plain: Request, pe
 
   shares_replace_months(shoot, request, person)
   shares_replace_months(shoot, plain, person)
+  prove has_to_sign(shoot, request, person) == has_to_sign(shoot, plain, person)
   sum_le(
     request.orders,
     order => paid_cents(shoot, request, person, order),
@@ -314,6 +315,12 @@ pub proof fn better_terms_pay_no_less(
 
   claim top_up_cents(shoot, request, person) >= top_up_cents(their_shoot, request, other)
 
+  prove has_to_sign(shoot, request, person) == has_to_sign(their_shoot, request, other)
+
+  // This would be false if a minimum didn't follow promises.
+  prove minimum_cents(shoot, request.licensee, person)
+    >= minimum_cents(their_shoot, request.licensee, other)
+
   listed = request.orders
   prove every order in listed {
     paid_cents(shoot, request, person, order) >= paid_cents(their_shoot, request, other, order)
@@ -335,7 +342,7 @@ pub proof fn better_terms_pay_no_less(
       == months_outside(their_shoot, request, other, listed, market)
   }
 
-  // Each top-up is the price of the uses outside the orders, plus what's paid for each order.
+  // Each subtotal is the price of the uses outside the orders, plus what's paid for each order.
   shares_replace_months(their_shoot, request, other)
   shares_replace_months(shoot, request, person)
   orders_split_the_months(shoot, request, person, listed)

@@ -236,11 +236,41 @@ pub spec fn all_shares_cents(shoot: Shoot, request: Request, person: Person) -> 
   request.orders.sum(order => order_cents(shoot, request, person, order))
 }
 
-pub spec fn top_up_cents(shoot: Shoot, request: Request, person: Person) -> Int {
+// A top-up before any minimum.
+pub spec fn subtotal_cents(shoot: Shoot, request: Request, person: Person) -> Int {
   claim result >= 0
 
   request.rights.by_market.keys().sum(market => charge_cents(shoot, request, person, market))
     + all_shares_cents(shoot, request, person)
+}
+
+pub spec fn has_to_sign(shoot: Shoot, request: Request, person: Person) -> Bool {
+  any market: Market {
+    any month: Month { is_needed(shoot, request, person, market, month) }
+  }
+}
+
+// The highest minimum in the tables that this person's promises lead to, including their own.
+pub spec fn minimum_cents(shoot: Shoot, licensee: Licensee, person: Person) -> Int {
+  claim result >= 0
+
+  minimums = shoot.contributors.keys().map(peer => {
+    if leads_to(shoot, licensee, person, peer) and shoot.contributors.get(peer) is some(theirs) {
+      theirs.minimum.units
+    } else {
+      0
+    }
+  })
+
+  minimums.max() else 0
+}
+
+pub spec fn top_up_cents(shoot: Shoot, request: Request, person: Person) -> Int {
+  claim result >= 0
+
+  subtotal = subtotal_cents(shoot, request, person)
+  minimum = minimum_cents(shoot, request.licensee, person)
+  if has_to_sign(shoot, request, person) and subtotal < minimum { minimum } else { subtotal }
 }
 
 pub spec fn total_cents(shoot: Shoot, request: Request) -> Int {
