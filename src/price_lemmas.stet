@@ -4,7 +4,6 @@
 // Two top-ups can then be compared part by part.
 import ../agreements { Person, Request }
 import ../months { Month, last_month }
-import ../offers { Offers }
 import ../orders { Order, are_valid, is_ordered }
 import ../parity { leads_to }
 import ./prices {
@@ -139,17 +138,6 @@ proof fn orders_split_the_months(shoot: Shoot, request: Request, person: Person,
   }
 }
 
-proof fn fewer_orders_are_valid(packages: Offers, listed: [Order], keeps: fn(Order) -> Bool) {
-  require are_valid(packages, listed)
-
-  claim are_valid(packages, listed.filter(keeps))
-
-  if listed.last() is some(last) {
-    earlier = listed[..listed.size - 1]
-    fewer_orders_are_valid(packages, earlier, keeps)
-  }
-}
-
 // A subtotal is the monthly price of every needed use, less what each order saves.
 proof fn shares_replace_months(shoot: Shoot, request: Request, person: Person) {
   require are_valid(shoot.packages, request.orders)
@@ -160,11 +148,6 @@ proof fn shares_replace_months(shoot: Shoot, request: Request, person: Person) {
       + request.orders.sum(order => paid_cents(shoot, request, person, order))
 
   owed = request.orders.filter(order => is_share_owed(shoot, request, person, order))
-  fewer_orders_are_valid(
-    shoot.packages,
-    request.orders,
-    order => is_share_owed(shoot, request, person, order),
-  )
   orders_split_the_months(shoot, request, person, owed)
   prove every market in request.rights.by_market.keys() {
     charge_cents(shoot, request, person, market)
