@@ -1,6 +1,6 @@
 # Extending a photo license
 
-A library, with a small command, that prices wider use of a shoot that's already licensed. It subtracts the rights that you hold, refuses uses that are exclusively someone else's, applies package fees and same-rate promises, and returns each contributor's top-up and the permissions still needed.
+A library, with a small command, that prices wider use of a shoot that's already licensed. It subtracts the rights that you hold, refuses uses that are exclusively someone else's, applies package fees, minimums and same-rate promises, and returns each contributor's top-up and the permissions still needed.
 
 ## The command
 
@@ -34,6 +34,7 @@ A [shoot](examples/shoot.json) has these fields. Every name has to be declared, 
 | `territory_groups`, `media_groups` | Optional. Each group lists names or earlier groups, and can be used in place of a name. |
 | `licensees` | Everyone who holds or asks for rights. |
 | `rate_tables` | For each table, rows of `territories`, `media` and `monthly`. That's the price of one month in *each* of those territories and *each* of those media. |
+| `minimums` | Optional. A [minimum](#minimums) for any of the rate tables. |
 | `contributors` | For each person, a `role` and a `rate_table`. There has to be at least one. |
 | `agreements` | Each has a `title`, a `contributor`, a `licensee` and its `uses`. It may be `exclusive`, and `same_rate_as` may list the people whose rate the contributor is promised. |
 | `packages` | Optional. For each [package](#packages), its `territories`, `media`, `months` and `fees`. |
@@ -68,6 +69,24 @@ Each order is priced separately for each contributor:
 
 A use that's also in `uses` belongs to the order, and is priced once. Rows follow `uses` and then the orders, and shares come after them. Ordered uses are refused like any others, for an exclusive right or a missing monthly rate, even where there's a fee. The command exits with 2 if an order names an undeclared package, runs past 9999-12 or shares a use with another.
 
+## Minimums
+
+A shoot can give any of its rate tables a minimum for each signature, written like a monthly rate. The example shoot has none, but suppose that it had these:
+
+    "minimums": {"photography": 250, "styling": 75}
+
+One more month online in the UK would then cost 380.00 in place of 110.00. Here is part of the answer:
+
+    Ines (photographer): top-up 250.00
+      needed  UK  online  2027-06  1 x 45.00  45.00
+      minimum  250.00, which adds 205.00
+
+Months and shares are priced first. Then anyone who has to sign, and would get less than their minimum, is raised to it. That happens once for each contributor in a request, and grants no further rights. Someone with nothing to sign still gets 0.00.
+
+A promise of someone's rate brings their minimum too, if it's higher. So a minimum of 100 for Bea's table also pays Ada at least 100.00. [NOTES.md](NOTES.md) says why.
+
+The command exits with 2 for a bad amount or an undeclared table, and with 1 if the raised price is too large.
+
 ## The library
 
 To use it from another Stet program, run this there, with this folder as DIR:
@@ -85,12 +104,13 @@ Every shoot declares its names, under the same rules in code as in a file, and k
 | `documents.read_shoot(json)`, `documents.read_request(shoot, json)` | Read the files above. |
 | `Vocabulary(Declarations { … })` | Declares the territories, media, groups and licensees. |
 | `shoots.rate_table(vocabulary, rows)` | Makes a contributor's rates from `RateRow`s, which may name groups. Two different rates for one territory and medium fail with `TwoRates`. |
+| `Contributor { role, rates, minimum }` | Gives a person their table's rates and its minimum, which is 0 if it's left out. |
 | `Shoot(vocabulary, contributors)` | Makes a shoot. With no contributors, it panics. |
 | `vocabulary.rights(uses)` | Makes an agreement's or a request's rights from `Use`s, which may name groups. |
 | `shoot.add_agreement(agreement)` | Records an agreement. One that names a stranger fails with `UnknownContributor`. |
 | `shoot.add_package(name, Package { … })` | Declares a package. Rate tables have no names in code, so its `fees` are by contributor. A stranger's fee fails with `UnknownContributor`, and a name that's taken with a `NameError`. |
 
-A `Request` lists its `orders`, each an `Order { name, from }`. `quote` refuses one that runs past 9999-12, or two that share a use, as `:bad_order(error)`. A top-up has its monthly charges in `needed` and its shares in `shares`, and `needed_rights()` gives the uses of both, to record after signing.
+A `Request` lists its `orders`, each an `Order { name, from }`. `quote` refuses one that runs past 9999-12, or two that share a use, as `:bad_order(error)`. A top-up has its monthly charges in `needed` and its shares in `shares`, and `needed_rights()` gives the uses of both, to record after signing. Its `amount` includes `added_by_minimum`, which is 0 unless it was raised.
 
 A name that hasn't been declared fails with a `NameError` from the first call that sees it, such as `:unknown(:territory, "Frence")`. `quote` gives that as the refusal `:bad_name(error)`, and `documents` as an `InvalidDocument`'s message. Finished rate tables and rights hold only single territories and media, so a shoot refuses a group's name in one, as `:group(:territory, "Europe")`.
 
@@ -111,7 +131,9 @@ In every quote:
 - A contributor's monthly rate is never below their own table's, or below the rate of someone whose rate you promised them.
 - Each rate is the highest in the tables of the contributor and of those whom their promises lead to, and no higher.
 - A contributor has a share for exactly the orders that the three rules for [packages](#packages) say, as they're listed. Each has that order's needed uses, and the fee, counts and amount that those rules give.
-- Each charge is its months times its rate, each top-up is the sum of its charges and shares and isn't negative, and the total is the sum of the top-ups.
+- Each charge is its months times its rate, each top-up is the sum of its charges, its shares and what a minimum adds, and the total is the sum of the top-ups. No top-up is negative.
+- Nobody is asked to sign for less than their table's minimum, and someone with nothing to sign gets 0.00.
+- A top-up is raised exactly when its contributor has to sign, and its charges and shares come to less than the highest minimum in their own table and those that their promises lead to. It's then just that minimum.
 - `still_to_sign` lists exactly the contributors who haven't yet granted some requested use, even a free one. If it lists nobody, then some agreement has granted you each requested use.
 - `needed_rights` has exactly the uses that are charged by the month or in a share.
 
@@ -129,7 +151,7 @@ Of what goes into a quote:
 - `rights` accepts uses exactly when every name is declared and no list is empty, and gives exactly those uses. If `rate_table` accepts rows, their names are declared, and the table has exactly their rates.
 - A name that `Shoot(…)`, `add_agreement`, `rights` or `rate_table` refuses as unknown is one that they were given, and isn't declared as the kind that they say. They never panic, given at least one contributor, and nor does declaring names.
 - A group expands to exactly its members, through any groups inside it, and adding one changes no other name's meaning.
-- If a file is accepted, the shoot or request has exactly the contributors, rates, packages, agreements, uses and orders that were decoded from its JSON, with every promise and exclusive right. Each contributor has their table's fees. Those agreements and requests use only declared names, and the orders are valid.
+- If a file is accepted, the shoot or request has exactly the contributors, rates, packages, agreements, uses and orders that were decoded from its JSON, with every promise and exclusive right. Each contributor has their table's fees and minimum, and every table with a fee or a minimum is declared. Those agreements and requests use only declared names, and the orders are valid.
 
 ## What's only tested
 
@@ -140,10 +162,10 @@ The proofs start at decoded JSON, and stop at the `Quote` or `Refusal`. They don
 - That files and code give the same answer.
 - That contributors and uses keep the files' order, with ordered uses after the others, which decides which missing rate is the first.
 - The printed report, the order of its rows, whose rate or fee is named in a tie, and the exit codes.
-- That buying by the month in two steps costs the same as in one.
+- That buying by the month in two steps costs the same as in one before minimums, and no less with them.
 
 src/model.tests compares quotes with a slow model, and does the same for the whole way from generated JSON to the printed answer. src/both_ways.tests builds generated shoots both from JSON and in code. That a report's shoot has the quote's contributors is checked at run time.
 
 test/package.sh adds the library to a new program, and runs the demo there.
 
-test/large.py quotes 40 contributors with 400 agreements, each over 250 territories and 20 media. That takes under 3 seconds and about 900 MB. It then places ten orders over all of those territories and media, which takes about 9 seconds. Each order takes time and memory in proportion to its territories and media, however many months it has.
+test/large.py quotes 40 contributors with 400 agreements, each over 250 territories and 20 media. That takes under 3 seconds and about 900 MB. It then places ten orders over all of those territories and media, which takes about 9 seconds. Each order takes time and memory in proportion to its territories and media, however many months it has. Last, it gives every table a minimum.
