@@ -116,9 +116,11 @@ A name that hasn't been declared fails with a `NameError` from the first call th
 
 ## What's proved
 
-An ordered use counts as requested. For every shoot and request that's given to `quote`, it ends without a panic, even if promises form a circle, and the first of these that applies is its answer:
+Here an ordered use counts as requested. In code, a contributor's table means the rates, fees and minimum that you gave that person.
 
-1. If the request has a name that the shoot hasn't declared, or a group in place of a single name, it refuses. It gives one such name and its kind.
+`quote` always ends without a panic, even if promises form a circle. Its answer is the first of these that applies:
+
+1. If the request has a name that the shoot hasn't declared, it refuses, and gives one such name and its kind. It does the same for a group that hasn't been replaced by its members, as `read_request` and `vocabulary.rights` do for you.
 2. If an order runs past 9999-12, or two share a use, it refuses. It gives such an order or pair.
 3. If a requested use is another licensee's exclusively, it refuses. It lists every such agreement, each with exactly the requested uses that it bars.
 4. If a needed use has no rate in the table of its contributor, or of anyone whom their promises lead to, it refuses and names the first one.
@@ -130,28 +132,29 @@ In every quote:
 - For each contributor, every requested use is held, charged by the month or in one share, and only one of those. Nothing else is any of them. It's held exactly when that contributor has granted it to you.
 - A contributor's monthly rate is never below their own table's, or below the rate of someone whose rate you promised them.
 - Each rate is the highest in the tables of the contributor and of those whom their promises lead to, and no higher.
-- A contributor has a share for exactly the orders that the three rules for [packages](#packages) say, as they're listed. Each has that order's needed uses, and the fee, counts and amount that those rules give.
+- An order is paid as a share exactly when the three rules for [packages](#packages) say so. The share has that order's needed uses, and the fee, counts and amount that those rules give. Shares are listed as the orders are.
 - Each charge is its months times its rate, each top-up is the sum of its charges, its shares and what a minimum adds, and the total is the sum of the top-ups. No top-up is negative.
 - Nobody is asked to sign for less than their table's minimum, and someone with nothing to sign gets 0.00.
-- A top-up is raised exactly when its contributor has to sign, and its charges and shares come to less than the highest minimum in their own table and those that their promises lead to. It's then just that minimum.
+- Someone who has to sign gets the sum of their charges and shares, or their minimum if that's more. Their minimum is the highest in their own table and the tables of those whom their promises lead to.
 - `still_to_sign` lists exactly the contributors who haven't yet granted some requested use, even a free one. If it lists nobody, then some agreement has granted you each requested use.
 - `needed_rights` has exactly the uses that are charged by the month or in a share.
 
 Between two quotes ([proved.stet](proved.stet)):
 
-- If some uses get a quote by the month, then so does a request that has the same uses with valid orders among them. Neither its total nor any top-up is higher.
+- Ordering packages never costs more than asking for the same uses by the month, in total or for any contributor. If those uses get a quote by the month, so do the orders, unless one is undeclared, runs past 9999-12 or shares a use with another.
 - Adding promises never lowers anyone's top-up.
 - Nobody gets less than someone whose rate they were promised would get, for the same needed uses in that request.
 
-Of what goes into a quote:
+In building a shoot or a request:
 
 - However a shoot was made, its rates, packages and agreements have only its declared territories, media and licensees, and no group passes for one of those.
-- `Shoot(…)` accepts rates exactly when their names are of that sort. `add_agreement` accepts an agreement exactly when its names are, and it names only the shoot's contributors. It keeps that agreement unchanged, with all the earlier ones, and a refused one changes nothing.
+- `Shoot(…)` accepts rates exactly when each is for one declared territory and medium.
+- `add_agreement` accepts an agreement exactly when its licensee, territories and media are declared, no group is left in it, and everyone that it names is a contributor. It keeps that agreement unchanged, with all the earlier ones, and a refused one changes nothing.
 - `add_package` never panics. It accepts a package exactly when its name is new, it lists territories and media that are all declared, and its fees are contributors'. It keeps exactly those terms, and changes nothing else.
 - `rights` accepts uses exactly when every name is declared and no list is empty, and gives exactly those uses. If `rate_table` accepts rows, their names are declared, and the table has exactly their rates.
 - A name that `Shoot(…)`, `add_agreement`, `rights` or `rate_table` refuses as unknown is one that they were given, and isn't declared as the kind that they say. They never panic, given at least one contributor, and nor does declaring names.
 - A group expands to exactly its members, through any groups inside it, and adding one changes no other name's meaning.
-- If a file is accepted, the shoot or request has exactly the contributors, rates, packages, agreements, uses and orders that were decoded from its JSON, with every promise and exclusive right. Each contributor has their table's fees and minimum, and every table with a fee or a minimum is declared. Those agreements and requests use only declared names, and the orders are valid.
+- If a file is accepted, the shoot or request has exactly the contributors, rates, packages, agreements, uses and orders that were decoded from its JSON, with every promise and exclusive right. Each contributor has their table's fees and minimum, and every table with a fee or a minimum is declared. Those agreements and requests use only declared names, and no order runs past 9999-12 or shares a use with another.
 
 ## What's only tested
 
