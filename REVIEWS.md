@@ -23,3 +23,24 @@ README.md or NOTES.md gives each of the first five as a rule, and each could hur
 
 ### What's called proved
 Each sentence was read against its claims, and none says more than they do. README.md's wording was made plainer, mainly where it seemed to say that a request can't name a group. It now says what a "table" is in code.
+
+## 2027-01-08: a second look (2183991)
+
+No bug was found.
+
+### What was tried
+- 2,500 generated shoots and requests, each written five more ways: shuffled, moved along the calendar, split into single uses, with agreements doubled and copied to a rival, and through nested groups. No price, use, signer or conflict changed.
+- A contributor, table, group, fee or `exclusive` given twice, some with JSON escapes, and groups that list themselves or take a territory's name. Each was refused, as were odd values for `exclusive` and a package's `months`.
+- A byte-order mark, CR LF, UTF-16, a whole shoot inside a title, blank names, and direction overrides and line separators in names. Also links, a slow pipe, swapped arguments and the report piped back in. Each was read exactly or refused.
+- A caller added by `stet add`: rights from another shoot's vocabulary, a group slipped into a top-up, signatures recorded one at a time and twice, an earlier copy of a changed shoot, and 200 quotes in tasks. All were answered or refused rightly.
+- Other kinds of size. Over 250 territories and 20 media, 10,000 small agreements took 2.6 seconds, and 250 orders or 2,000 nested groups took 0.1. Only unlikely input was slow: 600 people all promised one another's rates took 11 seconds, and every other month of the calendar took 50.
+
+### For the owner to decide
+The first four follow from rules in README.md or NOTES.md, and each could hurt a user. The first five start from the example shoot.
+
+1. **Adding to a group widens agreements that are already signed.** Declare Germany, add it to "Europe", and ask for the German cover in 2027-06. Sam's old buyout now counts as granting it, so Sam gets 0.00 in place of 120.00, and isn't asked to sign. Rate tables and agreements share their groups, and README.md doesn't warn of this.
+2. **A worldwide exclusive right misses a territory that's left out of "World".** Make Kiru's territories `["World"]`. Declare Germany in no group, with a cover rate of 100 in each table. Its cover in 2027-06 is quoted at 400.00. An agreement has no way to say "every territory".
+3. **An exclusive agreement with no uses is accepted.** Empty the `uses` of "Japanese syndication", as in an unfinished entry. The Japanese cover in 2027-08 is quoted at 3,420.00, with no warning.
+4. **A package's discount can be renewed a month at a time.** Record "Web year" from 2027-03 as granted by everyone. Europe online in 2028-03 then costs 220.00 by the month, but 169.98 as an order from 2027-04, for the same new rights.
+5. **Sorting a file's keys can break it, with a misleading message.** Rename "World" to "All", which is accepted, and then sort the JSON's keys, as some tools do. It exits with 2 and `territory "Europe" hasn't been declared`. Europe is declared, but now comes after the group that lists it.
+6. **One scattered right widens all of a contributor's rows.** Ten people over 250 territories and 20 media gave a report of 4 MB. When each had granted 40 quarterly issues in just one territory and medium, it was 43 MB, mostly spaces.
