@@ -1,7 +1,7 @@
 # Notes
 
 ## Open questions for the owner
-- Does a promise of someone's rate bring their minimum too? The ticket for minimums raises a top-up only to its own table's minimum, but that can break rule 4. With a minimum of 100 for "second model" alone, a month online would pay Bea 100.00 and Ada, who was promised Bea's rate, 27.50. The ticket doesn't name that rule, so it's kept, and both get 100.00. If a minimum is meant to be personal, rule 4 has to compare top-ups before minimums.
+None.
 
 ## Rules that must always hold
 1. For each contributor, every use that I ask for or order is held, priced by the month or priced in one share, and only one of those. Nothing else is any of them.
@@ -20,7 +20,7 @@
 - A promise runs one way, and only raises a price. For equal terms, each person's agreement names the other.
 - A promise binds only the licensee of its agreement. It covers every territory and medium, and outlasts that agreement's months.
 - A promise compares rates, even if the other person isn't being paid this time.
-- A contributor's minimum is the highest in their own table and those that their promises lead to, even the table of someone who has nothing to sign, or no rate for these uses. The report doesn't say whose it is.
+- A contributor's minimum is the highest in their own table and those that their promises lead to, even the table of someone who has nothing to sign, or no rate for these uses.
 - A minimum of 0 is the same as none. What a minimum adds is no credit toward a later request.
 - There's no back pay. A promise never reopens the price of a right that's held.
 - A rate is so much a month, for one territory and one medium.
@@ -29,7 +29,8 @@
 - If a contributor's own table has no rate for a use, a promised rate fills the gap.
 - A refusal is of the whole request. It gives an undeclared name, or else the first order that runs past 9999-12 or shares a use with an earlier one, or else lists every exclusive conflict, or else the first missing rate, in the order of the contributors and then of the request. The only other refusal is of a price over 92,233,720,368,547,758.07.
 - An exclusive right from any one contributor is enough to bar a use. Your own exclusive rights bar nothing, and count as held.
-- A report names someone else's rate only if the contributor's own is lower or missing.
+- A report names someone else's rate only if the contributor's own is lower or missing. It names someone else's minimum if that raised the top-up and their own is lower, with ties between colleagues as for rates.
+- Everywhere, a group means exactly what it lists now, even in an agreement that's already signed, and even if it's called "World".
 - Names are spelled exactly, including case. An undeclared one is refused even if it would have changed no price. If there are several, the failure gives any one.
 - A territory, a medium, a group or a package can't be declared twice, but a licensee can. A shoot declares at least one territory, medium and licensee, and no group, rate, package or use has an empty list of names.
 - A declared licensee's request with no uses costs nothing and needs no permission. An agreement with no uses grants and bars nothing, but its promises count.
