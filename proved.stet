@@ -1,4 +1,4 @@
-// The rules that packages and minimums mustn't break, proved of the real `quote`.
+// The rules that promises, packages and minimums mustn't break, proved of the real `quote`.
 import ./agreements { Agreement, Person, Request, is_granted }
 import ./months { Month }
 import ./orders { is_requested, spelled_out, spells_out }
@@ -25,6 +25,21 @@ pub proof fn each_use_is_counted_once(
     shares = top_up.shares.count(share => share.rights.has(market, month))
     top_up.held.has(market, month) == is_held
       and Int(is_held) + Int(top_up.charges_monthly(market, month)) + shares == Int(is_wanted)
+  }
+}
+
+// Nobody is quoted for a use that has no rate in their own table, by the month or in a share.
+pub proof fn every_priced_use_has_its_own_rate(
+  shoot: Shoot,
+  request: Request,
+  person: Person,
+  market: Market,
+  month: Month,
+) {
+  claim if quote(shoot, request) returns priced
+      and priced.top_ups.get(person) is some(top_up)
+      and top_up.charges_for(market, month) {
+    shoot.contributors[person].rates.has(market)
   }
 }
 

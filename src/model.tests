@@ -106,7 +106,7 @@ test "a quote agrees with the model" (world: World, wanted: List<SampleUse>) {
       for person, rate in rates {
         if world.holds(person, market, month) { continue }
         signs[person] = true
-        if rate == no_rate { is_unpriced = true } else { owed[person] += rate }
+        if world.unpriced.has((person, market)) { is_unpriced = true } else { owed[person] += rate }
       }
     }
   }
@@ -403,16 +403,15 @@ fn World.answer_lines(self, listed: [SampleUse], bundles: [Bundle]) -> List<Text
       )
       if start is some(text) { held.push(text) }
 
-      rate = @settled_cents(market)[person]
-      if rate == no_rate and @months_needed(wanted, [], person, market) > 0 {
+      if @unpriced.has((person, market)) and @months_needed(wanted, [], person, market) > 0 {
         return ["Refused: {name} has no rate for {sample_markets[market]}."]
       }
 
       needed = row("needed", market, month => @needs(wanted, in_shares, person, market, month))
         else continue
       count = @months_needed(wanted, in_shares, person, market)
-      is_own = not @unpriced.has((person, market)) and rate == @cents[person][market]
-      note = if is_own { "" } else { " at another's rate" }
+      rate = @settled_cents(market)[person]
+      note = if rate == @cents[person][market] { "" } else { " at another's rate" }
       charges.push("{needed} {count} x {money_text(rate)} {money_text(count * rate)}{note}")
       top_up += count * rate
     }
