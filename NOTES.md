@@ -15,6 +15,7 @@ None.
 9. The same shoot and request get the same answer, whether they come from files or are built in code.
 10. Ordering a package never costs more than asking for the same uses by the month.
 11. Nobody is asked to sign for less than their table's minimum, and someone with nothing to sign gets 0.00.
+12. Nobody is quoted for a use that has no rate in their own table.
 
 ## Other rules
 - A promise runs one way, and only raises a price. For equal terms, each person's agreement names the other.
@@ -26,10 +27,10 @@ None.
 - A rate is so much a month, for one territory and one medium.
 - A request is for non-exclusive use of the whole shoot.
 - A use that's both held and someone else's exclusively is refused.
-- If a contributor's own table has no rate for a use, a promised rate fills the gap.
+- Neither a promise nor a fee fills a gap in a contributor's own table. A rate of 0 is a rate, and a held use needs none. A gap in a colleague's table is passed over when rates are compared.
 - A refusal is of the whole request. It gives an undeclared name, or else the first order that runs past 9999-12 or shares a use with an earlier one, or else lists every exclusive conflict, or else the first missing rate, in the order of the contributors and then of the request. The only other refusal is of a price over 92,233,720,368,547,758.07.
 - An exclusive right from any one contributor is enough to bar a use. Your own exclusive rights bar nothing, and count as held.
-- A report names someone else's rate only if the contributor's own is lower or missing. It names someone else's minimum if that raised the top-up and their own is lower, with ties between colleagues as for rates.
+- A report names someone else's rate only if the contributor's own is lower. It names someone else's minimum if that raised the top-up and their own is lower, with ties between colleagues as for rates.
 - Everywhere, a group means exactly what it lists now, even in an agreement that's already signed, and even if it's called "World".
 - Names are spelled exactly, including case. An undeclared one is refused even if it would have changed no price. If there are several, the failure gives any one.
 - A territory, a medium, a group or a package can't be declared twice, but a licensee can. A shoot declares at least one territory, medium and licensee, and no group, rate, package or use has an empty list of names.

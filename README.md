@@ -123,7 +123,7 @@ Here an ordered use counts as requested. In code, a contributor's table means th
 1. If the request has a name that the shoot hasn't declared, it refuses, and gives one such name and its kind. It does the same for a group that hasn't been replaced by its members, as `read_request` and `vocabulary.rights` do for you.
 2. If an order runs past 9999-12, or two share a use, it refuses. It gives such an order or pair.
 3. If a requested use is another licensee's exclusively, it refuses. It lists every such agreement, each with exactly the requested uses that it bars.
-4. If a needed use has no rate in the table of its contributor, or of anyone whom their promises lead to, it refuses and names the first one.
+4. If a needed use has no rate in its contributor's own table, it refuses and names the first one, whatever they were promised, and even in an order with a fee.
 5. If the exact final price is over 92,233,720,368,547,758.07, it refuses that as too large.
 6. Otherwise it gives a quote.
 

@@ -36,8 +36,8 @@ test "in a tie, each keeps their own rate" {
     == ["100.00 from Ada", "100.00 from Bea"]
 }
 
-test "a promise supplies a missing rate, even through someone who has none" {
-  tables: List<(Person, Rate?)> = [(sam, none), (ada, none), (bea, 150), (ines, none)]
+test "a gap in a table is passed over when rates are compared" {
+  tables: List<(Person, Rate?)> = [(sam, each(50, none)), (ada, none), (bea, 150), (ines, none)]
   expect rates(shoot_of(tables, [promise(sam, ada), promise(ada, bea)]))
     == ["150.00 from Bea", "150.00 from Bea", "150.00 from Bea", "no rate"]
 }

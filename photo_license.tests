@@ -80,6 +80,16 @@ test "the first missing rate is by the order of the contributors, and then of th
   expect missing_rate(shoot_of([(bea, 100), (ada, none)], []), request) == (bea, uk_online)
 }
 
+test "a promise leads through a colleague who has no rate, but doesn't give them one" {
+  tables: List<(Person, Rate?)> = [(sam, 50), (ada, none), (bea, 150)]
+  var shoot = shoot_of(tables, [promise(sam, ada), promise(ada, bea)])
+  request = request_for([(uk_print, march)])
+  expect missing_rate(shoot, request) == (ada, uk_print)
+
+  shoot.add_agreement(grant(ada, magazine, [(uk_print, march)]))
+  expect quote(shoot, request).top_ups[sam].amount == 150
+}
+
 test "a price that's too large doesn't hide a missing rate" {
   two_people = shoot_of([(ada, largest), (bea, none)], [])
   expect missing_rate(two_people, request_for([(uk_print, spring)])) == (bea, uk_print)

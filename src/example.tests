@@ -22,11 +22,15 @@ pub fn asking(territory: Str, medium: Str, month: Str) -> Text {
 }
 
 pub fn with_grant(source: Str, person: Str, granted: Str) -> Text {
-  edited(source, `"agreements": [`, """
-    "agreements": [
-      \{"title": "Top-up", "contributor": "{person}", "licensee": "Mode Monthly",
-       "uses": [{granted}]},
-    """)
+  edited(
+    source,
+    `"agreements": [`,
+    """
+      "agreements": [
+        \{"title": "Top-up", "contributor": "{person}", "licensee": "Mode Monthly",
+         "uses": [{granted}]},
+      """,
+  )
 }
 
 pub fn quoted(source: Str, request: Str) -> Quote {

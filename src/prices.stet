@@ -60,12 +60,10 @@ pub spec fn is_rate_owed(
     }
 }
 
-// This person's permission is needed in the market, but no table that they could be paid from has
-// it.
+// This person's permission is needed in the market, but their own table has no rate for it.
 pub spec fn lacks_rate(shoot: Shoot, request: Request, person: Person, market: Market) -> Bool {
-  (any month: Month { is_needed(shoot, request, person, market, month) }) and every peer: Person {
-    if leads_to(shoot, request.licensee, person, peer) { shoot.table_rate(peer, market) is none }
-  }
+  (any month: Month { is_needed(shoot, request, person, market, month) })
+    and shoot.table_rate(person, market) is none
 }
 
 pub spec fn has_every_rate(shoot: Shoot, request: Request, person: Person) -> Bool {
