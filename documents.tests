@@ -1,3 +1,4 @@
+import ./src/example { asking, edited, one_use, top_ups }
 import ./photo_license
 import ./rights { Medium, Territory }
 import ./src/samples { example_extension, example_shoot, example_world_cover, span }
@@ -46,6 +47,12 @@ test "an agreement can be exclusive and promise several people's rates" {
   source = example_shoot.replace(`["Bea"]`, `["Bea", "Ines"], "exclusive": true`)
   release = read_shoot(source).agreements[1]
   expect release.is_exclusive and release.same_rate_as == [Person("Bea"), Person("Ines")]
+}
+
+test "an agreement that isn't exclusive may have no uses, and its promises count" {
+  start = "[\"Bea\"],\n      \"uses\": [\n        "
+  source = edited(example_shoot, start + one_use("UK", "inside pages", "2027-03"), start)
+  expect top_ups(source, asking("UK", "online", "2027-06")) == [45, 27.50, 27.50, 10]
 }
 
 test "a group can't be empty, or include a later one" {

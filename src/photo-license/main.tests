@@ -1,5 +1,6 @@
 // These tests run the real main on a simulated machine.
 import server/scenarios { CommandResult, run_command, write_file }
+import ../example { asking, edited }
 import ../samples { example_extension, example_shoot, example_with_minimums, example_world_cover }
 
 const expected_quote: Str = embed "../../examples/extension.txt"
@@ -94,6 +95,18 @@ test "a bad minimum is input that can't be used" with scenarios {
   with_tool(() => {
     write_file("shoot", example_with_minimums(minimums))
     expect run_command("shoot extension")
+      == CommandResult { exit_code: 2, stderr: "photo-license: shoot: {complaint}\n" }
+  })
+}
+
+test "an exclusive agreement with no uses is input that can't be used" with scenarios {
+  japan = `{"territories": ["Japan"], "media": ["print"], "from": "2027-04", "through": "2027-09"}`
+  complaint = `agreement "Japanese syndication": an exclusive agreement needs at least one use`
+  request = each(asking("Japan", "cover", "2027-08"), asking("UK", "online", "2027-06"))
+  with_tool(() => {
+    write_file("shoot", edited(example_shoot, japan, ""))
+    write_file("request", request)
+    expect run_command("shoot request")
       == CommandResult { exit_code: 2, stderr: "photo-license: shoot: {complaint}\n" }
   })
 }
