@@ -20,6 +20,13 @@ pub data Agreement {
   same_rate_as: List<Person> = [],  // The licensee promised this contributor these people's rates.
 }
 
+// An exclusive agreement with no uses would bar nothing, though something was meant to be reserved.
+pub spec fn Agreement.is_unfinished(self) -> Bool {
+  @is_exclusive and every market: Market {
+    every month: Month { not @rights.has(market, month) }
+  }
+}
+
 // A use that's both in `rights` and in an order belongs to the order.
 pub data Request { licensee: Licensee, rights: Rights, orders: List<Order> = [] }
 

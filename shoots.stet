@@ -98,6 +98,7 @@ pub type Shoot {
   pub readonly packages: Offers,
 }
   claim every agreement in @agreements { names_only(agreement, @contributors) }
+  claim every agreement in @agreements { not agreement.is_unfinished() }
   // A right or a rate under any other name would never match a request.
   claim every agreement in @agreements {
     @vocabulary.has_names(agreement.licensee, agreement.rights)
