@@ -16,6 +16,7 @@ None.
 10. Ordering a package never costs more than asking for the same uses by the month.
 11. Nobody is asked to sign for less than their table's minimum, and someone with nothing to sign gets 0.00.
 12. Nobody is quoted for a use that has no rate in their own table.
+13. No shoot has an exclusive agreement with no uses.
 
 ## Other rules
 - A promise runs one way, and only raises a price. For equal terms, each person's agreement names the other.
@@ -34,7 +35,7 @@ None.
 - Everywhere, a group means exactly what it lists now, even in an agreement that's already signed, and even if it's called "World".
 - Names are spelled exactly, including case. An undeclared one is refused even if it would have changed no price. If there are several, the failure gives any one.
 - A territory, a medium, a group or a package can't be declared twice, but a licensee can. A shoot declares at least one territory, medium and licensee, and no group, rate, package or use has an empty list of names.
-- A declared licensee's request with no uses costs nothing and needs no permission. An agreement with no uses grants and bars nothing, but its promises count.
+- A declared licensee's request with no uses costs nothing and needs no permission. An agreement that isn't exclusive may have no uses. It grants nothing, but its promises count.
 - A use whose rate is 0 still needs permission.
 - A package's `fees` may be empty, or name a table that nobody is paid from, but can't be left out. A request with orders still needs its `uses`.
 - A package may be longer than the calendar. Only an order for it is refused.

@@ -36,7 +36,7 @@ A [shoot](examples/shoot.json) has these fields. Every name has to be declared, 
 | `rate_tables` | For each table, rows of `territories`, `media` and `monthly`. That's the price of one month in *each* of those territories and *each* of those media. |
 | `minimums` | Optional. A [minimum](#minimums) for any of the rate tables. |
 | `contributors` | For each person, a `role` and a `rate_table`. There has to be at least one. |
-| `agreements` | Each has a `title`, a `contributor`, a `licensee` and its `uses`. It may be `exclusive`, and `same_rate_as` may list the people whose rate the contributor is promised. |
+| `agreements` | Each has a `title`, a `contributor`, a `licensee` and its `uses`. It may be `exclusive`, and then needs at least one use. `same_rate_as` may list the people whose rate the contributor is promised. |
 | `packages` | Optional. For each [package](#packages), its `territories`, `media`, `months` and `fees`. |
 
 A [request](examples/extension.json) has a `licensee` and its `uses`, and may order `packages`. A use has `territories`, `media`, and the months `from` and `through`, which are both included. In an agreement, `through` may be `"perpetual"`.
@@ -107,7 +107,7 @@ Every shoot declares its names, under the same rules in code as in a file, and k
 | `Contributor { role, rates, minimum }` | Gives a person their table's rates and its minimum, which is 0 if it's left out. |
 | `Shoot(vocabulary, contributors)` | Makes a shoot. With no contributors, it panics. |
 | `vocabulary.rights(uses)` | Makes an agreement's or a request's rights from `Use`s, which may name groups. |
-| `shoot.add_agreement(agreement)` | Records an agreement. One that names a stranger fails with `UnknownContributor`. |
+| `shoot.add_agreement(agreement)` | Records an agreement. One that names a stranger fails with `UnknownContributor`, and an exclusive one with no uses with `EmptyExclusive { title }`. |
 | `shoot.add_package(name, Package { … })` | Declares a package. Rate tables have no names in code, so its `fees` are by contributor. A stranger's fee fails with `UnknownContributor`, and a name that's taken with a `NameError`. |
 
 A `Request` lists its `orders`, each an `Order { name, from }`. `quote` refuses one that runs past 9999-12, or two that share a use, as `:bad_order(error)`. A top-up has its monthly charges in `needed` and its shares in `shares`, and `needed_rights()` gives the uses of both, to record after signing. Its `amount` includes `added_by_minimum`, which is 0 unless it was raised.
@@ -148,8 +148,9 @@ Between two quotes ([proved.stet](proved.stet)):
 In building a shoot or a request:
 
 - However a shoot was made, its rates, packages and agreements have only its declared territories, media and licensees, and no group passes for one of those.
+- No shoot has an exclusive agreement with no uses.
 - `Shoot(…)` accepts rates exactly when each is for one declared territory and medium.
-- `add_agreement` accepts an agreement exactly when its licensee, territories and media are declared, no group is left in it, and everyone that it names is a contributor. It keeps that agreement unchanged, with all the earlier ones, and a refused one changes nothing.
+- `add_agreement` accepts an agreement exactly when its licensee, territories and media are declared, no group is left in it, everyone that it names is a contributor, and it has a use if it's exclusive. It keeps that agreement unchanged, with all the earlier ones, and a refused one changes nothing.
 - `add_package` never panics. It accepts a package exactly when its name is new, it lists territories and media that are all declared, and its fees are contributors'. It keeps exactly those terms, and changes nothing else.
 - `rights` accepts uses exactly when every name is declared and no list is empty, and gives exactly those uses. If `rate_table` accepts rows, their names are declared, and the table has exactly their rates.
 - A name that `Shoot(…)`, `add_agreement`, `rights` or `rate_table` refuses as unknown is one that they were given, and isn't declared as the kind that they say. They never panic, given at least one contributor, and nor does declaring names.

@@ -130,6 +130,12 @@ pub UnknownContributor is Shown {
   fn text(self) -> Text { "contributor \"{@name}\" hasn't been declared" }
 }
 
+pub data EmptyExclusive { title: Text }
+
+pub EmptyExclusive is Shown {
+  fn text(self) -> Text { "an exclusive agreement needs at least one use" }
+}
+
 // Fails if a rate is for anything but a single declared territory and medium.
 pub fn Shoot.new(take vocabulary: Vocabulary, take contributors: Contributors) -> Shoot
     fails NameError {
@@ -166,14 +172,16 @@ internal fn Shoot.of_checked(
 }
 
 // Fails if the agreement has an undeclared name or names a stranger, since a misspelling would lose
-// a grant, an exclusive right or a promise.
+// a grant, an exclusive right or a promise. It also fails if it's exclusive and has no uses.
 pub fn Shoot.add_agreement(edit self, take agreement: Agreement)
-    fails NameError | UnknownContributor {
+    fails NameError | UnknownContributor | EmptyExclusive {
   claim never panics
   claim (fails NameError(_)) == not @vocabulary.has_names(agreement.licensee, agreement.rights)
   claim succeeds
     == (@vocabulary.has_names(agreement.licensee, agreement.rights)
-      and names_only(agreement, @contributors))
+      and names_only(agreement, @contributors)
+      and not agreement.is_unfinished())
+  claim if fails EmptyExclusive { title } { agreement.is_unfinished() and title == agreement.title }
   claim if fails NameError(error) {
     @vocabulary.is_error_in(error, agreement.licensee, agreement.rights)
   }
@@ -187,11 +195,16 @@ pub fn Shoot.add_agreement(edit self, take agreement: Agreement)
   @add_checked(agreement)
 }
 
-internal fn Shoot.add_checked(edit self, take agreement: Agreement) fails UnknownContributor {
+internal fn Shoot.add_checked(edit self, take agreement: Agreement)
+    fails UnknownContributor | EmptyExclusive {
   proved require @vocabulary.has_names(agreement.licensee, agreement.rights)
 
   for name in [agreement.contributor] + agreement.same_rate_as {
     if not @contributors.has(name) { fail UnknownContributor { name } }
+  }
+
+  if agreement.is_exclusive and agreement.rights.is_empty() {
+    fail EmptyExclusive { title: agreement.title }
   }
 
   @agreements.push(agreement)

@@ -62,6 +62,7 @@ fn main() -> u8 {
       vocabularies.NameError(error) => "{error}"
       shoots.TwoRates(error) => "{error}"
       shoots.UnknownContributor(error) => "{error}"
+      shoots.EmptyExclusive(error) => "{error}"
     })
 
     return 1

@@ -6,7 +6,7 @@ import photo_license/documents
 import photo_license/offers { Package }
 import photo_license/reports
 import photo_license/rights { Rights }
-import photo_license/shoots { Contributor, Rate, RateRow, Shoot, TwoRates }
+import photo_license/shoots { Contributor, EmptyExclusive, Rate, RateRow, Shoot, TwoRates }
 import photo_license/vocabularies { Declarations, Group, NameError, Use, Vocabulary }
 import ./samples { ada, bea, example_shoot, ines, sam, span }
 
@@ -65,6 +65,24 @@ test "a misspelled agreement is refused for that name" {
     "Kiru Japan",
   )
   expect shoot.agreements.size == 5 and shoot == documents.read_shoot(example_shoot)
+}
+
+test "an exclusive agreement with no uses is refused for any licensee, and its promise is too" {
+  var shoot = documents.read_shoot(example_shoot)
+  unfinished = Agreement {
+    title: "Styling",
+    contributor: sam,
+    licensee: each(mode, kiru),
+    rights: shoot.vocabulary.rights([]),
+    is_exclusive: true,
+    same_rate_as: [ines],
+  }
+
+  expect shoot.add_agreement(unfinished) fails EmptyExclusive { title: "Styling" }
+  expect shoot == documents.read_shoot(example_shoot)
+
+  june = Request { licensee: mode, rights: one_month(shoot, ["UK"], "online", "2027-06") }
+  expect photo_license.quote(shoot, june).total == 110
 }
 
 test "what's granted in a group isn't paid for again" {

@@ -8,7 +8,7 @@ import ./samples {
   SampleMarket, SampleSpan, SampleUse, ada, bea, includes, magazine, rival, sam, sample_markets,
   sample_months, sample_vocabulary, sampled_rights, times_listed,
 }
-import ../shoots { Contributor, Minimum, Money, Rate, Shoot }
+import ../shoots { Contributor, EmptyExclusive, Minimum, Money, Rate, Shoot }
 
 const people: List<Person> = [ada, bea, sam]
 
@@ -59,6 +59,26 @@ fn World.shoot(self) -> Shoot {
   shoot
 }
 
+// Checks that an exclusive deal with no uses is refused, in code and in a file. Returns the world
+// with each such deal made an ordinary one, so that its promises are still tried.
+fn World.mended(self) -> World {
+  var world = self
+  for edit deal in world.deals {
+    if deal.granted.is_empty() {
+      deal.holder = if deal.is_ours() { :us } else { :them }
+    }
+  }
+
+  if world != self {
+    expect @shoot() fails EmptyExclusive { title: "deal" }
+    expect documents.read_shoot(@json([])) fails documents.InvalidDocument {
+      message: `agreement "deal": an exclusive agreement needs at least one use`,
+    }
+  }
+
+  world
+}
+
 const no_rate = -1
 
 fn World.settled_cents(self, market: SampleMarket) -> List<Int> {
@@ -96,7 +116,8 @@ fn request_of(wanted: [SampleUse]) -> Request {
   Request { licensee: magazine, rights: sampled_rights(wanted) }
 }
 
-test "a quote agrees with the model" (world: World, wanted: List<SampleUse>) {
+test "a quote agrees with the model" (draft: World, wanted: List<SampleUse>) {
+  world = draft.mended()
   var is_barred = false, is_unpriced = false, owed = [0; 3], signs = [false; 3]
   for market in 0..sample_markets.size {
     rates = world.settled_cents(market)
@@ -150,11 +171,11 @@ fn before_minimums(priced: photo_license.Quote) -> Money {
 }
 
 test "buying in two steps costs the same as in one, and nothing is bought again" (
-  world: World,
+  draft: World,
   first: List<SampleUse>,
   second: List<SampleUse>,
 ) {
-  var shoot = world.shoot()
+  var shoot = draft.mended().shoot()
   at_once = photo_license.quote(shoot, request_of(first + second)) catch _ {
     return  // The test above checks each refusal.
   }
@@ -448,17 +469,19 @@ fn World.printed(self, listed: [SampleUse], bundles: [Bundle]) -> Text {
 }
 
 test "the printed answer to two JSON files agrees with the model" (
-  world: World,
+  draft: World,
   wanted: List<SampleUse>,
 ) {
+  world = draft.mended()
   expect world.printed(wanted, []).lines().map(simplified) == world.answer_lines(wanted, [])
 }
 
 test "the printed answer to a request with orders agrees with the model" (
-  world: World,
+  draft: World,
   listed: List<SampleUse>,
   drawn: List<Bundle>,
 ) {
+  world = draft.mended()
   var bundles = List<Bundle>()
   for bundle in drawn {
     if not bundles.any(earlier => earlier.overlaps(bundle)) { bundles.push(bundle) }
