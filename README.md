@@ -41,6 +41,21 @@ A [shoot](examples/shoot.json) has these fields. Every name has to be declared, 
 
 A [request](examples/extension.json) has a `licensee` and its `uses`, and may order `packages`. A use has `territories`, `media`, and the months `from` and `through`, which are both included. In an agreement, `through` may be `"perpetual"`.
 
+## Groups
+
+**A group means exactly what it lists now, everywhere.** A shoot can't tell what a group meant on the day that an agreement was signed. So changing one changes every agreement that lists it, directly or through another group.
+
+- **Held rights.** Add Germany to "Europe", and Sam's old buyout covers the German cover, so Sam is neither paid nor asked to sign. Take France out, and you no longer hold what the buyout granted there.
+- **Exclusive rights.** An exclusive agreement bars a territory that you add to its group, and stops barring one that you take out. Even "World" is only a name, so it doesn't bar a territory that's declared but left out of it.
+
+To add a territory safely, or a medium:
+
+1. In each signed agreement that lists a group that will grow, write out the members that it was signed for. For Sam's buyout, change `["Europe"]` to `["UK", "France"]`. Do the same in any package whose fee shouldn't cover the new territory. Remember that "World" grows when "Europe" does.
+2. Declare the territory, and add it to the groups or rows that should give it rates.
+3. If an agreement really does cover it, as a worldwide exclusive would, check that the agreement lists it, by name or through a group.
+
+No agreement or package in the example lists "World", so there you can just declare Germany and write `"World": ["Europe", "Japan", "Germany"]`. For the German cover, Sam then gets 120.00 and has to sign.
+
 ## Packages
 
 A package sells some months in a row, in each of its territories and media, at one fee. `months` is a whole number, at least 1, and `fees` gives any of the rate tables a fee for the whole package. The example shoot has this one:

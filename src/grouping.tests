@@ -1,0 +1,41 @@
+// Changes the example shoot's groups.
+import ./example { answer, asking, edited, quoted, top_ups, web_year }
+import ./samples { ada, bea, example_shoot, ines, sam }
+
+const europe = `"Europe": ["UK", "France"]`
+const world = `"World": ["Europe", "Japan"]`
+
+fn with_germany_in(group: Str, source: Str = example_shoot) -> Text {
+  declared = edited(source, `"France", "Japan"]`, `"France", "Japan", "Germany"]`)
+  edited(declared, group, group.replace("]", `, "Germany"]`))
+}
+
+fn german_cover() -> Text { asking("Germany", "cover", "2027-06") }
+
+test "adding to a group widens the agreements that list it" {
+  expect top_ups(with_germany_in(europe), german_cover()) == [1500, 900, 900, 0]
+  expect quoted(with_germany_in(europe), german_cover()).still_to_sign() == [ines, ada, bea]
+}
+
+test "adding to a group that no agreement lists grants nothing" {
+  expect top_ups(with_germany_in(world), german_cover()) == [1500, 900, 900, 120]
+  priced = quoted(with_germany_in(world), german_cover())
+  expect priced.total == 3420 and priced.still_to_sign() == [ines, ada, bea, sam]
+}
+
+test "a group can grow safely once agreements and packages spell out its members" {
+  spelled = example_shoot.replace(`"territories": ["Europe"]`, `"territories": ["UK", "France"]`)
+  source = with_germany_in(europe, spelled)
+  expect top_ups(source, german_cover()) == [1500, 900, 900, 120]
+  expect answer(source, web_year) == answer(example_shoot, web_year)
+}
+
+test "an exclusive right in the World bars just what that group lists now" {
+  worldwide = edited(example_shoot, `["Japan"]`, `["World"]`)
+  expect quoted(with_germany_in(each(europe, world), worldwide), german_cover()) fails :exclusive(_)
+
+  // Germany has rates, but is in no group.
+  ungrouped = edited(example_shoot, `"France", "Japan"]`, `"France", "Japan", "Germany"]`)
+    .replace(`["World"]`, `["World", "Germany"]`)
+  expect quoted(edited(ungrouped, `["Japan"]`, `["World"]`), german_cover()).total == 3420
+}
