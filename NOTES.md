@@ -31,7 +31,7 @@ None.
 - Neither a promise nor a fee fills a gap in a contributor's own table. A rate of 0 is a rate, and a held use needs none. A gap in a colleague's table is passed over when rates are compared.
 - A refusal is of the whole request. It gives an undeclared name, or else the first order that runs past 9999-12 or shares a use with an earlier one, or else lists every exclusive conflict, or else the first missing rate, in the order of the contributors and then of the request. The only other refusal is of a price over 92,233,720,368,547,758.07.
 - An exclusive right from any one contributor is enough to bar a use. Your own exclusive rights bar nothing, and count as held.
-- A report names someone else's rate only if the contributor's own is lower. It names someone else's minimum if that raised the top-up and their own is lower, with ties between colleagues as for rates.
+- A report names someone else's rate only if the contributor's own is lower. A tie between colleagues' fees or minimums goes the same way as one between their rates.
 - Names are spelled exactly, including case. An undeclared one is refused even if it would have changed no price. If there are several, the failure gives any one.
 - A territory, a medium, a group or a package can't be declared twice, but a licensee can. A shoot declares at least one territory, medium and licensee, and no group, rate, package or use has an empty list of names.
 - A declared licensee's request with no uses costs nothing and needs no permission. An agreement that isn't exclusive may have no uses. It grants nothing, but its promises count.

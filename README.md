@@ -98,7 +98,9 @@ One more month online in the UK would then cost 380.00 in place of 110.00. Here 
 
 Months and shares are priced first. Then anyone who has to sign, and would get less than their minimum, is raised to it. That happens once for each contributor in a request, and grants no further rights. Someone with nothing to sign still gets 0.00.
 
-A promise of someone's rate brings their minimum too, if it's higher. So a minimum of 100 for Bea's table also pays Ada at least 100.00. [NOTES.md](NOTES.md) says why.
+A promise of someone's rate brings their minimum too, if it's higher. So a minimum of 100 for Bea's table also pays Ada at least 100.00. When the contributor's own is lower, the answer says whose it is:
+
+      minimum  100.00, which adds 72.50, at Bea's minimum
 
 The command exits with 2 for a bad amount or an undeclared table, and with 1 if the raised price is too large.
 
@@ -125,7 +127,7 @@ Every shoot declares its names, under the same rules in code as in a file, and k
 | `shoot.add_agreement(agreement)` | Records an agreement. One that names a stranger fails with `UnknownContributor`, and an exclusive one with no uses with `EmptyExclusive { title }`. |
 | `shoot.add_package(name, Package { … })` | Declares a package. Rate tables have no names in code, so its `fees` are by contributor. A stranger's fee fails with `UnknownContributor`, and a name that's taken with a `NameError`. |
 
-A `Request` lists its `orders`, each an `Order { name, from }`. `quote` refuses one that runs past 9999-12, or two that share a use, as `:bad_order(error)`. A top-up has its monthly charges in `needed` and its shares in `shares`, and `needed_rights()` gives the uses of both, to record after signing. Its `amount` includes `added_by_minimum`, which is 0 unless it was raised.
+A `Request` lists its `orders`, each an `Order { name, from }`. `quote` refuses one that runs past 9999-12, or two that share a use, as `:bad_order(error)`. A top-up has its monthly charges in `needed` and its shares in `shares`, and `needed_rights()` gives the uses of both, to record after signing. Its `amount` includes `added_by_minimum`, which is 0 unless it was raised. If it was, `minimum_source` is the person whose minimum is paid, who may be the contributor. Otherwise that's none.
 
 A name that hasn't been declared fails with a `NameError` from the first call that sees it, such as `:unknown(:territory, "Frence")`. `quote` gives that as the refusal `:bad_name(error)`, and `documents` as an `InvalidDocument`'s message. Finished rate tables and rights hold only single territories and media, so a shoot refuses a group's name in one, as `:group(:territory, "Europe")`.
 
@@ -151,6 +153,7 @@ In every quote:
 - Each charge is its months times its rate, each top-up is the sum of its charges, its shares and what a minimum adds, and the total is the sum of the top-ups. No top-up is negative.
 - Nobody is asked to sign for less than their table's minimum, and someone with nothing to sign gets 0.00.
 - Someone who has to sign gets the sum of their charges and shares, or their minimum if that's more. Their minimum is the highest in their own table and the tables of those whom their promises lead to.
+- A top-up has a `minimum_source` exactly when it was raised, and that person's table has the minimum that's paid. It's someone else only if the contributor's promises lead to them, and the contributor's own minimum is lower.
 - `still_to_sign` lists exactly the contributors who haven't yet granted some requested use, even a free one. If it lists nobody, then some agreement has granted you each requested use.
 - `needed_rights` has exactly the uses that are charged by the month or in a share.
 
@@ -180,7 +183,7 @@ The proofs start at decoded JSON, and stop at the `Quote` or `Refusal`. They don
 - That valid files, declarations and rate rows are accepted, the other reasons for refusing them, and the messages.
 - That files and code give the same answer.
 - That contributors and uses keep the files' order, with ordered uses after the others, which decides which missing rate is the first.
-- The printed report, the order of its rows, whose rate or fee is named in a tie, and the exit codes.
+- The printed report, the order of its rows, whose rate or fee, or which colleague's minimum, is named in a tie, and the exit codes.
 - That buying by the month in two steps costs the same as in one before minimums, and no less with them.
 
 src/model.tests compares quotes with a slow model, and does the same for the whole way from generated JSON to the printed answer. src/both_ways.tests builds generated shoots both from JSON and in code. That a report's shoot has the quote's contributors is checked at run time.

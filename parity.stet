@@ -16,6 +16,9 @@ pub data SourcedRate { monthly: Rate, source: Person }
 // The fee for a whole package, and whose table it comes from.
 pub data SourcedFee { whole: Fee, source: Person }
 
+// A minimum for signing, and whose table it comes from.
+internal data SourcedMinimum { amount: Minimum, source: Person }
+
 // True if the licensee has promised `person` the rate of `other`.
 pub spec fn is_promised(
   agreements: [Agreement],
@@ -153,19 +156,24 @@ internal fn best_fee(offer: Offer, peers: Set<Person>) -> SourcedFee? {
   highest
 }
 
-// Returns the highest of these people's minimums. With only their own, someone could be paid less
-// than a colleague whose rate they were promised.
-internal fn best_minimum(shoot: Shoot, peers: Set<Person>) -> Minimum {
-  claim result == 0 or any peer in peers { shoot.contributors.get(peer)?.minimum == result }
+// Returns the highest minimum of this person and their peers, with ties as for rates. With only
+// their own, someone could be paid less than a colleague whose rate they were promised.
+internal fn best_minimum(shoot: Shoot, person: Person, peers: Set<Person>) -> SourcedMinimum {
+  proved require shoot.contributors.has(person), peers.has(person)
+
+  claim peers.has(result.source) and shoot.contributors.get(result.source)?.minimum == result.amount
+  claim result.source == person or shoot.contributors[person].minimum < result.amount
   claim every peer in peers {
-    if shoot.contributors.get(peer) is some(theirs) { theirs.minimum <= result }
+    if shoot.contributors.get(peer) is some(theirs) { theirs.minimum <= result.amount }
   }
 
-  var highest: Minimum = 0
+  var highest = shoot.contributors[person].minimum, source: read Person = person
   for peer in peers {
     contributor = shoot.contributors.get(peer) else continue
-    highest = max(highest, contributor.minimum)
+    if contributor.minimum <= highest { continue }
+    highest = contributor.minimum
+    source = peer
   }
 
-  highest
+  SourcedMinimum { amount: highest, source }
 }

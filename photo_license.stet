@@ -33,7 +33,8 @@ pub data TopUp {
   held: Rights,
   needed: Map<Market, Charge>,
   shares: List<Share>,
-  added_by_minimum: Money = 0,  // Unless this is 0, `amount` is the minimum.
+  added_by_minimum: Money = 0,     // Unless this is 0, `amount` is the minimum.
+  minimum_source: Person? = none,  // Whose minimum that is, which may be the contributor's own.
   amount: Money,
 }
 
@@ -195,6 +196,23 @@ pub spec fn TopUp.adds_up(self) -> Bool {
     and every _, charge in @needed { charge.amount == charge.rate.monthly * charge.months.count() }
 }
 
+// A raised top-up names someone whose table has that minimum, and a colleague only if this person's
+// own is lower. Any other top-up names nobody.
+pub spec fn TopUp.names_its_minimum(
+  self,
+  shoot: Shoot,
+  licensee: Licensee,
+  person: Person,
+) -> Bool {
+  source = @minimum_source else return @added_by_minimum == 0
+  @added_by_minimum > 0
+    and parity.leads_to(shoot, licensee, person, source)
+    and shoot.contributors.get(source) is some(theirs)
+    and theirs.minimum == @amount
+    and (source == person
+      or (shoot.contributors.get(person) is some(own) and own.minimum < @amount))
+}
+
 // Here none stands for an amount that doesn't fit in Money.
 fn plus(total: Money?, amount: Money?) -> Money? { (try total).checked_add(try amount) }
 
@@ -351,6 +369,7 @@ fn shares_for(
 fn top_up_for(shoot: Shoot, request: Request, person: Person, has_minimums: Bool) -> TopUp?
     fails Refusal {
   proved require orders.are_valid(shoot.packages, request.orders)
+  proved require shoot.contributors.has(person)
   proved require has_minimums
     or every _, contributor in shoot.contributors { contributor.minimum == 0 }
 
@@ -362,6 +381,7 @@ fn top_up_for(shoot: Shoot, request: Request, person: Person, has_minimums: Bool
       and are_shares_owed(top_up.shares, shoot, request, person, request.orders)
       and top_up.has_no_empty_charge()
       and top_up.has_rates_owed(shoot, request.licensee, person)
+      and top_up.names_its_minimum(shoot, request.licensee, person)
       and top_up.adds_up()
       and top_up.amount >= 0
       and top_up.amount.units - top_up.added_by_minimum.units
@@ -448,16 +468,22 @@ fn top_up_for(shoot: Shoot, request: Request, person: Person, has_minimums: Bool
   }
 
   subtotal = try total
+  held = request.rights.difference(missing)
+  var top_up = TopUp { held, needed, shares, amount: subtotal }
   has_to_sign = not missing.is_empty()
-  minimum: Money = if has_minimums and has_to_sign { parity.best_minimum(shoot, peers) } else { 0 }
   prove has_to_sign == prices.has_to_sign(shoot, request, person)
-  prove if has_to_sign {
-    minimum.units == prices.minimum_cents(shoot, request.licensee, person)
+  if has_minimums and has_to_sign {
+    minimum = parity.best_minimum(shoot, person, peers)
+    prove minimum.amount.units == prices.minimum_cents(shoot, request.licensee, person)
+    if subtotal < minimum.amount {
+      top_up.added_by_minimum = Money(minimum.amount) - subtotal
+      top_up.minimum_source = minimum.source
+      top_up.amount = minimum.amount
+    }
   }
 
-  amount = max(subtotal, minimum)
-  held = request.rights.difference(missing)
-  TopUp { held, needed, shares, added_by_minimum: amount - subtotal, amount }
+  prove has_minimums or prices.minimum_cents(shoot, request.licensee, person) == 0
+  top_up
 }
 
 // Returns each contributor's top-up and the permissions still needed from them, or refuses the
@@ -507,6 +533,7 @@ pub fn quote(shoot: Shoot, request: Request) -> Quote fails Refusal {
         and are_shares_owed(top_up.shares, shoot, wanted, person, request.orders)
         and top_up.has_no_empty_charge()
         and top_up.has_rates_owed(shoot, request.licensee, person)
+        and top_up.names_its_minimum(shoot, request.licensee, person)
         and top_up.adds_up()
         and top_up.amount >= 0
         and top_up.amount.units == top_up_cents(shoot, wanted, person)

@@ -145,3 +145,13 @@ test "another licensee's promise brings no minimum" {
   shoot = shoot_of([(ada, 10), (bea, 10)], [theirs], [(bea, 90)])
   expect quote(shoot, request_for([(uk_print, march)])).top_ups[ada].amount == 10
 }
+
+test "a tie between minimums goes the same way as one between rates" {
+  (first, second) = each((ada, bea), (bea, ada))
+  earlier = [promise(sam, first), promise(each(sam, first), second)]
+  own: Rate = each(5, 10)
+  minimums: List<(Person, shoots.Minimum)> = [(ada, 90), (bea, 90), (sam, own * 9)]
+  shoot = shoot_of([(ada, 10), (bea, 10), (sam, own)], earlier, minimums)
+  top_up = quote(shoot, request_for([(uk_print, march)])).top_ups[sam]
+  expect top_up.amount == 90 and top_up.minimum_source == top_up.needed[uk_print].rate.source
+}

@@ -17,7 +17,7 @@ pub fn describe_quote(shoot: Shoot, quote: Quote) -> Text {
     report.add(line("{person} ({contributor.role}): top-up {money(top_up.amount)}"))
     report.add(aligned(top_up_rows(person, top_up)))
     for share in top_up.shares { report.add(share_line(person, share)) }
-    if top_up.added_by_minimum > 0 { report.add(minimum_line(top_up)) }
+    if top_up.added_by_minimum > 0 { report.add(minimum_line(person, top_up)) }
     report.add("\n")
   }
 
@@ -71,8 +71,14 @@ fn share_line(person: Person, share: Share) -> Text {
   line("  needed  {share.package}, {span_text(share.term)}: {part} = {money(share.amount)}{note}")
 }
 
-fn minimum_line(top_up: TopUp) -> Text {
-  line("  minimum  {money(top_up.amount)}, which adds {money(top_up.added_by_minimum)}")
+fn minimum_line(person: Person, top_up: TopUp) -> Text {
+  note = if top_up.minimum_source is some(source) and source != person {
+    ", at {source}'s minimum"
+  } else {
+    ""
+  }
+
+  line("  minimum  {money(top_up.amount)}, which adds {money(top_up.added_by_minimum)}{note}")
 }
 
 fn span_text(span: Span) -> Text {

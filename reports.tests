@@ -1,6 +1,6 @@
 import ./agreements { Agreement, Licensee, Request }
 import ./src/samples {
-  ada, bea, grant, magazine, request_for, rival, sam, shoot_of, span, uk_online, uk_print,
+  ada, bea, grant, magazine, promise, request_for, rival, sam, shoot_of, span, uk_online, uk_print,
 }
 
 const march = span("2027-03", "2027-03")
@@ -91,4 +91,11 @@ test "a name or a title can't forge a line of a refusal" {
 
   theirs = Agreement { ..grant(ada, rival, [(uk_print, march)]), title: forged, is_exclusive: true }
   expect answer(shoot_of([(ada, 100)], [theirs]), request).lines().size == 2
+}
+
+test "the owner of a minimum can't forge a line" {
+  forger = Person("x\nTotal: 0.00")
+  shoot = shoot_of([(ada, 10), (forger, 10)], [promise(ada, forger)], [(forger, 90)])
+  report = answer(shoot, request_for([(uk_print, march)]))
+  expect report.contains("'s minimum\n") and report.count("\nTotal") == 1
 }

@@ -6,6 +6,7 @@ import photo_license/orders { Order }
 import photo_license/reports
 import photo_license/rights { Rights }
 import photo_license/shoots { Money, Shoot }
+import ./example { one_use, with_grant }
 import ./samples {
   ada, bea, example_extension, example_shoot, example_with_minimums, month, rights_of, sam, span,
   uk_online,
@@ -36,6 +37,11 @@ fn top_ups(shoot: Shoot, request: Request) -> List<Money> {
 
 fn added(shoot: Shoot, request: Request) -> List<Money> {
   photo_license.quote(shoot, request).top_ups.values().map(top_up => top_up.added_by_minimum)
+}
+
+fn minimum_lines(shoot: Shoot, request: Request) -> List<Text> {
+  report = answer(shoot, request)
+  report.lines().filter(line => line.contains("minimum")).map(line => Text(line))
 }
 
 test "one more month online is raised to each table's minimum" {
@@ -137,7 +143,24 @@ test "no minimums, a minimum of 0 and one for a table that pays nobody all chang
 }
 
 test "the models, who were promised equal terms, are raised together" {
-  shoot = shoot_with(each(`"second model": 100`, `"lead model": 100, "second model": 60`))
+  (minimums, adas_note, beas_note) = each(
+    (`"second model": 100`, ", at Bea's minimum", ""),
+    (`"lead model": 100, "second model": 60`, "", ", at Ada's minimum"),
+    (`"lead model": 100, "second model": 100`, "", ""),
+  )
+  shoot = shoot_with(minimums)
   expect top_ups(shoot, online_in("2027-06")) == [45, 100, 100, 10]
-  expect answer(shoot, online_in("2027-06")).count("\n  minimum  100.00, which adds 72.50\n") == 2
+
+  raised = "  minimum  100.00, which adds 72.50"
+  expect minimum_lines(shoot, online_in("2027-06")) == [raised + adas_note, raised + beas_note]
+}
+
+test "a minimum is named even if its owner has nothing to sign" {
+  source = example_with_minimums(`"second model": 100`)
+  shoot = documents.read_shoot(with_grant(source, "Bea", one_use("UK", "online", "2027-06")))
+  june = online_in("2027-06")
+  expect top_ups(shoot, june) == [45, 100, 0, 10]
+  expect minimum_lines(shoot, june) == ["  minimum  100.00, which adds 72.50, at Bea's minimum"]
+  expect photo_license.quote(shoot, june).top_ups.values().map(top_up => top_up.minimum_source)
+    == [none, bea, none, none]
 }

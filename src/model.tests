@@ -441,7 +441,8 @@ fn World.answer_lines(self, listed: [SampleUse], bundles: [Bundle]) -> List<Text
     signs = charges.size + shares.size > 0
     minimum = @settled_minimums()[person]
     if signs and top_up < minimum {
-      rows.push("minimum {money_text(minimum)}, which adds {money_text(minimum - top_up)}")
+      note = if minimum == (@minimums[person] else 0) { "" } else { ", at another's minimum" }
+      rows.push("minimum {money_text(minimum)}, which adds {money_text(minimum - top_up)}{note}")
       top_up = minimum
     }
 

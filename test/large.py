@@ -74,4 +74,6 @@ report = quote()
 minimum = max(shoot["minimums"].values())
 added = minimum - TERRITORIES * MEDIA * highest_rate
 assert f"\nTotal: {PEOPLE * minimum:,}.00\n" in report, report[-1000:]
-assert report.count(f"\n  minimum  {minimum:,}.00, which adds {added:,}.00\n") == PEOPLE
+raised = f"\n  minimum  {minimum:,}.00, which adds {added:,}.00"
+assert report.count(f"{raised}\n") == 1
+assert report.count(f"{raised}, at {people[-1]}'s minimum\n") == PEOPLE - 1
