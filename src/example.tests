@@ -2,7 +2,7 @@
 import photo_license { Quote }
 import photo_license/documents
 import photo_license/reports
-import photo_license/shoots { Money }
+import photo_license/shoots { Money, Shoot }
 
 pub const web_year: Str = embed "../examples/web-year.json"
 
@@ -43,7 +43,10 @@ pub fn top_ups(source: Str, request: Str) -> List<Money> {
 }
 
 pub fn answer(source: Str, request: Str) -> Text {
-  shoot = documents.read_shoot(source)
+  answer_from(documents.read_shoot(source), request)
+}
+
+pub fn answer_from(shoot: Shoot, request: Str) -> Text {
   wanted = documents.read_request(shoot, request)
   reports.describe_quote(shoot, photo_license.quote(shoot, wanted)) catch refusal {
     reports.describe_refusal(refusal)

@@ -1,6 +1,6 @@
 // Changes the example shoot's groups.
 import ./example { answer, asking, edited, quoted, top_ups, web_year }
-import ./samples { ada, bea, example_shoot, ines, sam }
+import ./samples { ada, bea, example_extension, example_shoot, example_world_cover, ines, sam }
 
 const europe = `"Europe": ["UK", "France"]`
 const world = `"World": ["Europe", "Japan"]`
@@ -38,4 +38,26 @@ test "an exclusive right in the World bars just what that group lists now" {
   ungrouped = edited(example_shoot, `"France", "Japan"]`, `"France", "Japan", "Germany"]`)
     .replace(`["World"]`, `["World", "Germany"]`)
   expect quoted(edited(ungrouped, `["Japan"]`, `["World"]`), german_cover()).total == 3420
+}
+
+fn with_outer_groups_first() -> Text {
+  swapped = edited(example_shoot, "{europe}, {world}", "{world}, {europe}")
+  edited(swapped, `"media_groups": {`, `"media_groups": {"all": ["online", "print"], `)
+}
+
+test "a group may list one that's declared after it" {
+  request = each(example_extension, example_world_cover, web_year)
+  expect answer(with_outer_groups_first(), request) == answer(example_shoot, request)
+}
+
+test "a group's members keep the order in which it lists them" {
+  source = with_outer_groups_first()
+  worldwide = quoted(source, asking("World", "inside pages", "2027-10"))
+  expect worldwide.total == 3720
+  expect worldwide.top_ups[ines].needed.map((market, _) => "{market.territory}")
+    == ["UK", "France", "Japan"]
+
+  all_media = quoted(source, asking("UK", "all", "2027-10"))
+  expect all_media.top_ups[ines].needed.map((market, _) => "{market.medium}")
+    == ["online", "inside pages", "cover"]
 }

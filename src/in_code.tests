@@ -8,7 +8,8 @@ import photo_license/reports
 import photo_license/rights { Rights }
 import photo_license/shoots { Contributor, EmptyExclusive, Rate, RateRow, Shoot, TwoRates }
 import photo_license/vocabularies { Declarations, Group, NameError, Use, Vocabulary }
-import ./samples { ada, bea, example_shoot, ines, sam, span }
+import ./example { answer, answer_from, edited, web_year }
+import ./samples { ada, bea, example_shoot, example_world_cover, ines, sam, span }
 
 const expected_quote: Str = embed "../examples/extension.txt"
 const mode = Licensee("Mode Monthly")
@@ -194,7 +195,7 @@ fn example_agreements(vocabulary: Vocabulary) -> List<Agreement> {
 }
 
 test "the whole example, built with no JSON, gives the same report" {
-  vocabulary = Vocabulary(Declarations {
+  var declared = Declarations {
     territories: ["UK", "France", "Japan"],
     territory_groups: [
       Group { name: "Europe", members: ["UK", "France"] },
@@ -203,8 +204,18 @@ test "the whole example, built with no JSON, gives the same report" {
     media: ["inside pages", "cover", "online"],
     media_groups: [Group { name: "print", members: ["inside pages", "cover"] }],
     licensees: ["Mode Monthly", "Kiru"],
-  })
+  }
 
+  // The file that it's compared with always has its inner groups first.
+  var source = Text(example_shoot)
+  has_outer_groups_first = each(false, true)
+  if has_outer_groups_first {
+    declared.territory_groups.reverse()
+    declared.media_groups.insert(0, Group { name: "all", members: ["online", "print"] })
+    source = edited(source, `"cover"]},`, `"cover"], "all": ["online", "print"]},`)
+  }
+
+  vocabulary = Vocabulary(declared)
   var shoot = Shoot(vocabulary, example_contributors(vocabulary))
   for agreement in example_agreements(vocabulary) { shoot.add_agreement(agreement) }
   shoot.add_package("Web year", Package {
@@ -214,7 +225,10 @@ test "the whole example, built with no JSON, gives the same report" {
     fees: Map.of_pairs([(ines, 800), (ada, 400), (bea, 500), (sam, 300)]),
   })
 
-  expect shoot == documents.read_shoot(example_shoot)
+  expect shoot == documents.read_shoot(source)
+  for request in [example_world_cover, web_year] {
+    expect answer_from(shoot, request) == answer(example_shoot, request)
+  }
 
   wanted = vocabulary.rights([
     use_of("UK", "print", "2027-03", "2027-03"),

@@ -111,6 +111,24 @@ test "an exclusive agreement with no uses is input that can't be used" with scen
   })
 }
 
+test "a circle of groups, or a misspelled member, is named for what it is" with scenarios {
+  groups = `"Europe": ["UK", "France"], "World": ["Europe", "Japan"]`
+  (original, replacement, complaint) = each(
+    (`["UK", "France"]`, `["UK", "France", "World"]`, `territory group "Europe" contains itself`),
+    (`"print":`, `"a": ["b"], "b": ["b", "online"], "print":`, `medium group "b" contains itself`),
+    (
+      groups,
+      `"World": ["Europe", "Japan"], "Europe": ["UK", "Frence"]`,
+      `territory "Frence" hasn't been declared`,
+    ),
+  )
+  with_tool(() => {
+    write_file("shoot", edited(example_shoot, original, replacement))
+    expect run_command("shoot extension")
+      == CommandResult { exit_code: 2, stderr: "photo-license: shoot: {complaint}\n" }
+  })
+}
+
 test "a minimum can make the total too large" with scenarios {
   with_tool(() => {
     june = `{"territories":["UK"],"media":["online"],"from":"2027-06","through":"2027-06"}`
