@@ -17,6 +17,7 @@ None.
 11. Nobody is asked to sign for less than their table's minimum, and someone with nothing to sign gets 0.00.
 12. Nobody is quoted for a use that has no rate in their own table.
 13. No shoot has an exclusive agreement with no uses.
+14. The order in which groups are declared never changes whether a shoot is accepted, or any quote.
 
 ## Other rules
 - A promise runs one way, and only raises a price. For equal terms, each person's agreement names the other.
@@ -33,7 +34,7 @@ None.
 - An exclusive right from any one contributor is enough to bar a use. Your own exclusive rights bar nothing, and count as held.
 - A report names someone else's rate only if the contributor's own is lower. A tie between colleagues' fees or minimums goes the same way as one between their rates.
 - Names are spelled exactly, including case. An undeclared one is refused even if it would have changed no price. If there are several, the failure gives any one.
-- A territory, a medium, a group or a package can't be declared twice, but a licensee can. A shoot declares at least one territory, medium and licensee, and no group, rate, package or use has an empty list of names.
+- A territory, a medium, a group or a package can't be declared twice, but a licensee can. A shoot declares at least one territory, medium and licensee, and no group, rate, package or use has an empty list of names. If the declarations have several faults, the failure gives any one.
 - A declared licensee's request with no uses costs nothing and needs no permission. An agreement that isn't exclusive may have no uses. It grants nothing, but its promises count.
 - A use whose rate is 0 still needs permission.
 - A package's `fees` may be empty, or name a table that nobody is paid from, but can't be left out. A request with orders still needs its `uses`.

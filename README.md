@@ -31,7 +31,7 @@ A [shoot](examples/shoot.json) has these fields. Every name has to be declared, 
 | Field | What it holds |
 |-|-|
 | `territories`, `media` | Names that don't overlap one another. Something like "Europe" has to be a group. |
-| `territory_groups`, `media_groups` | Optional. Each group lists names or earlier groups, and can be used in place of a name. |
+| `territory_groups`, `media_groups` | Optional. Each [group](#groups) lists names or other groups, and can be used in place of a name. |
 | `licensees` | Everyone who holds or asks for rights. |
 | `rate_tables` | For each table, rows of `territories`, `media` and `monthly`. That's the price of one month in *each* of those territories and *each* of those media. |
 | `minimums` | Optional. A [minimum](#minimums) for any of the rate tables. |
@@ -42,6 +42,8 @@ A [shoot](examples/shoot.json) has these fields. Every name has to be declared, 
 A [request](examples/extension.json) has a `licensee` and its `uses`, and may order `packages`. A use has `territories`, `media`, and the months `from` and `through`, which are both included. In an agreement, `through` may be `"perpetual"`.
 
 ## Groups
+
+A group may list groups that are declared before or after it, and its members keep the order in which it lists them. One that contains itself, directly or through others, is refused even if nothing uses it. The command then exits with 2, and says `territory group "Europe" contains itself`.
 
 **A group means exactly what it lists now, everywhere.** A shoot can't tell what a group meant on the day that an agreement was signed. So changing one changes every agreement that lists it, directly or through another group.
 
@@ -119,7 +121,7 @@ Every shoot declares its names, under the same rules in code as in a file, and k
 | Call | What it does |
 |-|-|
 | `documents.read_shoot(json)`, `documents.read_request(shoot, json)` | Read the files above. |
-| `Vocabulary(Declarations { … })` | Declares the territories, media, groups and licensees. |
+| `Vocabulary(Declarations { … })` | Declares the territories, media, groups and licensees. A circle of groups fails with a `NameError` for one that's in it, such as `:circular(:territory, "Europe")`. |
 | `shoots.rate_table(vocabulary, rows)` | Makes a contributor's rates from `RateRow`s, which may name groups. Two different rates for one territory and medium fail with `TwoRates`. |
 | `Contributor { role, rates, minimum }` | Gives a person their table's rates and its minimum, which is 0 if it's left out. |
 | `Shoot(vocabulary, contributors)` | Makes a shoot. With no contributors, it panics. |

@@ -55,9 +55,9 @@ test "an agreement that isn't exclusive may have no uses, and its promises count
   expect top_ups(source, asking("UK", "online", "2027-06")) == [45, 27.50, 27.50, 10]
 }
 
-test "a group can't be empty, or include a later one" {
+test "a group can't be empty, or contain itself" {
   expect shoot_error(`["UK", "France"]`, "[]") == `"territory_groups.*, line 3": can't be empty`
-  expect shoot_error(`["UK", "France"]`, `["World"]`) == `territory "World" hasn't been declared`
+  expect shoot_error(`["UK", "France"]`, `["World"]`) == `territory group "Europe" contains itself`
 }
 
 test "a shoot needs a contributor" {

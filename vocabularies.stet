@@ -4,12 +4,13 @@ pub module
 import ./agreements { Licensee }
 import ./src/catalog { Catalog }
 import ./months { Month, Span }
+import ./src/nesting
 import ./rights { Market, Medium, Rights, Territory }
 
 pub type NameKind = catalog.NameKind
 pub type NameError = catalog.NameError
 
-// One name for several territories or several media. Its members may be earlier groups.
+// One name for several territories or several media. It may list earlier or later groups.
 pub data Group { name: Text, members: List<Text> }
 
 pub data Declarations {
@@ -48,6 +49,17 @@ pub fn Vocabulary.new(declared: Declarations) -> Vocabulary fails NameError {
 }
 
 fn catalog_of(kind: NameKind, names: [Text], groups: [Group]) -> Catalog {
+  claim if succeeds {
+    result.kind == kind and catalog_matches(result, names, groups)
+  }
+
+  // Most shoots declare their inner groups first, and so needn't pay for sorting them.
+  catalog_in_order(kind, names, groups) catch :unknown(_, _) {
+    catalog_in_order(kind, names, nesting.inner_first(kind, names, groups))
+  }
+}
+
+fn catalog_in_order(kind: NameKind, names: [Text], groups: [Group]) -> Catalog {
   claim if succeeds {
     result.kind == kind and catalog_matches(result, names, groups)
   }

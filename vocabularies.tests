@@ -21,14 +21,29 @@ test "a mistake in the declarations gives its name and its kind" {
   expect Vocabulary(wrong_kind) fails :unknown(:medium, "UK")
 }
 
-test "a group can't be declared twice, or include a later one" {
+test "a group can't be declared twice" {
   var twice = usual
   twice.territory_groups.push(Group { name: "Europe", members: ["UK"] })
   expect Vocabulary(twice) fails :repeated(:territory, "Europe")
+}
 
-  var too_soon = usual
-  too_soon.territory_groups.insert(0, Group { name: "World", members: ["Europe"] })
-  expect Vocabulary(too_soon) fails :unknown(:territory, "Europe")
+test "a group may list a later one, but still can't take a name that's in use" {
+  world = Group { name: "World", members: ["Europe"] }
+  var outer_first = usual, inner_first = usual
+  outer_first.territory_groups.insert(0, world)
+  inner_first.territory_groups.push(world)
+  expect Vocabulary(outer_first) == Vocabulary(inner_first)
+
+  outer_first.territory_groups.push(Group { name: "UK", members: ["UK"] })
+  expect Vocabulary(outer_first) fails :repeated(:territory, "UK")
+}
+
+test "a circle is refused for a group that's in it, and not for one that leads to it" {
+  media_groups = [
+    Group { name: "a", members: ["b"] },
+    Group { name: "b", members: ["b", "online"] },
+  ]
+  expect Vocabulary(Declarations { ..usual, media_groups }) fails :circular(:medium, "b")
 }
 
 test "a licensee may be listed twice" {

@@ -15,7 +15,8 @@ pub type NameError =
   | unknown(kind: NameKind, name: Text)
   | group(kind: NameKind, name: Text)  // A group was given where only a single name will do.
   | repeated(kind: NameKind, name: Text)
-  | empty(kind: NameKind)  // A list has no names in it.
+  | empty(kind: NameKind)                 // A list has no names in it.
+  | circular(kind: NameKind, name: Text)  // This group contains itself, perhaps through others.
 
 pub NameError is Shown {
   fn text(self) -> Text {
@@ -24,6 +25,7 @@ pub NameError is Shown {
       :group(kind, name) => "\"{name}\" is a group, not a single {kind.name}"
       :repeated(kind, name) => "{kind.name} \"{name}\" is declared twice"
       :empty(kind) => "at least one {kind.name} has to be listed"
+      :circular(kind, name) => "{kind.name} group \"{name}\" contains itself"
     }
   }
 }
