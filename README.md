@@ -174,6 +174,7 @@ In building a shoot or a request:
 - `add_package` never panics. It accepts a package exactly when its name is new, it lists territories and media that are all declared, and its fees are contributors'. It keeps exactly those terms, and changes nothing else.
 - `rights` accepts uses exactly when every name is declared and no list is empty, and gives exactly those uses. If `rate_table` accepts rows, their names are declared, and the table has exactly their rates.
 - A name that `Shoot(…)`, `add_agreement`, `rights` or `rate_table` refuses as unknown is one that they were given, and isn't declared as the kind that they say. They never panic, given at least one contributor, and nor does declaring names.
+- `Vocabulary(…)` always ends. It accepts declarations exactly when there's a territory, a medium and a licensee, no territory, medium or group repeats a name of its kind, and each group lists one or more names, all declared, and doesn't contain itself. So the order of the groups never changes whether it accepts them. A group that it says contains itself really does.
 - A group expands to exactly its members, through any groups inside it, and adding one changes no other name's meaning.
 - If a file is accepted, the shoot or request has exactly the contributors, rates, packages, agreements, uses and orders that were decoded from its JSON, with every promise and exclusive right. Each contributor has their table's fees and minimum, and every table with a fee or a minimum is declared. Those agreements and requests use only declared names, and no order runs past 9999-12 or shares a use with another.
 
@@ -182,7 +183,8 @@ In building a shoot or a request:
 The proofs start at decoded JSON, and stop at the `Quote` or `Refusal`. They don't cover running out of memory. These are only tested:
 
 - Decoding the JSON: the fields' names and defaults, reading months and amounts, and refusing unknown, missing or repeated fields.
-- That valid files, declarations and rate rows are accepted, the other reasons for refusing them, and the messages.
+- That valid files and rate rows are accepted, the other reasons for refusing them, which other fault is given for bad declarations, and the messages.
+- That a group's members keep their order, and that the order in which groups are declared changes no quote.
 - That files and code give the same answer.
 - That contributors and uses keep the files' order, with ordered uses after the others, which decides which missing rate is the first.
 - The printed report, the order of its rows, whose rate or fee, or which colleague's minimum, is named in a tie, and the exit codes.

@@ -1,6 +1,7 @@
-// The rules that promises, packages and minimums mustn't break, proved of the real `quote`.
+// The rules that promises, packages, minimums and groups mustn't break, proved of the real calls.
 import ./agreements { Agreement, Person, Request, is_granted }
 import ./months { Month }
+import ./src/nesting { permutation_keeps_soundness }
 import ./orders { is_requested, spelled_out, spells_out }
 import ./parity { is_promised, leads_to }
 import ./photo_license { quote }
@@ -8,6 +9,7 @@ import ./src/price_lemmas { better_terms_pay_no_less, orders_only_save }
 import ./src/prices { has_every_rate, top_up_cents, total_cents }
 import ./rights { Market }
 import ./shoots { Shoot }
+import ./vocabularies { Declarations, Vocabulary }
 
 // A requested use is held, priced by the month or priced in one share, and only one of those. No
 // other use is any of them.
@@ -176,4 +178,20 @@ pub proof fn minimums_never_pile_up(shoot: Shoot, request: Request, person: Pers
       leads_to(shoot, request.licensee, person, peer) and top_up.amount == theirs.minimum
     }
   }
+}
+
+// The order in which groups are declared never changes whether they're accepted.
+pub proof fn groups_are_accepted_in_any_order(declared: Declarations, reordered: Declarations) {
+  require reordered.territories == declared.territories,
+    reordered.media == declared.media,
+    reordered.licensees == declared.licensees
+  require is_permutation(reordered.territory_groups, declared.territory_groups)
+  require is_permutation(reordered.media_groups, declared.media_groups)
+
+  claim if Vocabulary(declared) returns _ { not (Vocabulary(reordered) fails _) }
+
+  permutation_keeps_soundness(
+    declared.territories, declared.territory_groups, reordered.territory_groups,
+  )
+  permutation_keeps_soundness(declared.media, declared.media_groups, reordered.media_groups)
 }

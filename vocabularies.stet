@@ -29,7 +29,16 @@ pub type Vocabulary { territories: Catalog, media: Catalog, licensees: Set<Text>
 
 pub fn Vocabulary.new(declared: Declarations) -> Vocabulary fails NameError {
   claim never panics
+  claim terminates
+  claim succeeds
+    == (nesting.are_sound(declared.territories, declared.territory_groups)
+      and nesting.are_sound(declared.media, declared.media_groups)
+      and not declared.licensees.is_empty())
   claim if succeeds { result.matches(declared) }
+  claim if fails :circular(kind, name) {
+    (kind == :territory and nesting.is_circular(declared.territory_groups, name))
+      or (kind == :medium and nesting.is_circular(declared.media_groups, name))
+  }
 
   // No group passes for a territory or a medium of its own.
   claim if succeeds {
@@ -49,17 +58,31 @@ pub fn Vocabulary.new(declared: Declarations) -> Vocabulary fails NameError {
 }
 
 fn catalog_of(kind: NameKind, names: [Text], groups: [Group]) -> Catalog {
+  claim succeeds == nesting.are_sound(names, groups)
   claim if succeeds {
     result.kind == kind and catalog_matches(result, names, groups)
   }
 
-  // Most shoots declare their inner groups first, and so needn't pay for sorting them.
-  catalog_in_order(kind, names, groups) catch :unknown(_, _) {
-    catalog_in_order(kind, names, nesting.inner_first(kind, names, groups))
+  claim if fails NameError.circular(its_kind, name) {
+    its_kind == kind and nesting.is_circular(groups, name)
+  }
+
+  proof nesting.addable_groups_are_sound(names, groups)
+
+  // Most shoots declare their inner groups first, and so needn't pay for sorting them. Any fault
+  // other than their order is found again on the second try.
+  catalog_in_order(kind, names, groups) catch _ {
+    ordered = nesting.inner_first(kind, names, groups)
+    proof nesting.addable_groups_are_sound(names, ordered)
+    proof nesting.order_keeps_soundness(names, groups, ordered)
+    proof nesting.order_keeps_soundness(names, ordered, groups)
+    catalog_in_order(kind, names, ordered)
   }
 }
 
 fn catalog_in_order(kind: NameKind, names: [Text], groups: [Group]) -> Catalog {
+  claim succeeds == nesting.can_be_added(names, groups)
+  claim never fails NameError.circular(_, _)
   claim if succeeds {
     result.kind == kind and catalog_matches(result, names, groups)
   }
@@ -67,6 +90,7 @@ fn catalog_in_order(kind: NameKind, names: [Text], groups: [Group]) -> Catalog {
   var declared = Catalog(kind, names)
   for at, group in groups {
     invariant declared.kind == kind and catalog_matches(declared, names, groups[..at])
+    invariant every done in 0..at { nesting.can_follow(names, groups[..done], groups[done]) }
 
     declared.add_group(group.name, group.members)
   }

@@ -11,8 +11,13 @@ pub spec fn have_own_names(singles: [Text], groups: [Group]) -> Bool {
   groups.all_distinct(group => group.name) and every group in groups { not singles.has(group.name) }
 }
 
+// Unlike a plain list, this has no limit on its size.
+spec data Names { listed: List<Text> }
+
+spec fn Names.has(self, name: Text) -> Bool { @listed.has(name) }
+
 // True if each group that's among these names lists only others of them.
-spec fn is_closed(groups: [Group], names: [Text]) -> Bool {
+spec fn is_closed(groups: [Group], names: Names) -> Bool {
   every group in groups {
     if names.has(group.name) {
       every member in group.members { names.has(member) }
@@ -23,11 +28,43 @@ spec fn is_closed(groups: [Group], names: [Text]) -> Bool {
 // True if `outer` lists the name, directly or through other groups. That's when every closed list
 // that has its members also has the name.
 pub spec fn contains(groups: [Group], outer: Group, name: Text) -> Bool {
-  every names: [Text] {
+  every names: Names {
     if is_closed(groups, names) and (every member in outer.members { names.has(member) }) {
       names.has(name)
     }
   }
+}
+
+pub spec fn is_circular(groups: [Group], name: Text) -> Bool {
+  any group in groups { group.name == name and contains(groups, group, name) }
+}
+
+spec fn are_listed_once(singles: [Text]) -> Bool {
+  not singles.is_empty() and singles.all_distinct(name => name)
+}
+
+spec fn lists_only(group: Group, singles: [Text], others: [Group]) -> Bool {
+  not group.members.is_empty()
+    and every member in group.members { singles.has(member) or has_group(others, member) }
+}
+
+// True if a shoot may declare these. None of it depends on the order of the groups.
+pub spec fn are_sound(singles: [Text], groups: [Group]) -> Bool {
+  are_listed_once(singles) and have_own_names(singles, groups) and every group in groups {
+    lists_only(group, singles, groups) and not contains(groups, group, group.name)
+  }
+}
+
+pub spec fn can_follow(singles: [Text], earlier: [Group], group: Group) -> Bool {
+  not singles.has(group.name)
+    and not has_group(earlier, group.name)
+    and lists_only(group, singles, earlier)
+}
+
+// True if a catalog can add the groups one by one, in this order.
+pub spec fn can_be_added(singles: [Text], groups: [Group]) -> Bool {
+  are_listed_once(singles)
+    and every at, group in groups { can_follow(singles, groups[..at], group) }
 }
 
 pub spec fn is_inner_first(groups: [Group]) -> Bool {
@@ -91,8 +128,8 @@ pub fn inner_first(kind: NameKind, singles: [Text], groups: [Group]) -> List<Gro
   }
 
   claim if fails NameError(error) {
-    if error is :circular(_, name) {
-      any group in groups { group.name == name and contains(groups, group, name) }
+    if error is :circular(its_kind, name) {
+      its_kind == kind and is_circular(groups, name)
     } else {
       not have_own_names(singles, groups)
     }
@@ -153,4 +190,54 @@ pub fn inner_first(kind: NameKind, singles: [Text], groups: [Group]) -> List<Gro
   }
 
   ordered
+}
+
+pub proof fn addable_groups_are_sound(singles: [Text], groups: [Group]) {
+  claim if can_be_added(singles, groups) { are_sound(singles, groups) }
+  claim if are_sound(singles, groups) and is_inner_first(groups) { can_be_added(singles, groups) }
+
+  if can_be_added(singles, groups) {
+    // The names that come before a group are closed, and have its members but not its own name.
+    prove every at in 0..groups.size { not contains(groups, groups[at], groups[at].name) } by {
+      earlier_names_are_closed(singles, groups, at)
+    }
+  }
+}
+
+proof fn earlier_names_are_closed(singles: [Text], groups: [Group], at: Int) {
+  require can_be_added(singles, groups), 0 <= at < groups.size
+
+  claim not contains(groups, groups[at], groups[at].name)
+
+  earlier = Names { listed: singles + groups[..at].map(group => group.name) }
+  prove every name: Text {
+    earlier.has(name) == (singles.has(name) or has_group(groups[..at], name))
+  }
+
+  prove every later in at..groups.size { not earlier.has(groups[later].name) }
+  prove every done in 0..at + 1 {
+    every member in groups[done].members { earlier.has(member) }
+  }
+
+  prove is_closed(groups, earlier)
+}
+
+pub proof fn order_keeps_soundness(singles: [Text], groups: [Group], reordered: [Group]) {
+  require reordered.all_distinct(group => group.name)
+  require every group: Group { groups.has(group) == reordered.has(group) }
+
+  claim if are_sound(singles, groups) { are_sound(singles, reordered) }
+
+  prove every group in groups { reordered.has(group) }
+  prove every group in reordered { groups.has(group) }
+  prove every name: Text { has_group(groups, name) == has_group(reordered, name) }
+  prove every names: Names { is_closed(groups, names) == is_closed(reordered, names) }
+}
+
+pub proof fn permutation_keeps_soundness(singles: [Text], groups: [Group], reordered: [Group]) {
+  require is_permutation(reordered, groups)
+
+  claim if are_sound(singles, groups) { are_sound(singles, reordered) }
+
+  if are_sound(singles, groups) { order_keeps_soundness(singles, groups, reordered) }
 }
