@@ -190,8 +190,8 @@ The proofs start at decoded JSON, and stop at the `Quote` or `Refusal`. They don
 - The printed report, the order of its rows, whose rate or fee, or which colleague's minimum, is named in a tie, and the exit codes.
 - That buying by the month in two steps costs the same as in one before minimums, and no less with them.
 
-src/model.tests compares quotes with a slow model, and does the same for the whole way from generated JSON to the printed answer. src/both_ways.tests builds generated shoots both from JSON and in code. That a report's shoot has the quote's contributors is checked at run time.
+src/model.tests compares quotes with a slow model, and does the same for the whole way from generated JSON to the printed answer. src/both_ways.tests builds generated shoots both from JSON and in code. src/group_order.tests declares generated groups in several orders. That a report's shoot has the quote's contributors is checked at run time.
 
 test/package.sh adds the library to a new program, and runs the demo there.
 
-test/large.py quotes 40 contributors with 400 agreements, each over 250 territories and 20 media. That takes under 3 seconds and about 900 MB. It then places ten orders over all of those territories and media, which takes about 9 seconds. Each order takes time and memory in proportion to its territories and media, however many months it has. Last, it gives every table a minimum.
+test/large.py quotes 40 contributors with 400 agreements, each over 250 territories and 20 media. That takes under 3 seconds and about 900 MB. It then places ten orders over all of those territories and media, which takes about 9 seconds. Each order takes time and memory in proportion to its territories and media, however many months it has. Last, it gives every table a minimum, and nests 100,000 groups from the outside in.

@@ -1,7 +1,7 @@
 #!/usr/bin/env python3
 """Quotes a very large shoot with the built program: 250 territories, 20 media, the whole calendar,
 and 40 contributors whose promises form one circle. Then it orders packages on that shoot,
-and gives it minimums."""
+gives it minimums, and nests its groups deeply."""
 import json
 import os
 import subprocess
@@ -77,3 +77,11 @@ assert f"\nTotal: {PEOPLE * minimum:,}.00\n" in report, report[-1000:]
 raised = f"\n  minimum  {minimum:,}.00, which adds {added:,}.00"
 assert report.count(f"{raised}\n") == 1
 assert report.count(f"{raised}, at {people[-1]}'s minimum\n") == PEOPLE - 1
+
+# The World is now 100,000 groups deep, declared from the outside in. Each lists the next one twice,
+# so a search that followed every route would never end.
+levels = ["World"] + [f"level {n}" for n in range(100_000)]
+shoot["territory_groups"] = {outer: [inner, inner] for outer, inner in zip(levels, levels[1:])}
+shoot["territory_groups"]["World"] += territories[1:]
+shoot["territory_groups"][levels[-1]] = territories[:1]
+assert quote() == report
