@@ -75,7 +75,6 @@ fn catalog_of(kind: NameKind, names: [Text], groups: [Group]) -> Catalog {
     ordered = nesting.inner_first(kind, names, groups)
     proof nesting.addable_groups_are_sound(names, ordered)
     proof nesting.order_keeps_soundness(names, groups, ordered)
-    proof nesting.order_keeps_soundness(names, ordered, groups)
     catalog_in_order(kind, names, ordered)
   }
 }

@@ -228,9 +228,6 @@ pub proof fn order_keeps_soundness(singles: [Text], groups: [Group], reordered: 
 
   claim if are_sound(singles, groups) { are_sound(singles, reordered) }
 
-  prove every group in groups { reordered.has(group) }
-  prove every group in reordered { groups.has(group) }
-  prove every name: Text { has_group(groups, name) == has_group(reordered, name) }
   prove every names: Names { is_closed(groups, names) == is_closed(reordered, names) }
 }
 
@@ -238,6 +235,4 @@ pub proof fn permutation_keeps_soundness(singles: [Text], groups: [Group], reord
   require is_permutation(reordered, groups)
 
   claim if are_sound(singles, groups) { are_sound(singles, reordered) }
-
-  if are_sound(singles, groups) { order_keeps_soundness(singles, groups, reordered) }
 }
