@@ -446,10 +446,13 @@ fn top_up_for(shoot: Shoot, request: Request, person: Person, has_minimums: Bool
     }
 
     prove missing.has(market, unpaid.spans[0].from)
+    rate = parity.best_rate(shoot, peers, market) else fail Refusal.no_rate(person, market)
 
-    // A promised rate or a fee mustn't stand in for one that was forgotten, which may be higher.
-    if shoot.table_rate(person, market) is none { fail Refusal.no_rate(person, market) }
-    rate = parity.best_rate(shoot, peers, market) else panic("a person is one of their own peers")
+    // A colleague's rate mustn't stand in for one that was forgotten, which may be higher.
+    if rate.source != person and shoot.table_rate(person, market) is none {
+      fail Refusal.no_rate(person, market)
+    }
+
     left = if in_shares.by_market.get(market) is some(paid) {
       unpaid.difference(paid)
     } else {
