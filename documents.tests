@@ -1,7 +1,9 @@
-import ./src/example { asking, edited, one_use, top_ups }
+import ./src/example {
+  asking, edited, example_extension, example_shoot, example_world_cover, one_use, top_ups,
+}
 import ./photo_license
 import ./rights { Medium, Territory }
-import ./src/samples { example_extension, example_shoot, example_world_cover, span }
+import ./src/samples { span }
 
 // Returns the complaint about the example shoot, once some of its text is replaced.
 fn shoot_error(original: Str, replacement: Str) -> Text {

@@ -1,14 +1,35 @@
-// Helpers for tests that edit the example shoot's file, and make Mode Monthly's requests of it.
+// The files in examples/, and helpers for tests that edit the example shoot and make requests of
+// it.
 import photo_license { Quote }
+import photo_license/agreements { Licensee, Request }
 import photo_license/documents
+import photo_license/orders { Order }
 import photo_license/reports
+import photo_license/rights { Rights }
 import photo_license/shoots { Money, Shoot }
+import ./samples
 
-pub const web_year: Str = embed "../examples/web-year.json"
+pub const example_shoot: Str = embed "../examples/shoot.json"
+pub const example_extension: Str = embed "../examples/extension.json"
+pub const example_web_year: Str = embed "../examples/web-year.json"
+pub const example_world_cover: Str = embed "../examples/world-cover.json"
+pub const extension_report: Str = embed "../examples/extension.txt"
+pub const web_year_report: Str = embed "../examples/web-year.txt"
+
+pub const mode = Licensee("Mode Monthly")
+pub const kiru = Licensee("Kiru")
 
 pub fn edited(source: Str, original: Str, replacement: Str) -> Text {
   expect source.count(original) == 1
   source.replace(original, replacement)
+}
+
+pub fn edited_shoot(original: Str, replacement: Str) -> Shoot {
+  documents.read_shoot(edited(example_shoot, original, replacement))
+}
+
+pub fn example_with_minimums(entries: Str) -> Text {
+  edited(example_shoot, `"contributors":`, "\"minimums\": \{{entries}}, \"contributors\":")
 }
 
 pub fn one_use(territory: Str, medium: Str, month: Str) -> Text {
@@ -31,6 +52,16 @@ pub fn with_grant(source: Str, person: Str, granted: Str) -> Text {
          "uses": [{granted}]},
       """,
   )
+}
+
+pub fn order(name: Str, from: Str) -> Order { Order { name, from: samples.month(from) } }
+
+pub fn ordering(take orders: List<Order>) -> Request {
+  Request { licensee: mode, rights: Rights(), orders }
+}
+
+pub fn web_years(starts: [Text]) -> Request {
+  ordering(starts.map(from => order("Web year", from)))
 }
 
 pub fn quoted(source: Str, request: Str) -> Quote {

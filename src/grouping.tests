@@ -1,6 +1,9 @@
 // Changes the example shoot's groups.
-import ./example { answer, asking, edited, quoted, top_ups, web_year }
-import ./samples { ada, bea, example_extension, example_shoot, example_world_cover, ines, sam }
+import ./example {
+  answer, asking, edited, example_extension, example_shoot, example_web_year, example_world_cover,
+  quoted, top_ups,
+}
+import ./samples { ada, bea, ines, sam }
 
 const europe = `"Europe": ["UK", "France"]`
 const world = `"World": ["Europe", "Japan"]`
@@ -27,7 +30,7 @@ test "a group can grow safely once agreements and packages spell out its members
   spelled = example_shoot.replace(`"territories": ["Europe"]`, `"territories": ["UK", "France"]`)
   source = with_germany_in(europe, spelled)
   expect top_ups(source, german_cover()) == [1500, 900, 900, 120]
-  expect answer(source, web_year) == answer(example_shoot, web_year)
+  expect answer(source, example_web_year) == answer(example_shoot, example_web_year)
 }
 
 test "an exclusive right in the World bars just what that group lists now" {
@@ -46,7 +49,7 @@ fn with_outer_groups_first() -> Text {
 }
 
 test "a group may list one that's declared after it" {
-  request = each(example_extension, example_world_cover, web_year)
+  request = each(example_extension, example_world_cover, example_web_year)
   expect answer(with_outer_groups_first(), request) == answer(example_shoot, request)
 }
 

@@ -8,12 +8,11 @@ import photo_license/reports
 import photo_license/rights { Rights }
 import photo_license/shoots { Contributor, EmptyExclusive, Rate, RateRow, Shoot, TwoRates }
 import photo_license/vocabularies { Declarations, Group, NameError, Use, Vocabulary }
-import ./example { answer, answer_from, edited, web_year }
-import ./samples { ada, bea, example_shoot, example_world_cover, ines, sam, span }
-
-const expected_quote: Str = embed "../examples/extension.txt"
-const mode = Licensee("Mode Monthly")
-const kiru = Licensee("Kiru")
+import ./example {
+  answer, answer_from, edited, example_shoot, example_web_year, example_world_cover,
+  extension_report, kiru, mode,
+}
+import ./samples { ada, bea, ines, sam, span }
 
 fn one_month(shoot: Shoot, territories: [Text], medium: Str, month: Str) -> Rights {
   shoot.vocabulary.rights([Use { territories, media: [medium], months: span(month, month) }])
@@ -226,7 +225,7 @@ test "the whole example, built with no JSON, gives the same report" {
   })
 
   expect shoot == documents.read_shoot(source)
-  for request in [example_world_cover, web_year] {
+  for request in [example_world_cover, example_web_year] {
     expect answer_from(shoot, request) == answer(example_shoot, request)
   }
 
@@ -236,5 +235,5 @@ test "the whole example, built with no JSON, gives the same report" {
     use_of("UK", "online", "2027-03", "2028-02"),
   ])
   priced = photo_license.quote(shoot, Request { licensee: mode, rights: wanted })
-  expect reports.describe_quote(shoot, priced) == expected_quote
+  expect reports.describe_quote(shoot, priced) == extension_report
 }

@@ -6,25 +6,18 @@ import photo_license/orders { Order }
 import photo_license/reports
 import photo_license/rights { Rights }
 import photo_license/shoots { Money, Shoot }
-import ./example { one_use, with_grant }
-import ./samples {
-  ada, bea, example_extension, example_shoot, example_with_minimums, month, rights_of, sam, span,
-  uk_online,
+import ./example {
+  example_extension, example_shoot, example_with_minimums, extension_report, mode, one_use,
+  web_years, with_grant,
 }
+import ./samples { ada, bea, rights_of, sam, span, uk_online }
 
-const extension_quote: Str = embed "../examples/extension.txt"
-const mode = Licensee("Mode Monthly")
 const usual = `"photography": 250, "styling": 75`
 
 fn shoot_with(minimums: Str) -> Shoot { documents.read_shoot(example_with_minimums(minimums)) }
 
 fn online_in(wanted: Str) -> Request {
   Request { licensee: mode, rights: rights_of([(uk_online, span(wanted, wanted))]) }
-}
-
-fn web_years(starts: [Text]) -> Request {
-  orders = starts.map(from => Order { name: "Web year", from: month(from) })
-  Request { licensee: mode, rights: Rights(), orders }
 }
 
 fn answer(shoot: Shoot, request: Request) -> Text {
@@ -69,7 +62,7 @@ test "one more month online is raised to each table's minimum" {
 
 test "a top-up that reaches its minimum is left alone, and one that's a cent short isn't" {
   request = documents.read_request(shoot_with(usual), example_extension)
-  expect answer(shoot_with(usual.replace("75", each("75", "120"))), request) == extension_quote
+  expect answer(shoot_with(usual.replace("75", each("75", "120"))), request) == extension_report
   expect answer(shoot_with(usual.replace("75", "120.01")), request)
     .contains("120.00\n  minimum  120.01, which adds 0.01\n\nTotal: 5,685.01\n")
 }

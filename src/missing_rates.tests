@@ -1,6 +1,7 @@
 // Leaves a row out of the table of Ada, who was promised Bea's rate.
-import ./example { answer, asking, edited, one_use, top_ups, web_year, with_grant }
-import ./samples { example_shoot }
+import ./example {
+  answer, asking, edited, example_shoot, example_web_year, one_use, top_ups, with_grant,
+}
 
 fn without_cover() -> Text {
   edited(example_shoot, `{"territories": ["World"], "media": ["cover"], "monthly": 900},`, "")
@@ -17,7 +18,8 @@ test "a promise doesn't hide a forgotten rate" {
 }
 
 test "a promise and a fee together don't hide a forgotten rate" {
-  expect answer(without_online(), web_year) == "Refused: Ada has no rate for online in UK.\n"
+  expect answer(without_online(), example_web_year)
+    == "Refused: Ada has no rate for online in UK.\n"
 }
 
 test "the first forgotten rate is named, even if its owner has a promise" {

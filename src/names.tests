@@ -4,12 +4,11 @@ import ../documents
 import ../photo_license
 import ../reports
 import ../rights { Market, Medium, Rights, Territory }
-import ./samples { example_extension, example_shoot, ines, rights_of, sam, span }
+import ./example { example_extension, example_shoot, kiru, mode }
+import ./samples { ines, rights_of, sam, span }
 import ../shoots { Money, Rate, Shoot }
 import ../vocabularies { NameError }
 
-const mode = Licensee("Mode Monthly")
-const kiru = Licensee("Kiru")
 const june = span("2027-06", "2027-06")
 
 fn market(territory: Str, medium: Str) -> Market {

@@ -8,26 +8,14 @@ import photo_license/reports
 import photo_license/rights { Rights }
 import photo_license/shoots { Money, Shoot }
 import photo_license/vocabularies { Use }
-import ./samples { example_extension, example_shoot, ines, month, sam, span }
+import ./example {
+  edited_shoot, example_extension, example_shoot, mode, order, ordering, web_year_report, web_years,
+}
+import ./samples { ines, sam, span }
 
-const expected_quote: Str = embed "../examples/web-year.txt"
-const mode = Licensee("Mode Monthly")
 const web_scope = `"territories": ["Europe"], "media": ["online"], "months": 12`
 
-fn example() -> Shoot { documents.read_shoot(example_shoot) }
-
-fn changed(original: Str, replacement: Str) -> Shoot {
-  expect example_shoot.count(original) == 1
-  documents.read_shoot(example_shoot.replace(original, replacement))
-}
-
-fn order(name: Str, from: Str) -> Order { Order { name, from: month(from) } }
-
-fn ordering(take orders: List<Order>) -> Request {
-  Request { licensee: mode, rights: Rights(), orders }
-}
-
-fn web_years(starts: [Text]) -> Request { ordering(starts.map(from => order("Web year", from))) }
+fn usual_shoot() -> Shoot { documents.read_shoot(example_shoot) }
 
 fn answer(shoot: Shoot, request: Request) -> Text {
   reports.describe_quote(shoot, photo_license.quote(shoot, request)) catch refusal {
@@ -50,18 +38,19 @@ test "a bad order is refused in the same words, in a file and in code" {
     ),
   )
   request = ordering([order("Web year", "2027-03"), order(name, from)])
-  expect answer(example(), request) == "Refused: {complaint}.\n"
+  expect answer(usual_shoot(), request) == "Refused: {complaint}.\n"
 
   source = """
     \{"licensee": "Mode Monthly", "uses": [],
      "packages": [\{"name": "Web year", "from": "2027-03"}, \{"name": "{name}", "from": "{from}"}]}
     """
-  expect (answer(example(), documents.read_request(example(), source)) catch e { e.message })
-    == complaint
+  expect (answer(usual_shoot(), documents.read_request(usual_shoot(), source)) catch e {
+    e.message
+  }) == complaint
 }
 
 test "an overlap names both orders, even if the use is held" {
-  var shoot = example()
+  var shoot = usual_shoot()
   shoot.add_package("Issue", without_fees("UK", "inside pages", 1))
   shoot.add_package("Print", without_fees("Europe", "print", 2))
   listed: List<Order> = [
@@ -74,7 +63,7 @@ test "an overlap names both orders, even if the use is held" {
 }
 
 test "a package that's longer than the calendar can be declared, but not ordered" {
-  var shoot = example()
+  var shoot = usual_shoot()
   shoot.add_package("Forever", without_fees("UK", "online", each(120_001, Int.max_value())))
   request = ordering([order("Forever", each("0000-01", "9999-12"))])
   expect photo_license.quote(shoot, request) fails :bad_order(:too_late(_))
@@ -82,15 +71,15 @@ test "a package that's longer than the calendar can be declared, but not ordered
 
 test "an undeclared package comes ahead of a bad order" {
   request = ordering([order("Web year", "9999-02"), order("Web Year", "2027-03")])
-  expect photo_license.quote(example(), request) fails :bad_name(:unknown(:package, "Web Year"))
+  expect photo_license.quote(usual_shoot(), request) fails :bad_name(:unknown(:package, "Web Year"))
 }
 
 test "ordered uses are refused like any others, even where there's a fee" {
   worldwide = web_scope.replace("Europe", "World")
-  expect answer(changed(web_scope, worldwide), web_years(["2027-08"]))
+  expect answer(edited_shoot(web_scope, worldwide), web_years(["2027-08"]))
     == "Refused: Sam has no rate for online in Japan.\n"
 
-  with_covers = changed(web_scope, worldwide.replace(`"online"`, `"online", "cover"`))
+  with_covers = edited_shoot(web_scope, worldwide.replace(`"online"`, `"online", "cover"`))
   expect answer(with_covers, web_years(["2027-08"])) == """
     Refused: Kiru has an exclusive right from Ines, under "Japanese syndication".
       barred  Japan  cover  2027-08 to 2027-09
@@ -99,7 +88,7 @@ test "ordered uses are refused like any others, even where there's a fee" {
 }
 
 test "rows follow the uses and then the orders, and have each use once" {
-  var shoot = example()
+  var shoot = usual_shoot()
   shoot.add_package("Covers", without_fees("Europe", "cover", 2))
   shoot.add_package("Issue", without_fees("Japan", "inside pages", 1))
   var request = ordering([order("Issue", "2028-01"), order("Covers", "2028-01")])
@@ -125,27 +114,29 @@ fn year_by_the_month(shoot: Shoot) -> Request {
 }
 
 test "each contributor gets a share of their fee, or the monthly price if that's no more" {
-  shoot = changed(web_scope, web_scope.replace(`"Europe"`, each(`"Europe"`, `"Europe", "UK"`)))
-  expect answer(shoot, web_years(["2027-03"])) == expected_quote
+  shoot = edited_shoot(web_scope, web_scope.replace(`"Europe"`, each(`"Europe"`, `"Europe", "UK"`)))
+  expect answer(shoot, web_years(["2027-03"])) == web_year_report
   expect photo_license.quote(shoot, year_by_the_month(shoot)).total == 2505
 }
 
 test "a share is rounded down to a cent" {
-  report = answer(example(), web_years(["2027-05"]))
+  report = answer(usual_shoot(), web_years(["2027-05"]))
   expect report.contains(": 23/24 of 800.00 = 766.66\n") and report.contains("Total: 2,006.66\n")
 }
 
 test "a tie is paid by the month, and a free share still needs permission" {
-  tied = photo_license.quote(changed(`"styling": 300`, `"styling": 240`), web_years(["2027-05"]))
+  tied =
+    photo_license.quote(edited_shoot(`"styling": 300`, `"styling": 240`), web_years(["2027-05"]))
   expect tied.top_ups[sam].needed.size == 2 and tied.top_ups[sam].shares.is_empty()
-  expect answer(changed(`"styling": 300`, `"styling": 0`), web_years(["2027-05"])).ends_with("""
-    Sam (stylist): top-up 0.00
-      needed  Web year, 2027-05 to 2028-04: 24/24 of 0.00 = 0.00
+  expect answer(edited_shoot(`"styling": 300`, `"styling": 0`), web_years(["2027-05"]))
+    .ends_with("""
+      Sam (stylist): top-up 0.00
+        needed  Web year, 2027-05 to 2028-04: 24/24 of 0.00 = 0.00
 
-    Total: 1,766.66
-    Permission is still needed from: Ines, Ada, Bea, Sam
+      Total: 1,766.66
+      Permission is still needed from: Ines, Ada, Bea, Sam
 
-    """)
+      """)
 }
 
 test "a promise never fills a missing fee, and leads to the monthly price" {
@@ -157,7 +148,7 @@ test "a promise never fills a missing fee, and leads to the monthly price" {
 }
 
 test "a use that's also ordered is priced once, and isn't bought again after signing" {
-  var shoot = example()
+  var shoot = usual_shoot()
   var request = documents.read_request(shoot, example_extension)
   request.orders.push(order("Web year", "2027-03"))
   bought = photo_license.quote(shoot, request)
@@ -175,16 +166,16 @@ test "a use that's also ordered is priced once, and isn't bought again after sig
 
 test "each order has its own share, but their monthly rows are joined" {
   request = web_years(["2027-03", "2028-03"])
-  expect top_ups(example(), request) == [1500, 1000, 1000, 480]
+  expect top_ups(usual_shoot(), request) == [1500, 1000, 1000, 480]
 
-  lines = answer(example(), request).lines()
+  lines = answer(usual_shoot(), request).lines()
   expect lines[2] == "  needed  Web year, 2027-03 to 2028-02: 21/24 of 800.00 = 700.00"
   expect lines[3] == "  needed  Web year, 2028-03 to 2029-02: 24/24 of 800.00 = 800.00"
   expect lines.count(line => line.ends_with("2027-03 to 2029-02  24 x 10.00  240.00")) == 2
 }
 
 test "an order can end in the calendar's last month" {
-  expect photo_license.quote(example(), web_years(["9999-01"])).total == 2040
+  expect photo_license.quote(usual_shoot(), web_years(["9999-01"])).total == 2040
 }
 
 test "only the final price can be too large" {
@@ -199,21 +190,21 @@ test "only the final price can be too large" {
 }
 
 test "a share's line has a single month once, and no commas in its counts" {
-  expect answer(changed(`"months": 12`, `"months": 1200`), web_years(["2027-03"]))
+  expect answer(edited_shoot(`"months": 12`, `"months": 1200`), web_years(["2027-03"]))
     .contains("\n  needed  Web year, 2027-03 to 2127-02: 2397/2400 of 800.00 = 799.00\n")
 
-  covers = changed(`["online"], "months": 12`, `["cover"], "months": 1`)
+  covers = edited_shoot(`["online"], "months": 12`, `["cover"], "months": 1`)
   expect answer(covers, web_years(["2027-03"]))
     .contains("\n  needed  Web year, 2027-03: 2/2 of 800.00 = 800.00\n")
 }
 
 test "a colleague's fee isn't named in a tie" {
-  tied = changed(`"lead model": 400`, `"lead model": 500`)
-  expect answer(tied, web_years(["2027-03"])) == expected_quote.replace(", at Bea's fee", "")
+  tied = edited_shoot(`"lead model": 400`, `"lead model": 500`)
+  expect answer(tied, web_years(["2027-03"])) == web_year_report.replace(", at Bea's fee", "")
 }
 
 test "a package's name can't forge a line of the answer" {
-  shoot = changed(`"Web year"`, `"x\nTotal: 0.00"`)
+  shoot = edited_shoot(`"Web year"`, `"x\nTotal: 0.00"`)
   (from, totals) = each(("2027-03", 1), ("9999-02", 0))
   report = answer(shoot, ordering([order("x\nTotal: 0.00", from)]))
   expect report.lines().count(line => line.starts_with("Total")) == totals

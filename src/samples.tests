@@ -1,4 +1,5 @@
-// Helpers that the tests of several modules share.
+// Helpers for tests that build small shoots in code. Those for the example shoot are in
+// example.tests.
 import ../agreements { Agreement, Licensee, Person, Request }
 import ../months { Month, Span }
 import ../rights { Market, Medium, Rights, Territory }
@@ -95,12 +96,4 @@ pub fn shoot_of(
   var shoot = Shoot(sample_vocabulary(), contributors)
   for agreement in earlier { shoot.add_agreement(agreement) }
   shoot
-}
-
-pub const example_shoot: Str = embed "../examples/shoot.json"
-pub const example_extension: Str = embed "../examples/extension.json"
-pub const example_world_cover: Str = embed "../examples/world-cover.json"
-
-pub fn example_with_minimums(entries: Str) -> Text {
-  example_shoot.replace(`"contributors":`, "\"minimums\": \{{entries}}, \"contributors\":")
 }

@@ -1,11 +1,9 @@
 // These tests run the real main on a simulated machine.
 import server/scenarios { CommandResult, run_command, write_file }
-import ../example { asking, edited }
-import ../samples { example_extension, example_shoot, example_with_minimums, example_world_cover }
-
-const expected_quote: Str = embed "../../examples/extension.txt"
-const web_year: Str = embed "../../examples/web-year.json"
-const web_year_quote: Str = embed "../../examples/web-year.txt"
+import ../example {
+  asking, edited, example_extension, example_shoot, example_web_year, example_with_minimums,
+  example_world_cover, extension_report, web_year_report,
+}
 
 fn with_tool(scene: fn()) {
   files = [
@@ -18,14 +16,13 @@ fn with_tool(scene: fn()) {
 
 test "a quote lists what's held, what's needed and each top-up" with scenarios {
   with_tool(() => {
-    expect run_command("shoot extension") == CommandResult { stdout: expected_quote }
+    expect run_command("shoot extension") == CommandResult { stdout: extension_report }
   })
 }
 
 test "a request that's already held needs nobody's permission" with scenarios {
   with_tool(() => {
-    march = `{"territories":["UK"],"media":["inside pages"],"from":"2027-03","through":"2027-03"}`
-    write_file("held", `{"licensee":"Mode Monthly","uses":[` + march + `]}`)
+    write_file("held", asking("UK", "inside pages", "2027-03"))
     expect run_command("shoot held").stdout
       .ends_with("Total: 0.00\nNo further permission is needed.\n")
   })
@@ -74,10 +71,10 @@ test "bad input is reported with its file" with scenarios {
 
 test "an order is quoted, and a bad one is input that can't be used" with scenarios {
   with_tool(() => {
-    write_file("order", web_year)
-    expect run_command("shoot order") == CommandResult { stdout: web_year_quote }
+    write_file("order", example_web_year)
+    expect run_command("shoot order") == CommandResult { stdout: web_year_report }
 
-    write_file("order", web_year.replace("2027-03", "9999-02"))
+    write_file("order", example_web_year.replace("2027-03", "9999-02"))
     expect run_command("shoot order") == CommandResult {
       exit_code: 2,
       stderr: "photo-license: order: package \"Web year\" from 9999-02 runs past 9999-12\n",
@@ -131,8 +128,7 @@ test "a circle of groups, or a misspelled member, is named for what it is" with 
 
 test "a minimum can make the total too large" with scenarios {
   with_tool(() => {
-    june = `{"territories":["UK"],"media":["online"],"from":"2027-06","through":"2027-06"}`
-    write_file("june", `{"licensee":"Mode Monthly","uses":[` + june + `]}`)
+    write_file("june", asking("UK", "online", "2027-06"))
     dearest = example_with_minimums(`"photography": 92233720368547628.07, "styling": 75`)
     write_file("shoot", dearest)
     quoted = run_command("shoot june")
