@@ -1,9 +1,7 @@
 import ./src/samples {
-  ada, france_print, grant, ines, magazine, request_for, rights_of, rival, span, uk_online,
+  ada, france_print, grant, ines, magazine, request_for, rights_of, rival, span, spring, uk_online,
   uk_print,
 }
-
-const spring = span("2027-03", "2027-05")
 
 fn exclusive_to(holder: Licensee) -> Agreement {
   Agreement { ..grant(ines, holder, [(uk_print, spring)]), is_exclusive: true }

@@ -1,9 +1,9 @@
 import ./src/example {
-  asking, edited, example_extension, example_shoot, example_world_cover, one_use, top_ups,
+  asking, edited, example_extension, example_shoot, example_world_cover, one_use, quote_files,
 }
 import ./photo_license
 import ./rights { Medium, Territory }
-import ./src/samples { span }
+import ./src/samples { span, top_ups }
 
 // Returns the complaint about the example shoot, once some of its text is replaced.
 fn shoot_error(original: Str, replacement: Str) -> Text {
@@ -25,7 +25,7 @@ test "a cover, a foreign edition and a year online" {
   priced = photo_license.quote(shoot, read_request(shoot, example_extension))
 
   // Ines gets 1500 + 600 + 9 * 45, each model 900 + 300 + 12 * 27.50, and Sam 12 * 10.
-  expect priced.top_ups.values().map(top_up => top_up.amount) == [2505, 1530, 1530, 120]
+  expect top_ups(priced) == [2505, 1530, 1530, 120]
 }
 
 test "groups on either side don't hide an exclusive right" {
@@ -54,7 +54,7 @@ test "an agreement can be exclusive and promise several people's rates" {
 test "an agreement that isn't exclusive may have no uses, and its promises count" {
   start = "[\"Bea\"],\n      \"uses\": [\n        "
   source = edited(example_shoot, start + one_use("UK", "inside pages", "2027-03"), start)
-  expect top_ups(source, asking("UK", "online", "2027-06")) == [45, 27.50, 27.50, 10]
+  expect top_ups(quote_files(source, asking("UK", "online", "2027-06"))) == [45, 27.50, 27.50, 10]
 }
 
 test "a group can't be empty, or contain itself" {

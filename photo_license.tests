@@ -1,11 +1,9 @@
 import ./agreements { Agreement }
 import ./src/samples {
-  ada, bea, france_print, grant, magazine, promise, request_for, rights_of, rival, sam, shoot_of,
-  span, uk_online, uk_print,
+  ada, bea, france_print, grant, magazine, march, promise, request_for, rights_of, rival, sam,
+  shoot_of, span, spring, top_ups, uk_online, uk_print,
 }
 
-const march = span("2027-03", "2027-03")
-const spring = span("2027-03", "2027-05")
 const largest = Rate(Money.units(Int.max_value()))
 
 test "each contributor is paid only for the months that they haven't granted" {
@@ -128,7 +126,7 @@ test "a minimum follows a chain of promises one way, and never lowers another" {
     minimums = [(ada, own[0]), (bea, own[1]), (sam, own[2])]
     shoot = shoot_of([(ada, 10), (bea, 10), (sam, 10)], earlier, minimums)
     priced = quote(shoot, request_for([(uk_print, march)]))
-    expect priced.top_ups.values().map(top_up => top_up.amount) == expected
+    expect top_ups(priced) == expected
   }
 }
 

@@ -1,17 +1,11 @@
 import ./agreements { Agreement, Licensee, Request }
 import ./src/samples {
-  ada, bea, grant, magazine, promise, request_for, rival, sam, shoot_of, span, uk_online, uk_print,
+  ada, answer, bea, grant, magazine, march, promise, request_for, rival, sam, shoot_of, span,
+  uk_online, uk_print,
 }
 
-const march = span("2027-03", "2027-03")
 const summer = span("2027-06", "2027-08")
 const year = span("2027-01", "2027-12")
-
-fn answer(shoot: Shoot, request: Request) -> Text {
-  describe_quote(shoot, photo_license.quote(shoot, request)) catch refusal {
-    describe_refusal(refusal)
-  }
-}
 
 test "a row lists every span of its months" {
   earlier = grant(ada, magazine, [(uk_print, summer), (uk_print, march)])

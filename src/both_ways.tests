@@ -8,7 +8,7 @@ import photo_license/orders { Order }
 import photo_license/reports
 import photo_license/shoots { Contributor, Minimum, Money, Rate, RateRow, Shoot }
 import photo_license/vocabularies { Declarations, Group, Use, Vocabulary }
-import ./samples { SampleSpan }
+import ./samples { SampleSpan, answer }
 
 // The last two territories and the last two media are groups.
 const territories: List<Text> = ["UK", "France", "Japan", "Europe", "World"]
@@ -213,21 +213,28 @@ fn Plan.complaint(self) -> Text? {
   "{kind} \"{name}\" hasn't been declared"
 }
 
-fn answer(given: (Shoot, Request)) -> Text {
-  (shoot, request) = given
-  reports.describe_quote(shoot, photo_license.quote(shoot, request)) catch refusal {
-    if refusal is :bad_name(error) { "{error}" } else { reports.describe_refusal(refusal) }
-  }
+// In code, a request's licensee isn't looked at until it's quoted.
+fn Plan.complaint_in_code(self) -> Text {
+  (shoot, request) = @in_code() catch e { return "{e}" }
+  _ = photo_license.quote(shoot, request) catch :bad_name(error) { return "{error}" }
+  "accepted"
+}
+
+fn Plan.complaint_from_files(self) -> Text {
+  _ = @from_files() catch e { return e.message }
+  "accepted"
 }
 
 test "files and code give the same answer, and both refuse an undeclared name" (plan: Plan) {
   if plan.complaint() is some(complaint) {
-    expect (answer(plan.in_code()) catch e { "{e}" }) == complaint
-    expect (answer(plan.from_files()) catch e { e.message }).ends_with(complaint)
+    expect plan.complaint_in_code() == complaint
+    expect plan.complaint_from_files().ends_with(complaint)
     return
   }
 
-  expect plan.in_code() == plan.from_files()
-  expect answer(plan.in_code()) == answer(plan.from_files())
-  expect not answer(plan.in_code()).contains("declared")
+  (shoot, request) = plan.in_code()
+  (read_shoot, read_request) = plan.from_files()
+  expect shoot == read_shoot and request == read_request
+  expect answer(shoot, request) == answer(read_shoot, read_request)
+  expect not answer(shoot, request).contains("declared")
 }

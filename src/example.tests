@@ -4,7 +4,6 @@ import photo_license { Quote }
 import photo_license/agreements { Licensee, Request }
 import photo_license/documents
 import photo_license/orders { Order }
-import photo_license/reports
 import photo_license/rights { Rights }
 import photo_license/shoots { Money, Shoot }
 import ./samples
@@ -64,22 +63,12 @@ pub fn web_years(starts: [Text]) -> Request {
   ordering(starts.map(from => order("Web year", from)))
 }
 
-pub fn quoted(source: Str, request: Str) -> Quote {
+pub fn quote_files(source: Str, request: Str) -> Quote {
   shoot = documents.read_shoot(source)
   photo_license.quote(shoot, documents.read_request(shoot, request))
 }
 
-pub fn top_ups(source: Str, request: Str) -> List<Money> {
-  quoted(source, request).top_ups.values().map(top_up => top_up.amount)
-}
-
-pub fn answer(source: Str, request: Str) -> Text {
-  answer_from(documents.read_shoot(source), request)
-}
-
-pub fn answer_from(shoot: Shoot, request: Str) -> Text {
-  wanted = documents.read_request(shoot, request)
-  reports.describe_quote(shoot, photo_license.quote(shoot, wanted)) catch refusal {
-    reports.describe_refusal(refusal)
-  }
+pub fn answer_files(source: Str, request: Str) -> Text {
+  shoot = documents.read_shoot(source)
+  samples.answer(shoot, documents.read_request(shoot, request))
 }

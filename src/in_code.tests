@@ -9,10 +9,10 @@ import photo_license/rights { Rights }
 import photo_license/shoots { Contributor, EmptyExclusive, Rate, RateRow, Shoot, TwoRates }
 import photo_license/vocabularies { Declarations, Group, NameError, Use, Vocabulary }
 import ./example {
-  answer, answer_from, edited, example_shoot, example_web_year, example_world_cover,
-  extension_report, kiru, mode,
+  answer_files, edited, example_shoot, example_web_year, example_world_cover, extension_report,
+  kiru, mode,
 }
-import ./samples { ada, bea, ines, sam, span }
+import ./samples { ada, answer, bea, ines, sam, span, top_ups }
 
 fn one_month(shoot: Shoot, territories: [Text], medium: Str, month: Str) -> Rights {
   shoot.vocabulary.rights([Use { territories, media: [medium], months: span(month, month) }])
@@ -46,7 +46,7 @@ test "an exclusive right in a group bars its members, for just its months" {
     == [Conflict { title: "European covers", contributor: ines, holder: kiru, rights: june.rights }]
 
   july = photo_license.quote(shoot, cover_in(shoot, ["France"], "2027-07"))
-  expect july.top_ups.values().map(top_up => top_up.amount) == [1500, 900, 900, 0]
+  expect top_ups(july) == [1500, 900, 900, 0]
   expect july.total == 3300
 }
 
@@ -102,7 +102,7 @@ test "what's granted in a group isn't paid for again" {
 test "a request for a group has a row for each member, and none for the group" {
   shoot = documents.read_shoot(example_shoot)
   priced = photo_license.quote(shoot, cover_in(shoot, ["Europe"], "2027-06"))
-  expect priced.top_ups.values().map(top_up => top_up.amount) == [3000, 1800, 1800, 0]
+  expect top_ups(priced) == [3000, 1800, 1800, 0]
   expect priced.total == 6600
   for _, top_up in priced.top_ups {
     rows = top_up.held.by_market.keys() + top_up.needed.keys()
@@ -174,7 +174,12 @@ fn example_contributors(vocabulary: Vocabulary) -> Map<Person, Contributor> {
   ])
 }
 
-fn grant(vocabulary: Vocabulary, title: Str, contributor: Person, granted: [Use]) -> Agreement {
+fn grant_to_mode(
+  vocabulary: Vocabulary,
+  title: Str,
+  contributor: Person,
+  granted: [Use],
+) -> Agreement {
   Agreement { title, contributor, licensee: mode, rights: vocabulary.rights(granted) }
 }
 
@@ -183,12 +188,12 @@ fn example_agreements(vocabulary: Vocabulary) -> List<Agreement> {
   online = use_of("UK", "online", "2027-03", "2027-05")
   buyout = use_of("Europe", "print", "2027-03", "9999-12")
   japan = use_of("Japan", "print", "2027-04", "2027-09")
-  syndication = grant(vocabulary, "Japanese syndication", ines, [japan])
+  syndication = grant_to_mode(vocabulary, "Japanese syndication", ines, [japan])
   [
-    grant(vocabulary, "Commission", ines, [issue, online]),
-    Agreement { ..grant(vocabulary, "Ada's release", ada, [issue]), same_rate_as: [bea] },
-    Agreement { ..grant(vocabulary, "Bea's release", bea, [issue]), same_rate_as: [ada] },
-    grant(vocabulary, "Styling buyout", sam, [buyout]),
+    grant_to_mode(vocabulary, "Commission", ines, [issue, online]),
+    Agreement { ..grant_to_mode(vocabulary, "Ada's release", ada, [issue]), same_rate_as: [bea] },
+    Agreement { ..grant_to_mode(vocabulary, "Bea's release", bea, [issue]), same_rate_as: [ada] },
+    grant_to_mode(vocabulary, "Styling buyout", sam, [buyout]),
     Agreement { ..syndication, licensee: kiru, is_exclusive: true },
   ]
 }
@@ -226,7 +231,8 @@ test "the whole example, built with no JSON, gives the same report" {
 
   expect shoot == documents.read_shoot(source)
   for request in [example_world_cover, example_web_year] {
-    expect answer_from(shoot, request) == answer(example_shoot, request)
+    expect answer(shoot, documents.read_request(shoot, request))
+      == answer_files(example_shoot, request)
   }
 
   wanted = vocabulary.rights([

@@ -1,5 +1,5 @@
 // Gives the example shoot some minimums, through the calls that another program has.
-import photo_license
+import photo_license { quote }
 import photo_license/agreements { Agreement, Licensee, Request }
 import photo_license/documents
 import photo_license/orders { Order }
@@ -10,7 +10,7 @@ import ./example {
   example_extension, example_shoot, example_with_minimums, extension_report, mode, one_use,
   web_years, with_grant,
 }
-import ./samples { ada, bea, rights_of, sam, span, uk_online }
+import ./samples { ada, answer, bea, rights_of, sam, sign_all, span, top_ups, uk_online }
 
 const usual = `"photography": 250, "styling": 75`
 
@@ -20,16 +20,8 @@ fn online_in(wanted: Str) -> Request {
   Request { licensee: mode, rights: rights_of([(uk_online, span(wanted, wanted))]) }
 }
 
-fn answer(shoot: Shoot, request: Request) -> Text {
-  reports.describe_quote(shoot, photo_license.quote(shoot, request))
-}
-
-fn top_ups(shoot: Shoot, request: Request) -> List<Money> {
-  photo_license.quote(shoot, request).top_ups.values().map(top_up => top_up.amount)
-}
-
 fn added(shoot: Shoot, request: Request) -> List<Money> {
-  photo_license.quote(shoot, request).top_ups.values().map(top_up => top_up.added_by_minimum)
+  quote(shoot, request).top_ups.values().map(top_up => top_up.added_by_minimum)
 }
 
 fn minimum_lines(shoot: Shoot, request: Request) -> List<Text> {
@@ -38,7 +30,7 @@ fn minimum_lines(shoot: Shoot, request: Request) -> List<Text> {
 }
 
 test "one more month online is raised to each table's minimum" {
-  expect photo_license.quote(shoot_with(""), online_in("2027-06")).total == 110
+  expect quote(shoot_with(""), online_in("2027-06")).total == 110
   expect answer(shoot_with(usual), online_in("2027-06")) == """
     Ines (photographer): top-up 250.00
       needed  UK  online  2027-06  1 x 45.00  45.00
@@ -70,10 +62,10 @@ test "a top-up that reaches its minimum is left alone, and one that's a cent sho
 test "someone who has granted every use gets nothing, and doesn't sign" {
   shoot = shoot_with(usual)
   april = online_in("2027-04")
-  expect top_ups(shoot, april) == [0, 27.50, 27.50, 75]
+  expect top_ups(quote(shoot, april)) == [0, 27.50, 27.50, 75]
   expect answer(shoot, april)
     .starts_with("Ines (photographer): top-up 0.00\n  held  UK  online  2027-04\n\n")
-  expect photo_license.quote(shoot, april).still_to_sign() == [ada, bea, sam]
+  expect quote(shoot, april).still_to_sign() == [ada, bea, sam]
 }
 
 test "a minimum applies once, after each order has been priced" {
@@ -110,22 +102,18 @@ test "everyone who is paid from a table gets its minimum, even for a free use" {
     .replace(`"monthly": 10}`, `"monthly": 0}`)
   shoot = documents.read_shoot(source)
   june = online_in("2027-06")
-  expect top_ups(shoot, june) == [250, 27.50, 27.50, 75, 75]
+  expect top_ups(quote(shoot, june)) == [250, 27.50, 27.50, 75, 75]
   expect added(shoot, june) == [205, 0, 0, 75, 75]
-  expect photo_license.quote(shoot, june).total == 455
+  expect quote(shoot, june).total == 455
 }
 
 test "a minimum grants no further rights, and is paid again for the next signature" {
   var shoot = shoot_with(usual)
-  bought = photo_license.quote(shoot, online_in("2027-06"))
-  for contributor, top_up in bought.top_ups {
-    rights = top_up.needed_rights()
-    shoot.add_agreement(Agreement { title: "June", contributor, licensee: mode, rights })
-  }
+  sign_all(edit shoot, mode, quote(shoot, online_in("2027-06")))
 
-  again = photo_license.quote(shoot, online_in("2027-06"))
+  again = quote(shoot, online_in("2027-06"))
   expect again.total == 0 and again.still_to_sign().is_empty()
-  expect photo_license.quote(shoot, online_in("2027-07")).total == 380
+  expect quote(shoot, online_in("2027-07")).total == 380
 }
 
 test "no minimums, a minimum of 0 and one for a table that pays nobody all change nothing" {
@@ -142,7 +130,7 @@ test "the models, who were promised equal terms, are raised together" {
     (`"lead model": 100, "second model": 100`, "", ""),
   )
   shoot = shoot_with(minimums)
-  expect top_ups(shoot, online_in("2027-06")) == [45, 100, 100, 10]
+  expect top_ups(quote(shoot, online_in("2027-06"))) == [45, 100, 100, 10]
 
   raised = "  minimum  100.00, which adds 72.50"
   expect minimum_lines(shoot, online_in("2027-06")) == [raised + adas_note, raised + beas_note]
@@ -152,8 +140,8 @@ test "a minimum is named even if its owner has nothing to sign" {
   source = example_with_minimums(`"second model": 100`)
   shoot = documents.read_shoot(with_grant(source, "Bea", one_use("UK", "online", "2027-06")))
   june = online_in("2027-06")
-  expect top_ups(shoot, june) == [45, 100, 0, 10]
+  expect top_ups(quote(shoot, june)) == [45, 100, 0, 10]
   expect minimum_lines(shoot, june) == ["  minimum  100.00, which adds 72.50, at Bea's minimum"]
-  expect photo_license.quote(shoot, june).top_ups.values().map(top_up => top_up.minimum_source)
+  expect quote(shoot, june).top_ups.values().map(top_up => top_up.minimum_source)
     == [none, bea, none, none]
 }

@@ -5,8 +5,8 @@ import ../documents
 import ../photo_license
 import ../reports
 import ./samples {
-  SampleMarket, SampleSpan, SampleUse, ada, bea, includes, magazine, rival, sam, sample_markets,
-  sample_months, sample_vocabulary, sampled_rights, times_listed,
+  SampleMarket, SampleSpan, SampleUse, ada, answer, bea, includes, magazine, rival, sam,
+  sample_markets, sample_months, sample_vocabulary, sampled_rights, sign_all, times_listed,
 }
 import ../shoots { Contributor, EmptyExclusive, Minimum, Money, Rate, Shoot }
 
@@ -181,14 +181,7 @@ test "buying in two steps costs the same as in one, and nothing is bought again"
   }
 
   bought = photo_license.quote(shoot, request_of(first))
-  for contributor, top_up in bought.top_ups {
-    shoot.add_agreement(Agreement {
-      title: "top-up",
-      contributor,
-      licensee: magazine,
-      rights: top_up.needed_rights(),
-    })
-  }
+  sign_all(edit shoot, magazine, bought)
 
   expect photo_license.quote(shoot, request_of(first)).top_ups
     .all((_, top_up) => top_up.needed.is_empty())
@@ -463,10 +456,7 @@ fn simplified(line: Str) -> Text {
 
 fn World.printed(self, listed: [SampleUse], bundles: [Bundle]) -> Text {
   shoot = documents.read_shoot(@json(bundles))
-  request = documents.read_request(shoot, request_json(listed, bundles))
-  reports.describe_quote(shoot, photo_license.quote(shoot, request)) catch refusal {
-    reports.describe_refusal(refusal)
-  }
+  answer(shoot, documents.read_request(shoot, request_json(listed, bundles)))
 }
 
 test "the printed answer to two JSON files agrees with the model" (

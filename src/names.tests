@@ -5,7 +5,7 @@ import ../photo_license
 import ../reports
 import ../rights { Market, Medium, Rights, Territory }
 import ./example { example_extension, example_shoot, kiru, mode }
-import ./samples { ines, rights_of, sam, span }
+import ./samples { answer, ines, rights_of, sam, span }
 import ../shoots { Money, Rate, Shoot }
 import ../vocabularies { NameError }
 
@@ -15,14 +15,8 @@ fn market(territory: Str, medium: Str) -> Market {
   Market { territory: Territory(territory), medium: Medium(medium) }
 }
 
-fn exclusive_to(licensee: Licensee, take rights: Rights) -> Agreement {
+fn exclusive_covers(licensee: Licensee, take rights: Rights) -> Agreement {
   Agreement { title: "European covers", contributor: ines, licensee, rights, is_exclusive: true }
-}
-
-// Returns the refusal's text, or the total.
-fn answer(shoot: Shoot, request: Request) -> Text {
-  priced = photo_license.quote(shoot, request) catch e { return reports.describe_refusal(e) }
-  "{priced.total}"
 }
 
 fn outcome_of_adding(edit shoot: Shoot, agreement: Agreement) -> Text {
@@ -37,14 +31,14 @@ test "an agreement with a misspelled name is refused, and leaves the shoot as it
     ("Kiru Japan", "France", "cover", `licensee "Kiru Japan"`),
   )
   var shoot = documents.read_shoot(example_shoot)
-  agreement = exclusive_to(Licensee(licensee), rights_of([(market(territory, medium), june)]))
+  agreement = exclusive_covers(Licensee(licensee), rights_of([(market(territory, medium), june)]))
   expect outcome_of_adding(edit shoot, agreement) == "{named} hasn't been declared"
   expect shoot == documents.read_shoot(example_shoot)
 }
 
 test "a group can't pass for a territory in an agreement" {
   var shoot = documents.read_shoot(example_shoot)
-  agreement = exclusive_to(each(kiru, mode), rights_of([(market("Europe", "cover"), june)]))
+  agreement = exclusive_covers(each(kiru, mode), rights_of([(market("Europe", "cover"), june)]))
   expect outcome_of_adding(edit shoot, agreement) == `"Europe" is a group, not a single territory`
 }
 
@@ -59,7 +53,7 @@ test "a request's undeclared name comes ahead of every other refusal" {
   var contributors = documents.read_shoot(example_shoot).contributors
   contributors[ines].rates[market("UK", "cover")] = Rate(Money.units(Int.max_value()))
   var shoot = Shoot(documents.read_shoot(example_shoot).vocabulary, contributors)
-  shoot.add_agreement(exclusive_to(kiru, rights_of([(market("Japan", "cover"), june)])))
+  shoot.add_agreement(exclusive_covers(kiru, rights_of([(market("Japan", "cover"), june)])))
 
   (refused, reason) = each(
     (market("Japan", "cover"), "exclusive right"),

@@ -1,5 +1,5 @@
 // Orders the example shoot's "Web year", through the calls that another program has.
-import photo_license
+import photo_license { quote }
 import photo_license/agreements { Agreement, Licensee, Request }
 import photo_license/documents
 import photo_license/offers { MonthCount, Package }
@@ -11,17 +11,11 @@ import photo_license/vocabularies { Use }
 import ./example {
   edited_shoot, example_extension, example_shoot, mode, order, ordering, web_year_report, web_years,
 }
-import ./samples { ines, sam, span }
+import ./samples { answer, ines, sam, sign_all, span, top_ups }
 
 const web_scope = `"territories": ["Europe"], "media": ["online"], "months": 12`
 
 fn usual_shoot() -> Shoot { documents.read_shoot(example_shoot) }
-
-fn answer(shoot: Shoot, request: Request) -> Text {
-  reports.describe_quote(shoot, photo_license.quote(shoot, request)) catch refusal {
-    reports.describe_refusal(refusal)
-  }
-}
 
 fn without_fees(territory: Str, medium: Str, months: MonthCount) -> Package {
   Package { territories: [territory], media: [medium], months, fees: Map() }
@@ -66,12 +60,12 @@ test "a package that's longer than the calendar can be declared, but not ordered
   var shoot = usual_shoot()
   shoot.add_package("Forever", without_fees("UK", "online", each(120_001, Int.max_value())))
   request = ordering([order("Forever", each("0000-01", "9999-12"))])
-  expect photo_license.quote(shoot, request) fails :bad_order(:too_late(_))
+  expect quote(shoot, request) fails :bad_order(:too_late(_))
 }
 
 test "an undeclared package comes ahead of a bad order" {
   request = ordering([order("Web year", "9999-02"), order("Web Year", "2027-03")])
-  expect photo_license.quote(usual_shoot(), request) fails :bad_name(:unknown(:package, "Web Year"))
+  expect quote(usual_shoot(), request) fails :bad_name(:unknown(:package, "Web Year"))
 }
 
 test "ordered uses are refused like any others, even where there's a fee" {
@@ -104,10 +98,6 @@ test "rows follow the uses and then the orders, and have each use once" {
     """)
 }
 
-fn top_ups(shoot: Shoot, request: Request) -> List<Money> {
-  photo_license.quote(shoot, request).top_ups.values().map(top_up => top_up.amount)
-}
-
 fn year_by_the_month(shoot: Shoot) -> Request {
   year = Use { territories: ["Europe"], media: ["online"], months: span("2027-03", "2028-02") }
   Request { licensee: mode, rights: shoot.vocabulary.rights([year]) }
@@ -116,7 +106,7 @@ fn year_by_the_month(shoot: Shoot) -> Request {
 test "each contributor gets a share of their fee, or the monthly price if that's no more" {
   shoot = edited_shoot(web_scope, web_scope.replace(`"Europe"`, each(`"Europe"`, `"Europe", "UK"`)))
   expect answer(shoot, web_years(["2027-03"])) == web_year_report
-  expect photo_license.quote(shoot, year_by_the_month(shoot)).total == 2505
+  expect quote(shoot, year_by_the_month(shoot)).total == 2505
 }
 
 test "a share is rounded down to a cent" {
@@ -125,8 +115,7 @@ test "a share is rounded down to a cent" {
 }
 
 test "a tie is paid by the month, and a free share still needs permission" {
-  tied =
-    photo_license.quote(edited_shoot(`"styling": 300`, `"styling": 240`), web_years(["2027-05"]))
+  tied = quote(edited_shoot(`"styling": 300`, `"styling": 240`), web_years(["2027-05"]))
   expect tied.top_ups[sam].needed.size == 2 and tied.top_ups[sam].shares.is_empty()
   expect answer(edited_shoot(`"styling": 300`, `"styling": 0`), web_years(["2027-05"]))
     .ends_with("""
@@ -141,23 +130,21 @@ test "a tie is paid by the month, and a free share still needs permission" {
 
 test "a promise never fills a missing fee, and leads to the monthly price" {
   source = example_shoot.replace(`"second model": 500, `, "")
-  expect top_ups(documents.read_shoot(source), web_years(["2027-03"])) == [700, 660, 660, 240]
+  expect top_ups(quote(documents.read_shoot(source), web_years(["2027-03"])))
+    == [700, 660, 660, 240]
 
   one_way = documents.read_shoot(source.replace(`["Bea"]`, "[]"))
-  expect top_ups(one_way, web_years(["2027-03"])) == [700, 400, 660, 240]
+  expect top_ups(quote(one_way, web_years(["2027-03"]))) == [700, 400, 660, 240]
 }
 
 test "a use that's also ordered is priced once, and isn't bought again after signing" {
   var shoot = usual_shoot()
   var request = documents.read_request(shoot, example_extension)
   request.orders.push(order("Web year", "2027-03"))
-  bought = photo_license.quote(shoot, request)
-  expect top_ups(shoot, request) == [2800, 1700, 1700, 240] and bought.total == 6440
+  bought = quote(shoot, request)
+  expect top_ups(quote(shoot, request)) == [2800, 1700, 1700, 240] and bought.total == 6440
 
-  for contributor, top_up in bought.top_ups {
-    rights = top_up.needed_rights()
-    shoot.add_agreement(Agreement { title: "top-up", contributor, licensee: mode, rights })
-  }
+  sign_all(edit shoot, mode, bought)
 
   again = answer(shoot, request)
   expect again.ends_with("Total: 0.00\nNo further permission is needed.\n")
@@ -166,7 +153,7 @@ test "a use that's also ordered is priced once, and isn't bought again after sig
 
 test "each order has its own share, but their monthly rows are joined" {
   request = web_years(["2027-03", "2028-03"])
-  expect top_ups(usual_shoot(), request) == [1500, 1000, 1000, 480]
+  expect top_ups(quote(usual_shoot(), request)) == [1500, 1000, 1000, 480]
 
   lines = answer(usual_shoot(), request).lines()
   expect lines[2] == "  needed  Web year, 2027-03 to 2028-02: 21/24 of 800.00 = 700.00"
@@ -175,18 +162,18 @@ test "each order has its own share, but their monthly rows are joined" {
 }
 
 test "an order can end in the calendar's last month" {
-  expect photo_license.quote(usual_shoot(), web_years(["9999-01"])).total == 2040
+  expect quote(usual_shoot(), web_years(["9999-01"])).total == 2040
 }
 
 test "only the final price can be too large" {
   shoot = documents.read_shoot(
     example_shoot.replace(": 45}", ": 90000000000000000}").replace(": 800", ": 80000000000000000")
   )
-  priced = photo_license.quote(shoot, web_years(["2027-03"]))
+  priced = quote(shoot, web_years(["2027-03"]))
   expect priced.top_ups[ines].amount == 70_000_000_000_000_000
   expect priced.total == 70_000_000_000_001_240
-  expect photo_license.quote(shoot, year_by_the_month(shoot)) fails :too_large
-  expect photo_license.quote(shoot, web_years(["2027-03", "2028-03"])) fails :too_large
+  expect quote(shoot, year_by_the_month(shoot)) fails :too_large
+  expect quote(shoot, web_years(["2027-03", "2028-03"])) fails :too_large
 }
 
 test "a share's line has a single month once, and no commas in its counts" {

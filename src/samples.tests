@@ -1,14 +1,19 @@
-// Helpers for tests that build small shoots in code. Those for the example shoot are in
-// example.tests.
+// Helpers for tests that build small shoots in code, and that quote any shoot. Those for the
+// example shoot are in example.tests.
 import ../agreements { Agreement, Licensee, Person, Request }
 import ../months { Month, Span }
+import ../photo_license { Quote }
+import ../reports
 import ../rights { Market, Medium, Rights, Territory }
-import ../shoots { Contributor, Minimum, Rate, Shoot }
+import ../shoots { Contributor, Minimum, Money, Rate, Shoot }
 import ../vocabularies { Declarations, Vocabulary }
 
 pub fn month(text: Str) -> Month { Month.read(text) else panic("a test names a real month") }
 
 pub fn span(from: Str, through: Str) -> Span { Span { from: month(from), through: month(through) } }
+
+pub const march = span("2027-03", "2027-03")
+pub const spring = span("2027-03", "2027-05")
 
 // Generated spans fall in a few months, so that they often overlap or touch.
 pub const sample_months = 12
@@ -96,4 +101,21 @@ pub fn shoot_of(
   var shoot = Shoot(sample_vocabulary(), contributors)
   for agreement in earlier { shoot.add_agreement(agreement) }
   shoot
+}
+
+// Returns what the command would print, which is a quote or a refusal.
+pub fn answer(shoot: Shoot, request: Request) -> Text {
+  reports.describe_quote(shoot, photo_license.quote(shoot, request)) catch refusal {
+    reports.describe_refusal(refusal)
+  }
+}
+
+pub fn top_ups(priced: Quote) -> List<Money> { priced.top_ups.map((_, top_up) => top_up.amount) }
+
+// Records that every contributor has granted what the quote needs from them.
+pub fn sign_all(edit shoot: Shoot, licensee: Licensee, priced: Quote) {
+  for contributor, top_up in priced.top_ups {
+    granted = top_up.needed_rights()
+    shoot.add_agreement(Agreement { title: "top-up", contributor, licensee, rights: granted })
+  }
 }
