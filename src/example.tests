@@ -15,6 +15,9 @@ pub const example_world_cover: Str = embed "../examples/world-cover.json"
 pub const extension_report: Str = embed "../examples/extension.txt"
 pub const web_year_report: Str = embed "../examples/web-year.txt"
 
+pub const europe_group = `"Europe": ["UK", "France"]`
+pub const world_group = `"World": ["Europe", "Japan"]`
+
 pub const mode = Licensee("Mode Monthly")
 pub const kiru = Licensee("Kiru")
 

@@ -1,7 +1,35 @@
-// Declares generated groups in any order, and compares the outcome with a slow model that looks
-// them up only by name.
+// Declares groups in any order: first the example shoot's, and then generated ones.
 import photo_license/vocabularies { Declarations, Group, Use, Vocabulary }
-import ./samples { span }
+import ./example {
+  answer_files, asking, edited, europe_group, example_extension, example_shoot, example_web_year,
+  example_world_cover, quote_files, world_group,
+}
+import ./samples { ines, span }
+
+fn with_outer_groups_first() -> Text {
+  swapped = edited(example_shoot, "{europe_group}, {world_group}", "{world_group}, {europe_group}")
+  edited(swapped, `"media_groups": {`, `"media_groups": {"all": ["online", "print"], `)
+}
+
+test "a group may list one that's declared after it" {
+  request = each(example_extension, example_world_cover, example_web_year)
+  expect answer_files(with_outer_groups_first(), request) == answer_files(example_shoot, request)
+}
+
+test "a group's members keep the order in which it lists them" {
+  source = with_outer_groups_first()
+  worldwide = quote_files(source, asking("World", "inside pages", "2027-10"))
+  expect worldwide.total == 3720
+  expect worldwide.top_ups[ines].needed.map((market, _) => "{market.territory}")
+    == ["UK", "France", "Japan"]
+
+  all_media = quote_files(source, asking("UK", "all", "2027-10"))
+  expect all_media.top_ups[ines].needed.map((market, _) => "{market.medium}")
+    == ["online", "inside pages", "cover"]
+}
+
+// The rest of this file compares generated groups with a slow model that looks them up only by
+// name.
 
 const singles: List<Text> = ["x", "y", "z"]
 const group_names: List<Text> = ["A", "B", "C", "D", "E"]
