@@ -1,9 +1,10 @@
 import ./src/example {
-  asking, edited, example_extension, example_shoot, example_world_cover, one_use, quote_files,
+  asking, asking_for, edited, example_extension, example_shoot, example_world_cover, one_use,
+  quote_files, use_json,
 }
 import ./photo_license
 import ./rights { Medium, Territory }
-import ./src/samples { span, top_ups }
+import ./src/samples { ada, bea, sam, span, top_ups }
 
 // Returns the complaint about the example shoot, once some of its text is replaced.
 fn shoot_error(original: Str, replacement: Str) -> Text {
@@ -32,6 +33,12 @@ test "groups on either side don't hide an exclusive right" {
   shoot = read_shoot(example_shoot)
   request = read_request(shoot, example_world_cover)
   expect photo_license.quote(shoot, request) fails :exclusive([_])
+}
+
+test "your own exclusive right is held, and another licensee's promises raise nobody" {
+  request = edited(asking("Japan", "cover", "2027-08"), "Mode Monthly", "Kiru")
+  priced = quote_files(example_shoot, request)
+  expect top_ups(priced) == [0, 900, 250, 120] and priced.still_to_sign() == [ada, bea, sam]
 }
 
 test "a perpetual right lasts to the end of the calendar" {

@@ -1,4 +1,5 @@
 import ./agreements { Agreement, Licensee, Request }
+import ./src/example { answer_files, asking, edited, example_shoot }
 import ./src/samples {
   ada, answer, bea, grant, magazine, march, promise, request_for, rival, sam, shoot_of, span,
   uk_online, uk_print,
@@ -53,6 +54,37 @@ test "only a raised top-up has a line for its minimum, outside the columns" {
     Permission is still needed from: Ada, Bea
 
     """
+}
+
+test "a tie between two promised rates names the colleague who is listed last" {
+  (promised, named) = each((`["Ada", "Bea"]`, "Bea"), (`["Bea", "Ada"]`, "Ada"))
+  tied = edited(example_shoot, `"monthly": 20}`, `"monthly": 27.50}`)
+  source = edited(tied, `"Styling buyout",`, "\"Styling buyout\", \"same_rate_as\": {promised},")
+  expect answer_files(source, asking("UK", "online", "2027-06")).contains("""
+    Ada (model): top-up 27.50
+      needed  UK  online  2027-06  1 x 27.50  27.50
+
+    Bea (model): top-up 27.50
+      needed  UK  online  2027-06  1 x 27.50  27.50
+
+    Sam (stylist): top-up 27.50
+      needed  UK  online  2027-06  1 x 27.50  27.50  at {named}'s rate
+
+    """)
+}
+
+test "a wide character takes two columns" {
+  declared = edited(example_shoot, `"France", "Japan"]`, `"France", "Japan", "日本"]`)
+  source = edited(declared, `["UK", "France"]`, `["UK", "France", "日本"]`)
+  report = answer_files(source, asking("Europe", "online", "2027-06"))
+  expect report.contains("\nTotal: 330.00\n")
+  expect report.starts_with("""
+    Ines (photographer): top-up 135.00
+      needed  UK      online  2027-06  1 x 45.00  45.00
+      needed  France  online  2027-06  1 x 45.00  45.00
+      needed  日本    online  2027-06  1 x 45.00  45.00
+
+    """)
 }
 
 test "a refusal lists every conflict, market and span" {

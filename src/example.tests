@@ -34,14 +34,22 @@ pub fn example_with_minimums(entries: Str) -> Text {
   edited(example_shoot, `"contributors":`, "\"minimums\": \{{entries}}, \"contributors\":")
 }
 
-pub fn one_use(territory: Str, medium: Str, month: Str) -> Text {
+pub fn use_json(territory: Str, medium: Str, from: Str, through: Str) -> Text {
   """
-    \{"territories": ["{territory}"], "media": ["{medium}"], "from": "{month}", "through": "{month}"}
+    \{"territories": ["{territory}"], "media": ["{medium}"], "from": "{from}", "through": "{through}"}
     """
 }
 
+pub fn one_use(territory: Str, medium: Str, month: Str) -> Text {
+  use_json(territory, medium, month, month)
+}
+
+pub fn asking_for(entries: [Text]) -> Text {
+  `{"licensee": "Mode Monthly", "uses": [` + entries.join(", ") + "]}"
+}
+
 pub fn asking(territory: Str, medium: Str, month: Str) -> Text {
-  `{"licensee": "Mode Monthly", "uses": [` + one_use(territory, medium, month) + "]}"
+  asking_for([one_use(territory, medium, month)])
 }
 
 pub fn with_grant(source: Str, person: Str, granted: Str) -> Text {

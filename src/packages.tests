@@ -9,9 +9,10 @@ import photo_license/rights { Rights }
 import photo_license/shoots { Money, Shoot }
 import photo_license/vocabularies { Use }
 import ./example {
-  edited_shoot, example_extension, example_shoot, mode, order, ordering, web_year_report, web_years,
+  asking, edited, edited_shoot, example_extension, example_shoot, mode, order, ordering,
+  quote_files, use_json, web_year_report, web_years, with_grant,
 }
-import ./samples { answer, ines, sam, sign_all, span, top_ups }
+import ./samples { ada, answer, ines, sam, sign_all, span, top_ups }
 
 const web_scope = `"territories": ["Europe"], "media": ["online"], "months": 12`
 
@@ -114,6 +115,39 @@ test "a share is rounded down to a cent" {
   expect report.contains(": 23/24 of 800.00 = 766.66\n") and report.contains("Total: 2,006.66\n")
 }
 
+test "a share counts cheap and costly uses alike" {
+  shoot = edited_shoot(
+    `"packages": {`,
+    """
+      "packages": \{"Launch": \{"territories": ["UK"], "media": ["cover", "online"], "months": 1,
+                              "fees": \{"photography": 1400}},
+      """,
+  )
+  june = quote(shoot, ordering([order("Launch", "2027-06")]))
+  expect top_ups(june) == [1400, 927.50, 927.50, 10]
+
+  // Ines has granted May online, whose rate is 45.00 to the cover's 1,500.00.
+  may = ordering([order("Launch", "2027-05")])
+  expect answer(shoot, may).lines()[2] == "  needed  Launch, 2027-05: 1/2 of 1,400.00 = 700.00"
+  expect quote(shoot, may).total == 2565
+}
+
+test "a package's discount can be renewed a month at a time" {
+  var source = Text(example_shoot)
+  for person in ["Ines", "Ada", "Bea", "Sam"] {
+    source = with_grant(source, person, use_json("Europe", "online", "2027-03", "2028-02"))
+  }
+
+  expect quote_files(source, asking("Europe", "online", "2028-03")).total == 220
+
+  renewed = quote(documents.read_shoot(source), web_years(["2027-04"]))
+  expect top_ups(renewed) == [66.66, 41.66, 41.66, 20] and renewed.total == 169.98
+  for person, top_up in renewed.top_ups {
+    parts = top_up.shares.map(share => "{share.needed_uses}/{share.all_uses}").join(", ")
+    expect parts == if person == sam { "" } else { "2/24" }
+  }
+}
+
 test "a tie is paid by the month, and a free share still needs permission" {
   tied = quote(edited_shoot(`"styling": 300`, `"styling": 240`), web_years(["2027-05"]))
   expect tied.top_ups[sam].needed.size == 2 and tied.top_ups[sam].shares.is_empty()
@@ -135,6 +169,16 @@ test "a promise never fills a missing fee, and leads to the monthly price" {
 
   one_way = documents.read_shoot(source.replace(`["Bea"]`, "[]"))
   expect top_ups(quote(one_way, web_years(["2027-03"]))) == [700, 400, 660, 240]
+}
+
+test "a promise of a cheaper colleague's rate can cancel a fee" {
+  cheaper = edited(example_shoot, "27.50", "5")
+  without_fee = edited(cheaper, `"second model": 500, `, "")
+  shoot = documents.read_shoot(edited(without_fee, `"same_rate_as": ["Ada"],`, ""))
+  priced = quote(shoot, web_years(["2027-03"]))
+  expect top_ups(priced) == [700, 480, 120, 240]
+  expect priced.top_ups[ada].shares.is_empty()
+  expect priced.top_ups[ada].needed.map((_, charge) => charge.rate.source) == [ada, ada]
 }
 
 test "a use that's also ordered is priced once, and isn't bought again after signing" {

@@ -1,8 +1,8 @@
 // These tests run the real main on a simulated machine.
 import server/scenarios { CommandResult, run_command, write_file }
 import ../example {
-  asking, edited, example_extension, example_shoot, example_web_year, example_with_minimums,
-  example_world_cover, extension_report, web_year_report,
+  asking, asking_for, edited, example_extension, example_shoot, example_web_year,
+  example_with_minimums, example_world_cover, extension_report, use_json, web_year_report,
 }
 
 fn with_tool(scene: fn()) {
@@ -96,15 +96,48 @@ test "a bad minimum is input that can't be used" with scenarios {
   })
 }
 
+fn with_empty_syndication() -> Text {
+  edited(example_shoot, use_json("Japan", "print", "2027-04", "2027-09"), "")
+}
+
 test "an exclusive agreement with no uses is input that can't be used" with scenarios {
-  japan = `{"territories": ["Japan"], "media": ["print"], "from": "2027-04", "through": "2027-09"}`
   complaint = `agreement "Japanese syndication": an exclusive agreement needs at least one use`
   request = each(asking("Japan", "cover", "2027-08"), asking("UK", "online", "2027-06"))
   with_tool(() => {
-    write_file("shoot", edited(example_shoot, japan, ""))
+    write_file("shoot", with_empty_syndication())
     write_file("request", request)
     expect run_command("shoot request")
       == CommandResult { exit_code: 2, stderr: "photo-license: shoot: {complaint}\n" }
+  })
+}
+
+test "a bad licensee comes ahead of a bad contributor, and both ahead of no uses" with scenarios {
+  (names, named) = each(
+    (`"Inez", "licensee": "Kiru"`, `contributor "Inez"`),
+    (`"Inez", "licensee": "kiru"`, `licensee "kiru"`),
+  )
+  complaint = "agreement \"Japanese syndication\": {named} hasn't been declared"
+  with_tool(() => {
+    write_file("shoot", edited(with_empty_syndication(), `"Ines", "licensee": "Kiru"`, names))
+    expect run_command("shoot extension")
+      == CommandResult { exit_code: 2, stderr: "photo-license: shoot: {complaint}\n" }
+  })
+}
+
+test "the first entry with a slip is reported, its months ahead of its names" with scenarios {
+  misspelled = use_json("Frence", "cover", "2027-06", "2027-06")
+  backward = use_json("UK", "cover", "2027-06", "2027-05")
+  both = use_json("Frence", "cover", "2027-06", "2027-05")
+  ends_early = "a use ends in 2027-05, before it starts in 2027-06"
+  (request, complaint) = each(
+    (asking_for([misspelled, backward]), `territory "Frence" hasn't been declared`),
+    (asking_for([backward, misspelled]), ends_early),
+    (asking_for([both]), ends_early),
+  )
+  with_tool(() => {
+    write_file("request", request)
+    expect run_command("shoot request")
+      == CommandResult { exit_code: 2, stderr: "photo-license: request: {complaint}\n" }
   })
 }
 
