@@ -602,130 +602,3 @@ pub spec fn Quote.rate(self, person: Person, market: Market) -> Rate? {
   charge = try top_up.needed.get(market)
   charge.rate.monthly
 }
-
-// Nobody is quoted less than their own table says, or than someone whose rate they were promised.
-pub proof fn nobody_is_underpaid(
-  shoot: Shoot,
-  request: Request,
-  person: Person,
-  other: Person,
-  market: Market,
-) {
-  claim if quote(shoot, request) returns priced
-      and priced.rate(person, market) is some(ours)
-      and shoot.table_rate(person, market) is some(own) {
-    ours >= own
-  }
-
-  claim if quote(shoot, request) returns priced
-      and is_promised(shoot.agreements, request.licensee, person, other)
-      and priced.rate(person, market) is some(ours)
-      and priced.rate(other, market) is some(theirs) {
-    ours >= theirs
-  }
-
-  // That holds even if the other person isn't being paid this time.
-  claim if quote(shoot, request) returns priced
-      and is_promised(shoot.agreements, request.licensee, person, other)
-      and priced.rate(person, market) is some(ours)
-      and shoot.table_rate(other, market) is some(theirs) {
-    ours >= theirs
-  }
-
-  // Each quoted rate is the highest that its owner's promises lead to.
-  prove every paid: Person {
-    if quote(shoot, request) returns priced
-        and priced.top_ups.get(paid) is some(top_up)
-        and top_up.needed.get(market) is some(charge) {
-      is_rate_owed(shoot, request.licensee, paid, market, charge.rate)
-    }
-  }
-}
-
-// However the promises are tangled, they can't lift a rate over a ceiling that no table exceeds.
-pub proof fn promises_never_inflate(
-  shoot: Shoot,
-  request: Request,
-  person: Person,
-  market: Market,
-  ceiling: Money,
-) {
-  require every _, contributor in shoot.contributors {
-    if contributor.rates.get(market) is some(listed) { listed <= ceiling }
-  }
-
-  claim if quote(shoot, request) returns priced and priced.rate(person, market) is some(ours) {
-    ours <= ceiling
-  }
-}
-
-// A quote never sells what you've already bought, and never clears a use that's only a rival's.
-pub proof fn agreements_are_honored(
-  shoot: Shoot,
-  request: Request,
-  person: Person,
-  market: Market,
-  month: Month,
-) {
-  claim if quote(shoot, request) returns priced and priced.top_ups.get(person) is some(top_up) {
-    every agreement in shoot.agreements {
-      is_ours = agreement.licensee == request.licensee
-      if is_ours and agreement.contributor == person and agreement.rights.has(market, month) {
-        not top_up.charges_for(market, month)
-      }
-    }
-  }
-
-  claim if quote(shoot, request) returns priced and priced.top_ups.get(person) is some(top_up) {
-    every agreement in shoot.agreements {
-      is_theirs = agreement.licensee != request.licensee
-      if is_theirs and agreement.is_exclusive and agreement.rights.has(market, month) {
-        not top_up.charges_for(market, month) and not top_up.held.has(market, month)
-      }
-    }
-  }
-}
-
-// A contributor is asked to sign exactly when there's a requested use that they haven't granted.
-pub proof fn no_permission_is_overlooked(shoot: Shoot, request: Request, person: Person) {
-  spec is_asked = shoot.contributors.has(person) and any market: Market {
-    any month: Month {
-      is_requested(shoot.packages, request, market, month)
-        and not is_granted(shoot.agreements, person, request.licensee, market, month)
-    }
-  }
-
-  claim if quote(shoot, request) returns priced { priced.still_to_sign().has(person) == is_asked }
-
-  prove if quote(shoot, request) returns priced and priced.top_ups.get(person) is some(top_up) {
-    every market, charge in top_up.needed {
-      top_up.charges_for(market, charge.months.spans[0].from) and is_asked
-    }
-  }
-
-  prove if quote(shoot, request) returns priced and priced.top_ups.get(person) is some(top_up) {
-    if top_up.shares.first() is some(share) {
-      market = share.rights.by_market.keys()[0]
-      month = share.rights.by_market[market].spans[0].from
-      top_up.charges_for(market, month) and is_asked
-    }
-  }
-}
-
-// If a quote asks nobody to sign, then some agreement has granted you each use that you asked for.
-pub proof fn nothing_is_cleared_without_a_license(
-  shoot: Shoot,
-  request: Request,
-  market: Market,
-  month: Month,
-) {
-  require is_requested(shoot.packages, request, market, month)
-
-  claim if quote(shoot, request) returns priced and priced.still_to_sign().is_empty() {
-    any agreement in shoot.agreements {
-      agreement.licensee == request.licensee and agreement.rights.has(market, month)
-    }
-  }
-
-  no_permission_is_overlooked(shoot, request, shoot.contributors.keys()[0])
-}

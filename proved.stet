@@ -1,4 +1,5 @@
-// The rules that promises, packages, minimums and groups mustn't break, proved of the real calls.
+// The library's laws: the rules that follow from what its calls claim, or that compare two calls.
+// Each is proved of the real calls. What one call returns is claimed on that function itself.
 import ./agreements { Agreement, Person, Request, is_granted }
 import ./months { Month }
 import ./src/nesting { permutation_keeps_soundness }
@@ -6,10 +7,12 @@ import ./orders { is_requested, spelled_out, spells_out }
 import ./parity { is_promised, leads_to }
 import ./photo_license { quote }
 import ./src/price_lemmas { better_terms_pay_no_less, orders_only_save }
-import ./src/prices { has_every_rate, top_up_cents, total_cents }
+import ./src/prices { has_every_rate, is_rate_owed, top_up_cents, total_cents }
 import ./rights { Market }
-import ./shoots { Shoot }
+import ./shoots { Money, Shoot }
 import ./vocabularies { Declarations, Vocabulary }
+
+// Uses and permissions.
 
 // A requested use is held, priced by the month or priced in one share, and only one of those. No
 // other use is any of them.
@@ -29,6 +32,79 @@ pub proof fn each_use_is_counted_once(
       and Int(is_held) + Int(top_up.charges_monthly(market, month)) + shares == Int(is_wanted)
   }
 }
+
+// A quote never sells what you've already bought, and never clears a use that's only a rival's.
+pub proof fn agreements_are_honored(
+  shoot: Shoot,
+  request: Request,
+  person: Person,
+  market: Market,
+  month: Month,
+) {
+  claim if quote(shoot, request) returns priced and priced.top_ups.get(person) is some(top_up) {
+    every agreement in shoot.agreements {
+      is_ours = agreement.licensee == request.licensee
+      if is_ours and agreement.contributor == person and agreement.rights.has(market, month) {
+        not top_up.charges_for(market, month)
+      }
+    }
+  }
+
+  claim if quote(shoot, request) returns priced and priced.top_ups.get(person) is some(top_up) {
+    every agreement in shoot.agreements {
+      is_theirs = agreement.licensee != request.licensee
+      if is_theirs and agreement.is_exclusive and agreement.rights.has(market, month) {
+        not top_up.charges_for(market, month) and not top_up.held.has(market, month)
+      }
+    }
+  }
+}
+
+// A contributor is asked to sign exactly when there's a requested use that they haven't granted.
+pub proof fn no_permission_is_overlooked(shoot: Shoot, request: Request, person: Person) {
+  spec is_asked = shoot.contributors.has(person) and any market: Market {
+    any month: Month {
+      is_requested(shoot.packages, request, market, month)
+        and not is_granted(shoot.agreements, person, request.licensee, market, month)
+    }
+  }
+
+  claim if quote(shoot, request) returns priced { priced.still_to_sign().has(person) == is_asked }
+
+  prove if quote(shoot, request) returns priced and priced.top_ups.get(person) is some(top_up) {
+    every market, charge in top_up.needed {
+      top_up.charges_for(market, charge.months.spans[0].from) and is_asked
+    }
+  }
+
+  prove if quote(shoot, request) returns priced and priced.top_ups.get(person) is some(top_up) {
+    if top_up.shares.first() is some(share) {
+      market = share.rights.by_market.keys()[0]
+      month = share.rights.by_market[market].spans[0].from
+      top_up.charges_for(market, month) and is_asked
+    }
+  }
+}
+
+// If a quote asks nobody to sign, then some agreement has granted you each use that you asked for.
+pub proof fn nothing_is_cleared_without_a_license(
+  shoot: Shoot,
+  request: Request,
+  market: Market,
+  month: Month,
+) {
+  require is_requested(shoot.packages, request, market, month)
+
+  claim if quote(shoot, request) returns priced and priced.still_to_sign().is_empty() {
+    any agreement in shoot.agreements {
+      agreement.licensee == request.licensee and agreement.rights.has(market, month)
+    }
+  }
+
+  no_permission_is_overlooked(shoot, request, shoot.contributors.keys()[0])
+}
+
+// Rates and packages.
 
 // Nobody is quoted for a use that has no rate in their own table, by the month or in a share.
 pub proof fn every_priced_use_has_its_own_rate(
@@ -80,6 +156,64 @@ pub proof fn ordering_never_costs_more(shoot: Shoot, request: Request, plain: Re
     }
 
     prove total_cents(shoot, wanted) <= total_cents(shoot, plain)
+  }
+}
+
+// Promises.
+
+// Nobody is quoted less than their own table says, or than someone whose rate they were promised.
+pub proof fn nobody_is_underpaid(
+  shoot: Shoot,
+  request: Request,
+  person: Person,
+  other: Person,
+  market: Market,
+) {
+  claim if quote(shoot, request) returns priced
+      and priced.rate(person, market) is some(ours)
+      and shoot.table_rate(person, market) is some(own) {
+    ours >= own
+  }
+
+  claim if quote(shoot, request) returns priced
+      and is_promised(shoot.agreements, request.licensee, person, other)
+      and priced.rate(person, market) is some(ours)
+      and priced.rate(other, market) is some(theirs) {
+    ours >= theirs
+  }
+
+  // That holds even if the other person isn't being paid this time.
+  claim if quote(shoot, request) returns priced
+      and is_promised(shoot.agreements, request.licensee, person, other)
+      and priced.rate(person, market) is some(ours)
+      and shoot.table_rate(other, market) is some(theirs) {
+    ours >= theirs
+  }
+
+  // Each quoted rate is the highest that its owner's promises lead to.
+  prove every paid: Person {
+    if quote(shoot, request) returns priced
+        and priced.top_ups.get(paid) is some(top_up)
+        and top_up.needed.get(market) is some(charge) {
+      is_rate_owed(shoot, request.licensee, paid, market, charge.rate)
+    }
+  }
+}
+
+// However the promises are tangled, they can't lift a rate over a ceiling that no table exceeds.
+pub proof fn promises_never_inflate(
+  shoot: Shoot,
+  request: Request,
+  person: Person,
+  market: Market,
+  ceiling: Money,
+) {
+  require every _, contributor in shoot.contributors {
+    if contributor.rates.get(market) is some(listed) { listed <= ceiling }
+  }
+
+  claim if quote(shoot, request) returns priced and priced.rate(person, market) is some(ours) {
+    ours <= ceiling
   }
 }
 
@@ -155,6 +289,8 @@ pub proof fn promised_terms_are_matched(
   }
 }
 
+// Minimums.
+
 // Nobody is asked to sign for less than their table's minimum, or paid if they've nothing to sign.
 pub proof fn nobody_signs_for_less(shoot: Shoot, request: Request, person: Person) {
   claim if quote(shoot, request) returns priced and priced.top_ups.get(person) is some(top_up) {
@@ -165,7 +301,7 @@ pub proof fn nobody_signs_for_less(shoot: Shoot, request: Request, person: Perso
     }
   }
 
-  photo_license.no_permission_is_overlooked(shoot, request, person)
+  no_permission_is_overlooked(shoot, request, person)
 }
 
 // A minimum never takes anything off. If it adds anything, the whole top-up is just the minimum of
@@ -179,6 +315,8 @@ pub proof fn minimums_never_pile_up(shoot: Shoot, request: Request, person: Pers
     }
   }
 }
+
+// Groups.
 
 // The order in which groups are declared never changes whether they're accepted.
 pub proof fn groups_are_accepted_in_any_order(declared: Declarations, reordered: Declarations) {
