@@ -1,8 +1,9 @@
-// Clauses that promise one contributor the same rate as another.
+// Promises that one contributor gets the same rate as another. They settle monthly rates, package
+// fees and minimums alike.
 //
-// A contributor gets the highest table rate among their peers, who are themselves and everyone whom
-// their promises lead to. No rate is worked out from another raised rate, so a circle of promises
-// has nothing to feed on.
+// A contributor gets the highest rate, fee and minimum in the tables of their peers, who are
+// themselves and everyone whom their promises lead to. No amount is worked out from another raised
+// one, so a circle of promises has nothing to feed on.
 pub module
 
 import ./agreements { Agreement, Licensee, Person }

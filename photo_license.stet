@@ -5,7 +5,7 @@ import ./agreements { Conflict, Licensee, Person, Request, are_all_conflicts, is
 import ./months { Month, Months, Span }
 import ./orders { Order, OrderError, is_requested, spelled_out }
 import ./parity { SourcedFee, SourcedRate, is_promised }
-import ./src/prices {
+import ./src/price_spec {
   charge_cents, has_every_rate, is_first_missing_rate, is_monthly, is_needed, is_share_owed,
   is_rate_owed, lacks_rate, subtotal_cents, top_up_cents, total_cents,
 }
@@ -169,10 +169,10 @@ pub spec fn Share.describes(
     and @term.from == order.from
     and shoot.packages.get(order.name)?.months == @term.month_count()
     and @has_uses_of(shoot, request, person, order)
-    and @needed_uses == prices.uses_needed(shoot, request, person, order)
-    and @all_uses == prices.uses_ordered(shoot, order)
-    and prices.is_fee_owed(shoot, request.licensee, person, order, @fee)
-    and @amount.units == prices.share_cents(shoot, request, person, order)
+    and @needed_uses == price_spec.uses_needed(shoot, request, person, order)
+    and @all_uses == price_spec.uses_ordered(shoot, order)
+    and price_spec.is_fee_owed(shoot, request.licensee, person, order, @fee)
+    and @amount.units == price_spec.share_cents(shoot, request, person, order)
 }
 
 // True if there's one share for each order that's cheaper that way, as they're listed.
@@ -268,46 +268,47 @@ fn share_for(
   offer = shoot.packages[order.name]
   prove peers.has(person)
   fee = try parity.best_fee(offer, peers)
-  proof prices.fee_owed_is_highest(shoot, request.licensee, person, order, fee)
+  proof price_spec.fee_owed_is_highest(shoot, request.licensee, person, order, fee)
   needed = order.rights(shoot.packages).intersection(missing)
   spec markets = offer.markets.keys()
   var needed_uses = 0, by_month: Money? = 0
   for market in offer.markets {
     invariant needed_uses == markets[..markets.size - _rest.size()].sum(
-      done => prices.months_needed(shoot, request, person, order, done)
+      done => price_spec.months_needed(shoot, request, person, order, done)
     )
     invariant is_amount(
       by_month,
       markets[..markets.size - _rest.size()].sum(
-        done => prices.market_cents(shoot, request, person, order, done)
+        done => price_spec.market_cents(shoot, request, person, order, done)
       ),
     )
     invariant 0 <= needed_uses <= (markets.size - _rest.size()) * offer.months
     invariant if needed_uses == 0 { by_month == 0 } else { not needed.by_market.is_empty() }
 
-    proof prices.needed_months_are_counted(shoot, request, person, order, market, needed)
+    proof price_spec.needed_months_are_counted(shoot, request, person, order, market, needed)
     unpaid = needed.by_market.get(market) else continue
     count = unpaid.count()
     needed_uses += count
 
     // top_up_for refuses a missing rate, since it looks for them in the request's order.
     rate = parity.best_rate(shoot, peers, market) else {
-      prove prices.monthly_cents(shoot, request.licensee, person, market) == 0
+      prove price_spec.monthly_cents(shoot, request.licensee, person, market) == 0
       continue
     }
 
-    proof prices.rate_owed_is_highest(shoot, request.licensee, person, market, rate)
-    prove prices.market_cents(shoot, request, person, order, market) == rate.monthly.units * count
+    proof price_spec.rate_owed_is_highest(shoot, request.licensee, person, market, rate)
+    prove price_spec.market_cents(shoot, request, person, order, market)
+      == rate.monthly.units * count
     by_month = plus(by_month, Money(rate.monthly).mul_div(count, 1, :down))
   }
 
-  prove needed_uses == prices.uses_needed(shoot, request, person, order)
-  prove is_amount(by_month, prices.by_month_cents(shoot, request, person, order))
+  prove needed_uses == price_spec.uses_needed(shoot, request, person, order)
+  prove is_amount(by_month, price_spec.by_month_cents(shoot, request, person, order))
   if needed_uses == 0 { return none }
   all_uses = offer.markets.size * offer.months
   amount = Money(fee.whole).mul_div(needed_uses, all_uses, :down)
     else panic("a share is at most the whole fee")
-  prove amount.units == prices.share_cents(shoot, request, person, order)
+  prove amount.units == price_spec.share_cents(shoot, request, person, order)
   if by_month is some(cost) and cost <= amount { return none }
 
   term = order.term(shoot.packages)
@@ -327,7 +328,8 @@ fn shares_for(
   claim are_shares_owed(result, shoot, request, person, request.orders)
   claim are_apart(result)
   claim every share in result { share.amount >= 0 and not share.rights.by_market.is_empty() }
-  claim result.sum(share => share.amount.units) == prices.all_shares_cents(shoot, request, person)
+  claim result.sum(share => share.amount.units)
+    == price_spec.all_shares_cents(shoot, request, person)
   claim every market: Market {
     every month: Month {
       is_in_a_share(result, market, month)
@@ -340,7 +342,7 @@ fn shares_for(
   for at, order in request.orders {
     invariant are_apart(shares)
     invariant shares.sum(share => share.amount.units)
-      == request.orders[..at].sum(done => prices.order_cents(shoot, request, person, done))
+      == request.orders[..at].sum(done => price_spec.order_cents(shoot, request, person, done))
     invariant every market: Market {
       every month: Month {
         is_in_a_share(shares, market, month)
@@ -410,9 +412,10 @@ fn top_up_for(shoot: Shoot, request: Request, person: Person, has_minimums: Bool
 
     invariant is_amount(
       total,
-      prices.all_shares_cents(shoot, request, person) + markets[..markets.size - _rest.size()].sum(
-        done => charge_cents(shoot, request, person, done)
-      ),
+      price_spec.all_shares_cents(shoot, request, person)
+        + markets[..markets.size - _rest.size()].sum(
+          done => charge_cents(shoot, request, person, done)
+        ),
     )
     invariant if total is not none {
       every done: Market {
@@ -441,7 +444,7 @@ fn top_up_for(shoot: Shoot, request: Request, person: Person, has_minimums: Bool
     }
 
     unpaid = missing.by_market.get(market) else {
-      proof prices.no_months_cost_nothing(shoot, request, person, market)
+      proof price_spec.no_months_cost_nothing(shoot, request, person, market)
       continue
     }
 
@@ -460,11 +463,11 @@ fn top_up_for(shoot: Shoot, request: Request, person: Person, has_minimums: Bool
     }
 
     if left.spans.is_empty() {
-      proof prices.no_months_cost_nothing(shoot, request, person, market)
+      proof price_spec.no_months_cost_nothing(shoot, request, person, market)
       continue
     }
 
-    proof prices.charge_is_months_times_rate(shoot, request, person, market, left, rate)
+    proof price_spec.charge_is_months_times_rate(shoot, request, person, market, left, rate)
     product = Money(rate.monthly).mul_div(left.count(), 1, :down)
     total = plus(total, product)
     if product is some(amount) { needed[market] = Charge { months: left, rate, amount } }
@@ -474,10 +477,10 @@ fn top_up_for(shoot: Shoot, request: Request, person: Person, has_minimums: Bool
   held = request.rights.difference(missing)
   var top_up = TopUp { held, needed, shares, amount: subtotal }
   has_to_sign = not missing.is_empty()
-  prove has_to_sign == prices.has_to_sign(shoot, request, person)
+  prove has_to_sign == price_spec.has_to_sign(shoot, request, person)
   if has_minimums and has_to_sign {
     minimum = parity.best_minimum(shoot, person, peers)
-    prove minimum.amount.units == prices.minimum_cents(shoot, request.licensee, person)
+    prove minimum.amount.units == price_spec.minimum_cents(shoot, request.licensee, person)
     if subtotal < minimum.amount {
       top_up.added_by_minimum = Money(minimum.amount) - subtotal
       top_up.minimum_source = minimum.source
@@ -485,7 +488,7 @@ fn top_up_for(shoot: Shoot, request: Request, person: Person, has_minimums: Bool
     }
   }
 
-  prove has_minimums or prices.minimum_cents(shoot, request.licensee, person) == 0
+  prove has_minimums or price_spec.minimum_cents(shoot, request.licensee, person) == 0
   top_up
 }
 

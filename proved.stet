@@ -7,7 +7,7 @@ import ./orders { is_requested, spelled_out, spells_out }
 import ./parity { is_promised, leads_to }
 import ./photo_license { quote }
 import ./src/price_lemmas { better_terms_pay_no_less, orders_only_save }
-import ./src/prices { has_every_rate, is_rate_owed, top_up_cents, total_cents }
+import ./src/price_spec { has_every_rate, is_rate_owed, top_up_cents, total_cents }
 import ./rights { Market }
 import ./shoots { Money, Shoot }
 import ./vocabularies { Declarations, Vocabulary }

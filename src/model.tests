@@ -170,7 +170,7 @@ fn before_minimums(priced: photo_license.Quote) -> Money {
   priced.total - priced.top_ups.values().sum(top_up => top_up.added_by_minimum)
 }
 
-test "buying in two steps costs the same as in one, and nothing is bought again" (
+test "buying in two steps buys nothing twice, and costs more than one only by minimums" (
   draft: World,
   first: List<SampleUse>,
   second: List<SampleUse>,

@@ -1,4 +1,4 @@
-// Compares the prices in prices.stet, for the laws in proved.stet.
+// Compares the prices in price_spec.stet, for the laws in proved.stet.
 //
 // The idea is to split a top-up into the uses outside every order, and one price for each order.
 // Two top-ups can then be compared part by part.
@@ -6,7 +6,7 @@ import ../agreements { Person, Request }
 import ../months { Month, last_month }
 import ../orders { Order, are_valid, is_ordered }
 import ../parity { leads_to }
-import ./prices {
+import ./price_spec {
   by_month_cents, charge_cents, fee_cents, has_fee, has_to_sign, is_monthly, is_needed,
   is_share_owed, market_cents, markets_of, minimum_cents, monthly_cents, months_needed, share_cents,
   subtotal_cents, top_up_cents, uses_needed, uses_ordered,
@@ -162,7 +162,7 @@ proof fn shares_replace_months(shoot: Shoot, request: Request, person: Person) {
 
   prove subtotal_cents(shoot, request, person)
     == all_outside_cents(shoot, request, person, owed)
-      + prices.all_shares_cents(shoot, request, person)
+      + price_spec.all_shares_cents(shoot, request, person)
 }
 
 pub spec fn have_same_uses(request: Request, other: Request) -> Bool {
