@@ -1,4 +1,7 @@
-// Prices a request. `quote` is the library's main call.
+// The library's main call, `quote`, and what it returns.
+//
+// The terms that its claims use are in quote_meaning.stet and src/price_spec.stet. The pricing is
+// in src/pricing.stet, and the laws that follow from the claims are in proved.stet.
 pub module
 
 part quote_meaning
@@ -11,6 +14,7 @@ import ./src/price_spec {
   charge_cents, has_every_rate, is_first_missing_rate, is_monthly, is_needed, is_share_owed,
   is_rate_owed, lacks_rate, subtotal_cents, top_up_cents, total_cents,
 }
+import ./src/pricing
 import ./rights { Market, Rights }
 import ./shoots { Money, Rate, Shoot }
 import ./vocabularies { NameError }
@@ -48,331 +52,6 @@ pub type Refusal =
   | exclusive(conflicts: List<Conflict>)
   | no_rate(contributor: Person, market: Market)
   | too_large  // An amount doesn't fit in Money.
-
-// Returns what this contributor has to grant, to record as an agreement once they've signed.
-pub fn TopUp.needed_rights(self) -> Rights {
-  claim every market: Market {
-    every month: Month { result.has(market, month) == @charges_for(market, month) }
-  }
-
-  var granted = rights_in(@shares)
-  for market, charge in @needed {
-    invariant every other: Market {
-      every month: Month {
-        granted.has(other, month)
-          == (is_in_a_share(@shares, other, month)
-            or (not _rest.has(other) and @charges_monthly(other, month)))
-      }
-    }
-
-    granted.add_months(market, charge.months)
-  }
-
-  granted
-}
-
-fn rights_in(shares: [Share]) -> Rights {
-  claim every market: Market {
-    every month: Month {
-      result.has(market, month) == is_in_a_share(shares, market, month)
-    }
-  }
-
-  var all = Rights()
-  for share in shares { all.add_all(share.rights) }
-  all
-}
-
-// Returns the contributors whose permission is still needed, even if it costs nothing.
-pub fn Quote.still_to_sign(self) -> List<Person> {
-  claim every person: Person {
-    result.has(person)
-      == (@top_ups.get(person) is some(top_up) and top_up.needed.size + top_up.shares.size > 0)
-  }
-
-  @top_ups.filter_map((person, top_up) => {
-    if top_up.needed.is_empty() and top_up.shares.is_empty() { none } else { person }
-  })
-}
-
-// Here none stands for an amount that doesn't fit in Money.
-fn plus(total: Money?, amount: Money?) -> Money? { (try total).checked_add(try amount) }
-
-spec fn is_amount(amount: Money?, cents: Int) -> Bool {
-  if amount is some(fits) { fits.units == cents } else { cents > Int.max_value() }
-}
-
-fn total_of(shares: [Share]) -> Money? {
-  proved require every share in shares { share.amount >= 0 }
-
-  claim is_amount(result, shares.sum(share => share.amount.units))
-
-  var total: Money? = 0
-  for share in shares { total = plus(total, share.amount) }
-  total
-}
-
-// True if these are the uses that are needed from this person, and those whom their promises lead
-// to.
-spec fn is_standing(
-  shoot: Shoot,
-  request: Request,
-  person: Person,
-  missing: Rights,
-  peers: Set<Person>,
-) -> Bool {
-  (every peer: Person {
-    peers.has(peer) == parity.leads_to(shoot, request.licensee, person, peer)
-  })
-    and every market: Market {
-      every month: Month {
-        missing.has(market, month) == is_needed(shoot, request, person, market, month)
-      }
-    }
-}
-
-// Returns none if the order's missing uses are to be paid for by the month.
-fn share_for(
-  shoot: Shoot,
-  request: Request,
-  person: Person,
-  missing: Rights,
-  peers: Set<Person>,
-  order: Order,
-) -> Share? {
-  proved require order.fits(shoot.packages), is_standing(shoot, request, person, missing, peers)
-
-  claim (result is not none) == is_share_owed(shoot, request, person, order)
-  claim if result is some(share) {
-    share.describes(shoot, request, person, order) and not share.rights.by_market.is_empty()
-  }
-
-  offer = shoot.packages[order.name]
-  prove peers.has(person)
-  fee = try parity.best_fee(offer, peers)
-  proof price_spec.fee_owed_is_highest(shoot, request.licensee, person, order, fee)
-  needed = order.rights(shoot.packages).intersection(missing)
-  spec markets = offer.markets.keys()
-  var needed_uses = 0, by_month: Money? = 0
-  for market in offer.markets {
-    invariant needed_uses == markets[..markets.size - _rest.size()].sum(
-      done => price_spec.months_needed(shoot, request, person, order, done)
-    )
-    invariant is_amount(
-      by_month,
-      markets[..markets.size - _rest.size()].sum(
-        done => price_spec.market_cents(shoot, request, person, order, done)
-      ),
-    )
-    invariant 0 <= needed_uses <= (markets.size - _rest.size()) * offer.months
-    invariant if needed_uses == 0 { by_month == 0 } else { not needed.by_market.is_empty() }
-
-    proof price_spec.needed_months_are_counted(shoot, request, person, order, market, needed)
-    unpaid = needed.by_market.get(market) else continue
-    count = unpaid.count()
-    needed_uses += count
-
-    // top_up_for refuses a missing rate, since it looks for them in the request's order.
-    rate = parity.best_rate(shoot, peers, market) else {
-      prove price_spec.monthly_cents(shoot, request.licensee, person, market) == 0
-      continue
-    }
-
-    proof price_spec.rate_owed_is_highest(shoot, request.licensee, person, market, rate)
-    prove price_spec.market_cents(shoot, request, person, order, market)
-      == rate.monthly.units * count
-    by_month = plus(by_month, Money(rate.monthly).mul_div(count, 1, :down))
-  }
-
-  prove needed_uses == price_spec.uses_needed(shoot, request, person, order)
-  prove is_amount(by_month, price_spec.by_month_cents(shoot, request, person, order))
-  if needed_uses == 0 { return none }
-  all_uses = offer.markets.size * offer.months
-  amount = Money(fee.whole).mul_div(needed_uses, all_uses, :down)
-    else panic("a share is at most the whole fee")
-  prove amount.units == price_spec.share_cents(shoot, request, person, order)
-  if by_month is some(cost) and cost <= amount { return none }
-
-  term = order.term(shoot.packages)
-  Share { package: order.name, term, rights: needed, needed_uses, all_uses, fee, amount }
-}
-
-fn shares_for(
-  shoot: Shoot,
-  request: Request,
-  person: Person,
-  missing: Rights,
-  peers: Set<Person>,
-) -> List<Share> {
-  proved require orders.are_valid(shoot.packages, request.orders)
-  proved require is_standing(shoot, request, person, missing, peers)
-
-  claim are_shares_owed(result, shoot, request, person, request.orders)
-  claim are_apart(result)
-  claim every share in result { share.amount >= 0 and not share.rights.by_market.is_empty() }
-  claim result.sum(share => share.amount.units)
-    == price_spec.all_shares_cents(shoot, request, person)
-  claim every market: Market {
-    every month: Month {
-      is_in_a_share(result, market, month)
-        == (is_needed(shoot, request, person, market, month)
-          and not is_monthly(shoot, request, person, market, month))
-    }
-  }
-
-  var shares = List<Share>()
-  for at, order in request.orders {
-    invariant are_apart(shares)
-    invariant shares.sum(share => share.amount.units)
-      == request.orders[..at].sum(done => price_spec.order_cents(shoot, request, person, done))
-    invariant every market: Market {
-      every month: Month {
-        is_in_a_share(shares, market, month)
-          == (is_needed(shoot, request, person, market, month)
-            and any done in request.orders[..at] {
-              done.has(shoot.packages, market, month)
-                and is_share_owed(shoot, request, person, done)
-            })
-      }
-    }
-
-    share = share_for(shoot, request, person, missing, peers, order) else continue
-    prove every market: Market {
-      every month: Month {
-        if share.rights.has(market, month) { not is_in_a_share(shares, market, month) }
-      }
-    }
-
-    shares.push(share)
-  }
-
-  shares
-}
-
-// Returns none if the top-up doesn't fit in Money, but only once each of its rates has been found.
-fn top_up_for(shoot: Shoot, request: Request, person: Person, has_minimums: Bool) -> TopUp?
-    fails Refusal {
-  proved require orders.are_valid(shoot.packages, request.orders)
-  proved require shoot.contributors.has(person)
-  proved require has_minimums
-    or every _, contributor in shoot.contributors { contributor.minimum == 0 }
-
-  spec markets = request.rights.by_market.keys()
-
-  claim if succeeds and result is some(top_up) {
-    top_up.covers_exactly(shoot, request, person)
-      and top_up.charges_once()
-      and are_shares_owed(top_up.shares, shoot, request, person, request.orders)
-      and top_up.has_no_empty_charge()
-      and top_up.has_rates_owed(shoot, request.licensee, person)
-      and top_up.names_its_minimum(shoot, request.licensee, person)
-      and top_up.adds_up()
-      and top_up.amount >= 0
-      and top_up.amount.units - top_up.added_by_minimum.units
-        == subtotal_cents(shoot, request, person)
-  }
-
-  claim if succeeds {
-    is_amount(result?.amount, top_up_cents(shoot, request, person))
-  }
-
-  claim if has_every_rate(shoot, request, person) { succeeds } else { fails :no_rate(_, _) }
-  claim if fails :no_rate(unpriced, market) {
-    unpriced == person
-      and markets.first_where(other => lacks_rate(shoot, request, person, other)) == market
-  }
-
-  missing = agreements.missing_rights(shoot.agreements, person, request)
-  peers = parity.peers_of(shoot, request.licensee, person)
-  shares = shares_for(shoot, request, person, missing, peers)
-  in_shares = rights_in(shares)
-  var needed = Map<Market, Charge>(), total = total_of(shares)
-  for market, _ in request.rights.by_market {
-    invariant every done in markets[..markets.size - _rest.size()] {
-      not lacks_rate(shoot, request, person, done)
-    }
-
-    invariant is_amount(
-      total,
-      price_spec.all_shares_cents(shoot, request, person)
-        + markets[..markets.size - _rest.size()].sum(
-          done => charge_cents(shoot, request, person, done)
-        ),
-    )
-    invariant if total is not none {
-      every done: Market {
-        every month: Month {
-          (needed.get(done) is some(charge) and charge.months.has(month))
-            == (is_monthly(shoot, request, person, done, month) and not _rest.has(done))
-        }
-      }
-    }
-
-    invariant every done, charge in needed {
-      not _rest.has(done) and not charge.months.spans.is_empty()
-    }
-
-    invariant every done, charge in needed {
-      is_rate_owed(shoot, request.licensee, person, done, charge.rate)
-    }
-
-    invariant every _, charge in needed {
-      charge.amount == charge.rate.monthly * charge.months.count()
-    }
-
-    invariant if total is some(sum) {
-      sum >= 0
-        and sum == needed.values().sum(charge => charge.amount) + shares.sum(share => share.amount)
-    }
-
-    unpaid = missing.by_market.get(market) else {
-      proof price_spec.no_months_cost_nothing(shoot, request, person, market)
-      continue
-    }
-
-    prove missing.has(market, unpaid.spans[0].from)
-    rate = parity.best_rate(shoot, peers, market) else fail Refusal.no_rate(person, market)
-
-    // A colleague's rate mustn't stand in for one that was forgotten, which may be higher.
-    if rate.source != person and shoot.table_rate(person, market) is none {
-      fail Refusal.no_rate(person, market)
-    }
-
-    left = if in_shares.by_market.get(market) is some(paid) {
-      unpaid.difference(paid)
-    } else {
-      unpaid
-    }
-
-    if left.spans.is_empty() {
-      proof price_spec.no_months_cost_nothing(shoot, request, person, market)
-      continue
-    }
-
-    proof price_spec.charge_is_months_times_rate(shoot, request, person, market, left, rate)
-    product = Money(rate.monthly).mul_div(left.count(), 1, :down)
-    total = plus(total, product)
-    if product is some(amount) { needed[market] = Charge { months: left, rate, amount } }
-  }
-
-  subtotal = try total
-  held = request.rights.difference(missing)
-  var top_up = TopUp { held, needed, shares, amount: subtotal }
-  has_to_sign = not missing.is_empty()
-  prove has_to_sign == price_spec.has_to_sign(shoot, request, person)
-  if has_minimums and has_to_sign {
-    minimum = parity.best_minimum(shoot, person, peers)
-    prove minimum.amount.units == price_spec.minimum_cents(shoot, request.licensee, person)
-    if subtotal < minimum.amount {
-      top_up.added_by_minimum = Money(minimum.amount) - subtotal
-      top_up.minimum_source = minimum.source
-      top_up.amount = minimum.amount
-    }
-  }
-
-  prove has_minimums or price_spec.minimum_cents(shoot, request.licensee, person) == 0
-  top_up
-}
 
 // Returns each contributor's top-up and the permissions still needed from them, or refuses the
 // whole request.
@@ -453,31 +132,39 @@ pub fn quote(shoot: Shoot, request: Request) -> Quote fails Refusal {
 
   conflicts = agreements.find_conflicts(shoot.agreements, whole)
   if not conflicts.is_empty() { fail Refusal.exclusive(conflicts) }
+  pricing.price(shoot, whole)
+}
 
-  // This saves a shoot with no minimums from searching each contributor's peers for one.
-  has_minimums = shoot.contributors.any((_, contributor) => contributor.minimum > 0)
-  var top_ups = Map<Person, TopUp>(), total: Money? = 0
-  for person, _ in shoot.contributors {
-    invariant every done in people[..people.size - _rest.size()] {
-      has_every_rate(shoot, whole, done)
-    }
+// Returns what this contributor has to grant, to record as an agreement once they've signed.
+pub fn TopUp.needed_rights(self) -> Rights {
+  claim every market: Market {
+    every month: Month { result.has(market, month) == @charges_for(market, month) }
+  }
 
-    invariant is_amount(
-      total,
-      people[..people.size - _rest.size()].sum(done => top_up_cents(shoot, whole, done)),
-    )
-    invariant if total is some(sum) { sum == top_ups.values().sum(top_up => top_up.amount) }
-    invariant if total is not none {
-      every done: Person {
-        top_ups.has(done) == (shoot.contributors.has(done) and not _rest.has(done))
+  var granted = pricing.rights_in(@shares)
+  for market, charge in @needed {
+    invariant every other: Market {
+      every month: Month {
+        granted.has(other, month)
+          == (is_in_a_share(@shares, other, month)
+            or (not _rest.has(other) and @charges_monthly(other, month)))
       }
     }
 
-    priced = top_up_for(shoot, whole, person, has_minimums)
-    total = plus(total, priced?.amount)
-    if take priced is some(top_up) { top_ups[person] = top_up }
+    granted.add_months(market, charge.months)
   }
 
-  // This refusal comes last, so that it can't hide a missing rate.
-  Quote { top_ups, total: total else fail Refusal.too_large }
+  granted
+}
+
+// Returns the contributors whose permission is still needed, even if it costs nothing.
+pub fn Quote.still_to_sign(self) -> List<Person> {
+  claim every person: Person {
+    result.has(person)
+      == (@top_ups.get(person) is some(top_up) and top_up.needed.size + top_up.shares.size > 0)
+  }
+
+  @top_ups.filter_map((person, top_up) => {
+    if top_up.needed.is_empty() and top_up.shares.is_empty() { none } else { person }
+  })
 }

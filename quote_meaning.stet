@@ -1,5 +1,4 @@
-// What a quote means. The claims on `quote`, and on the code that it calls, are stated in these
-// terms.
+// What a quote means. The claims about `quote` and its pricing are stated in these terms.
 part of photo_license
 
 pub spec fn TopUp.charges_for(self, market: Market, month: Month) -> Bool {

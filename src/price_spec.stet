@@ -1,6 +1,5 @@
-// What a request ought to cost, worked out slowly and with no limit on an amount. Nothing here
-// runs. Claims use it to judge `photo_license.quote`, so it mustn't call the code that does the
-// pricing.
+// What a request ought to cost, worked out slowly and with no limit on an amount. Only claims use
+// these, to judge `photo_license.quote`, so they mustn't call the code that it prices with.
 //
 // Each request here is spelled out, so its rights include the uses of its orders.
 import ../agreements { Licensee, Person, Request, is_granted }
