@@ -168,6 +168,9 @@ internal fn best_minimum(shoot: Shoot, person: Person, peers: Set<Person>) -> So
     if shoot.contributors.get(peer) is some(theirs) { theirs.minimum <= result.amount }
   }
 
+  // This is only for speed. With 2,000 people in one circle, a needless search adds about 7%.
+  if not shoot.has_minimums { return SourcedMinimum { amount: 0, source: person } }
+
   var highest = shoot.contributors[person].minimum, source: read Person = person
   for peer in peers {
     contributor = shoot.contributors.get(peer) else continue

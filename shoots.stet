@@ -96,7 +96,9 @@ pub type Shoot {
   pub readonly contributors: Contributors,
   pub readonly agreements: List<Agreement>,
   pub readonly packages: Offers,
+  internal readonly has_minimums: Bool,  // This is kept for speed. See `parity.best_minimum`.
 }
+  claim @has_minimums == any _, contributor in @contributors { contributor.minimum > 0 }
   claim every agreement in @agreements { names_only(agreement, @contributors) }
   claim every agreement in @agreements { not agreement.is_unfinished() }
   // A right or a rate under any other name would never match a request.
@@ -168,7 +170,8 @@ internal fn Shoot.of_checked(
 ) -> Shoot {
   proved require are_rates_declared(vocabulary, contributors)
 
-  Shoot { vocabulary, contributors, agreements: [], packages: Map() }
+  has_minimums = contributors.any((_, contributor) => contributor.minimum > 0)
+  Shoot { vocabulary, contributors, agreements: [], packages: Map(), has_minimums }
 }
 
 // Fails if the agreement has an undeclared name or names a stranger, since a misspelling would lose

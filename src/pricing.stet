@@ -21,8 +21,6 @@ pub fn price(shoot: Shoot, request: Request) -> Quote fails Refusal {
 
   spec people = shoot.contributors.keys()
 
-  // This saves a shoot with no minimums from searching each contributor's peers for one.
-  has_minimums = shoot.contributors.any((_, contributor) => contributor.minimum > 0)
   var top_ups = Map<Person, TopUp>(), total: Money? = 0
   for person, _ in shoot.contributors {
     invariant every done in people[..people.size - _rest.size()] {
@@ -40,7 +38,7 @@ pub fn price(shoot: Shoot, request: Request) -> Quote fails Refusal {
       }
     }
 
-    priced = top_up_for(shoot, request, person, has_minimums)
+    priced = top_up_for(shoot, request, person)
     total = plus(total, priced?.amount)
     if take priced is some(top_up) { top_ups[person] = top_up }
   }
@@ -204,12 +202,9 @@ fn shares_for(
 }
 
 // Returns none if the top-up doesn't fit in Money, but only once each of its rates has been found.
-fn top_up_for(shoot: Shoot, request: Request, person: Person, has_minimums: Bool) -> TopUp?
-    fails Refusal {
+fn top_up_for(shoot: Shoot, request: Request, person: Person) -> TopUp? fails Refusal {
   proved require orders.are_valid(shoot.packages, request.orders)
   proved require shoot.contributors.has(person)
-  proved require has_minimums
-    or every _, contributor in shoot.contributors { contributor.minimum == 0 }
 
   spec markets = request.rights.by_market.keys()
 
@@ -314,7 +309,7 @@ fn top_up_for(shoot: Shoot, request: Request, person: Person, has_minimums: Bool
   var top_up = TopUp { held, needed, shares, amount: subtotal }
   has_to_sign = not missing.is_empty()
   prove has_to_sign == price_spec.has_to_sign(shoot, request, person)
-  if has_minimums and has_to_sign {
+  if has_to_sign {
     minimum = parity.best_minimum(shoot, person, peers)
     prove minimum.amount.units == price_spec.minimum_cents(shoot, request.licensee, person)
     if subtotal < minimum.amount {
@@ -324,7 +319,6 @@ fn top_up_for(shoot: Shoot, request: Request, person: Person, has_minimums: Bool
     }
   }
 
-  prove has_minimums or price_spec.minimum_cents(shoot, request.licensee, person) == 0
   top_up
 }
 
