@@ -53,6 +53,7 @@ internal fn missing_rights(
   contributor: Person,
   request: Request,
 ) -> Rights {
+  claim result.keeps_order_of(request.rights)
   claim every market: Market {
     every month: Month {
       result.has(market, month)
@@ -63,7 +64,10 @@ internal fn missing_rights(
 
   var missing = request.rights
   for agreement in agreements {
+    invariant missing.keeps_order_of(request.rights)
+
     if agreement.contributor == contributor and agreement.licensee == request.licensee {
+      proof rights.order_is_passed_on(missing.difference(agreement.rights), missing, request.rights)
       missing = missing.difference(agreement.rights)
     }
   }

@@ -30,6 +30,39 @@ pub spec fn Rights.has(self, market: Market, month: Month) -> Bool {
   @by_market.get(market) is some(listed) and listed.has(month)
 }
 
+// True if these markets are some of those in `whole`, and in the same order.
+internal spec fn Rights.keeps_order_of(self, whole: Rights) -> Bool {
+  @by_market.keys() == whole.by_market.keys().filter(market => @by_market.has(market))
+}
+
+internal proof fn order_is_passed_on(inner: Rights, middle: Rights, outer: Rights) {
+  require inner.keeps_order_of(middle), middle.keeps_order_of(outer)
+
+  claim inner.keeps_order_of(outer)
+
+  prove every market: Market {
+    if inner.by_market.has(market) { middle.by_market.has(market) }
+  }
+
+  narrower_filter_decides(
+    outer.by_market.keys(),
+    market => middle.by_market.has(market),
+    market => inner.by_market.has(market),
+  )
+}
+
+proof fn narrower_filter_decides(
+  markets: [Market],
+  wide: fn(Market) -> Bool,
+  narrow: fn(Market) -> Bool,
+) {
+  require every market in markets {
+    if narrow(market) { wide(market) }
+  }
+
+  claim markets.filter(wide).filter(narrow) == markets.filter(narrow)
+}
+
 pub fn Rights.is_empty(self) -> Bool {
   claim result == every market: Market {
     every month: Month { not @has(market, month) }
@@ -119,16 +152,28 @@ pub fn Rights.intersection(self, other: Rights) -> Rights {
 internal fn Rights.overlaps(self, other: Rights) -> Bool { not @intersection(other).is_empty() }
 
 pub fn Rights.difference(self, other: Rights) -> Rights {
+  claim result.keeps_order_of(self)
   claim every market: Market {
     every month: Month {
       result.has(market, month) == (@has(market, month) and not other.has(market, month))
     }
   }
 
+  spec markets = @by_market.keys()
   var by_market = Map<Market, Months>()
   for market, ours in @by_market {
+    invariant every done, _ in by_market { not _rest.has(done) }
+    invariant by_market.keys()
+      == markets[..markets.size - _rest.size()].filter(done => by_market.has(done))
+
     left = if other.by_market.get(market) is some(theirs) { ours.difference(theirs) } else { ours }
+    spec before = by_market
     if not left.spans.is_empty() { by_market[market] = left }
+    proof filter_same(
+      markets[..markets.size - _rest.size()],
+      done => before.has(done),
+      done => by_market.has(done),
+    )
   }
 
   Rights { by_market }

@@ -9,7 +9,7 @@ import ../parity { leads_to }
 import ./price_spec {
   by_month_cents, charge_cents, fee_cents, has_fee, has_to_sign, is_monthly, is_needed,
   is_share_owed, market_cents, markets_of, minimum_cents, monthly_cents, months_needed, share_cents,
-  subtotal_cents, top_up_cents, uses_needed, uses_ordered,
+  subtotal_cents, sums_agree, top_up_cents, uses_needed, uses_ordered,
 }
 import ../rights { Market }
 import ../shoots { Shoot }
@@ -54,27 +54,6 @@ spec fn paid_cents(shoot: Shoot, request: Request, person: Person, order: Order)
   } else {
     by_month_cents(shoot, request, person, order)
   }
-}
-
-// Neither the order of the markets nor those that cost nothing change a sum.
-proof fn sums_agree(ours: [Market], theirs: [Market], cents: fn(Market) -> Int) {
-  require ours.all_distinct(market => market), theirs.all_distinct(market => market)
-  require every market in ours { theirs.has(market) or cents(market) == 0 }
-  require every market in theirs { ours.has(market) or cents(market) == 0 }
-
-  claim ours.sum(cents) == theirs.sum(cents)
-
-  prove every row in ours {
-    cents(row) == theirs.sum(column => if column == row { cents(row) } else { 0 })
-  }
-
-  sum_by_rows_or_columns(
-    ours,
-    theirs,
-    (row, column) => if column == row { cents(row) } else { 0 },
-    cents,
-    cents,
-  )
 }
 
 proof fn last_order_splits_market(

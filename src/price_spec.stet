@@ -308,6 +308,55 @@ pub proof fn no_months_cost_nothing(
   claim charge_cents(shoot, request, person, market) == 0
 }
 
+pub proof fn only_missing_markets_are_charged(
+  shoot: Shoot,
+  request: Request,
+  person: Person,
+  missing: Rights,
+) {
+  require every market: Market {
+    every month: Month {
+      missing.has(market, month) == is_needed(shoot, request, person, market, month)
+    }
+  }
+
+  claim missing.by_market.keys().sum(market => charge_cents(shoot, request, person, market))
+    == request.rights.by_market.keys().sum(market => charge_cents(shoot, request, person, market))
+
+  prove every market: Market {
+    if not (missing.by_market.has(market) and request.rights.by_market.has(market)) {
+      charge_cents(shoot, request, person, market) == 0
+    }
+  }
+
+  sums_agree(
+    missing.by_market.keys(),
+    request.rights.by_market.keys(),
+    market => charge_cents(shoot, request, person, market),
+  )
+}
+
+// Neither the order of the markets nor those that cost nothing change a sum.
+pub proof fn sums_agree(ours: [Market], theirs: [Market], cents: fn(Market) -> Int) {
+  require ours.all_distinct(market => market), theirs.all_distinct(market => market)
+  require every market in ours { theirs.has(market) or cents(market) == 0 }
+  require every market in theirs { ours.has(market) or cents(market) == 0 }
+
+  claim ours.sum(cents) == theirs.sum(cents)
+
+  prove every row in ours {
+    cents(row) == theirs.sum(column => if column == row { cents(row) } else { 0 })
+  }
+
+  sum_by_rows_or_columns(
+    ours,
+    theirs,
+    (row, column) => if column == row { cents(row) } else { 0 },
+    cents,
+    cents,
+  )
+}
+
 pub proof fn rate_owed_is_highest(
   shoot: Shoot,
   licensee: Licensee,
