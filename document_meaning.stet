@@ -3,6 +3,7 @@ part of documents
 
 spec fn shoot_matches(shoot: Shoot, parsed: ShootJson) -> Bool {
   shoot.vocabulary.matches(parsed.declarations())
+    and are_minimums_declared(parsed)
     and contributors_match(shoot.vocabulary, shoot.contributors, parsed)
     and agreements_match(shoot.vocabulary, shoot.agreements, parsed.agreements)
     and packages_match(shoot.vocabulary, shoot.packages, parsed)
@@ -17,19 +18,33 @@ spec fn groups_match(groups: [Group], listed: Map<Text, Names>) -> Bool {
     }
 }
 
+spec fn are_minimums_declared(parsed: ShootJson) -> Bool {
+  every name, _ in parsed.minimums { parsed.rate_tables.has(name) }
+}
+
 spec fn contributors_match(
   vocabulary: Vocabulary,
   contributors: Map<Person, Contributor>,
   parsed: ShootJson,
 ) -> Bool {
   (every person, _ in contributors { parsed.contributors.has(Text(person)) })
-    and (every name, _ in parsed.minimums { parsed.rate_tables.has(name) })
     and every name, entry in parsed.contributors {
       contributors.get(Person(name)) is some(contributor)
         and contributor.role == entry.role
         and contributor.minimum == (parsed.minimums.get(entry.rate_table) else 0)
         and is_table(vocabulary, contributor.rates, entry.rate_table, parsed)
     }
+}
+
+spec fn tables_match(
+  vocabulary: Vocabulary,
+  tables: Map<Text, RateTable>,
+  parsed: ShootJson,
+) -> Bool {
+  every name, rates in tables {
+    is_table(vocabulary, rates, name, parsed)
+      and every market, _ in rates { vocabulary.has_market(market) }
+  }
 }
 
 spec fn is_table(vocabulary: Vocabulary, rates: RateTable, name: Text, parsed: ShootJson) -> Bool {

@@ -81,7 +81,9 @@ pub fn read_shoot(source: [u8]) -> Shoot fails InvalidDocument {
 
   parsed = json.decode_strict<ShootJson>(source) catch e { fail invalid("{e}") }
   vocabulary = Vocabulary(parsed.declarations()) catch e { fail invalid("{e}") }
-  var shoot = Shoot.of_checked(vocabulary, contributors_of(vocabulary, parsed))
+  tables = rate_tables_of(vocabulary, parsed)
+  check_minimum_names(parsed)
+  var shoot = Shoot.of_checked(vocabulary, contributors_of(vocabulary, parsed, tables))
   for at, entry in parsed.agreements {
     invariant agreements_match(vocabulary, shoot.agreements, parsed.agreements[..at])
 
@@ -145,9 +147,8 @@ fn ShootJson.declarations(self) -> Declarations {
   }
 }
 
-fn contributors_of(vocabulary: Vocabulary, parsed: ShootJson) -> Contributors {
-  claim if succeeds { contributors_match(vocabulary, result, parsed) }
-  claim if succeeds { shoots.are_rates_declared(vocabulary, result) }
+fn rate_tables_of(vocabulary: Vocabulary, parsed: ShootJson) -> Map<Text, RateTable> {
+  claim if succeeds { tables_match(vocabulary, result, parsed) }
 
   var tables = Map<Text, RateTable>()
   for name, rows in parsed.rate_tables {
@@ -158,9 +159,28 @@ fn contributors_of(vocabulary: Vocabulary, parsed: ShootJson) -> Contributors {
     }
   }
 
+  tables
+}
+
+fn check_minimum_names(parsed: ShootJson) {
+  claim succeeds == are_minimums_declared(parsed)
+
   for name, _ in parsed.minimums {
     if not parsed.rate_tables.has(name) { fail invalid("minimums: {unknown_table(name).message}") }
   }
+}
+
+// Gives each person the rates and the minimum of the table that they're paid from. It takes the
+// tables so that their memory is freed before the agreements are read.
+fn contributors_of(
+  vocabulary: Vocabulary,
+  parsed: ShootJson,
+  take tables: Map<Text, RateTable>,
+) -> Contributors {
+  proved require tables_match(vocabulary, tables, parsed)
+
+  claim if succeeds { contributors_match(vocabulary, result, parsed) }
+  claim if succeeds { shoots.are_rates_declared(vocabulary, result) }
 
   var contributors = Map<Person, Contributor>()
   for name, entry in parsed.contributors {
