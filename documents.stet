@@ -14,7 +14,7 @@ import ./rights { Market, Rights }
 import ./shoots {
   Contributor, Contributors, Minimum, Rate, RateRow, RateTable, Shoot, table_matches,
 }
-import ./vocabularies { Declarations, Group, Vocabulary }
+import ./vocabularies { BorrowedUse, Declarations, Group, Vocabulary }
 
 data ShootJson {
   territories: Names,
@@ -251,28 +251,27 @@ fn rights_of(vocabulary: Vocabulary, entries: [UseJson]) -> Rights {
   claim if succeeds { rights_match(vocabulary, result, entries) }
   claim if succeeds { vocabulary.has_markets(result) }
 
-  var all = Rights()
-  for at, entry in entries {
-    invariant rights_match(vocabulary, all, entries[..at])
-
-    span = entry.span()
-    markets = vocabulary.markets(entry.territories, entry.media) catch e { fail invalid("{e}") }
-    all.add_to_each(markets, span)
+  // The first entry with a slip is reported, so those before a backward one are read first.
+  backward = entries.find_where(entry => entry.last_month() < entry.from) else entries.size
+  listed = entries[..backward].map(entry => entry.as_use())
+  all = vocabulary.rights_from(listed) catch e { fail invalid("{e}") }
+  if entries.get(backward) is some(entry) {
+    fail invalid("a use ends in {entry.last_month()}, before it starts in {entry.from}")
   }
 
-  prove every market, term in all.by_market { all.has(market, term.spans[0].from) }
   all
 }
 
-fn UseJson.span(self) -> Span {
-  claim if succeeds {
-    every month: Month { result.has(month) == @runs_in(month) }
-  }
+fn UseJson.last_month(self) -> Month {
+  if @through is :month(last) { last } else { months.last_month }
+}
 
-  through = if @through is :month(last) { last } else { months.last_month }
-  if through < @from {
-    fail invalid("a use ends in {through}, before it starts in {@from}")
-  }
+fn UseJson.as_use(self) -> BorrowedUse {
+  proved require @from <= @last_month()
 
-  Span { from: @from, through }
+  BorrowedUse {
+    territories: @territories,
+    media: @media,
+    months: Span { from: @from, through: @last_month() },
+  }
 }

@@ -24,6 +24,9 @@ pub data Declarations {
 // These months, in each of the territories and each of the media. Any name may be a group's.
 pub data Use { territories: List<Text>, media: List<Text>, months: Span }
 
+// A Use that borrows its names. Copying them would add 8% to reading a file of many small uses.
+internal data BorrowedUse { territories: [Text], media: [Text], months: Span }
+
 pub type Vocabulary { territories: Catalog, media: Catalog, licensees: Set<Text> }
   claim @territories.kind == :territory and @media.kind == :medium
 
@@ -112,13 +115,19 @@ pub fn Vocabulary.rights(self, listed: [Use]) -> Rights fails NameError {
     any entry in listed { @is_unknown_in(kind, name, entry.territories, entry.media) }
   }
 
+  @rights_from(listed.map(entry => {
+    BorrowedUse { territories: entry.territories, media: entry.media, months: entry.months }
+  }))
+}
+
+// Does the work of `rights`, for code and files alike.
+internal fn Vocabulary.rights_from(self, listed: [BorrowedUse]) -> Rights fails NameError {
+  claim succeeds == every entry in listed { @accepts(entry.territories, entry.media) }
+  claim if succeeds { @is_union_of(result, listed) and @has_markets(result) }
+
   var all = Rights()
   for at, entry in listed {
-    invariant every market: Market {
-      every month: Month {
-        all.has(market, month) == @lists(listed[..at], market, month)
-      }
-    }
+    invariant @is_union_of(all, listed[..at])
 
     all.add_to_each(@markets(entry.territories, entry.media), entry.months)
   }
@@ -267,5 +276,15 @@ pub spec fn Vocabulary.includes(
 pub spec fn Vocabulary.lists(self, listed: [Use], market: Market, month: Month) -> Bool {
   any entry in listed {
     @includes(entry.territories, entry.media, market) and entry.months.has(month)
+  }
+}
+
+spec fn Vocabulary.is_union_of(self, all: Rights, listed: [BorrowedUse]) -> Bool {
+  every market: Market {
+    every month: Month {
+      all.has(market, month) == any entry in listed {
+        @includes(entry.territories, entry.media, market) and entry.months.has(month)
+      }
+    }
   }
 }

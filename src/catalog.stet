@@ -138,5 +138,5 @@ pub fn Catalog.expand(self, names: [Text]) -> List<Text> {
     expanded.extend(@members.get(name) else fail NameError.unknown(@kind, name))
   }
 
-  expanded.keys()
+  expanded.into_list()
 }
