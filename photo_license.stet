@@ -78,7 +78,6 @@ pub fn quote(shoot: Shoot, request: Request) -> Quote fails Refusal {
   claim if is_valid { orders.spells_out(wanted, shoot.packages, request) }
   claim (fails :exclusive(_)) == (is_valid and is_barred)
   claim if fails :exclusive(listed) { are_all_conflicts(listed, shoot.agreements, wanted) }
-  claim if fails :no_rate(unpriced, market) { lacks_rate(shoot, wanted, unpriced, market) }
   claim if fails :no_rate(unpriced, market) {
     is_first_missing_rate(shoot, wanted, unpriced, market)
   }

@@ -2,7 +2,7 @@
 // Each is proved of the real calls. What one call returns is claimed on that function itself.
 import ./agreements { Agreement, Person, Request, is_granted }
 import ./months { Month }
-import ./src/nesting { permutation_keeps_soundness }
+import ./src/nesting { order_keeps_soundness }
 import ./orders { is_requested, spelled_out, spells_out }
 import ./parity { is_promised, leads_to }
 import ./photo_license { quote }
@@ -328,8 +328,6 @@ pub proof fn groups_are_accepted_in_any_order(declared: Declarations, reordered:
 
   claim if Vocabulary(declared) returns _ { not (Vocabulary(reordered) fails _) }
 
-  permutation_keeps_soundness(
-    declared.territories, declared.territory_groups, reordered.territory_groups,
-  )
-  permutation_keeps_soundness(declared.media, declared.media_groups, reordered.media_groups)
+  order_keeps_soundness(declared.territories, declared.territory_groups, reordered.territory_groups)
+  order_keeps_soundness(declared.media, declared.media_groups, reordered.media_groups)
 }

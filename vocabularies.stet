@@ -77,6 +77,7 @@ fn catalog_of(kind: NameKind, names: [Text], groups: [Group]) -> Catalog {
   catalog_in_order(kind, names, groups) catch _ {
     ordered = nesting.inner_first(kind, names, groups)
     proof nesting.addable_groups_are_sound(names, ordered)
+    proof nesting.sound_groups_can_be_added_inner_first(names, ordered)
     proof nesting.order_keeps_soundness(names, groups, ordered)
     catalog_in_order(kind, names, ordered)
   }

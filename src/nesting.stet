@@ -11,7 +11,9 @@ pub spec fn have_own_names(singles: [Text], groups: [Group]) -> Bool {
   groups.all_distinct(group => group.name) and every group in groups { not singles.has(group.name) }
 }
 
-// Unlike a plain list, this has no limit on its size.
+// `contains` speaks of every list of names, and `earlier_names_are_closed` picks one by joining the
+// single names to those of some groups. A plain List has a largest size, which that could exceed.
+// A list in a spec record has none.
 spec data Names { listed: List<Text> }
 
 spec fn Names.has(self, name: Text) -> Bool { @listed.has(name) }
@@ -192,9 +194,13 @@ pub fn inner_first(kind: NameKind, singles: [Text], groups: [Group]) -> List<Gro
   ordered
 }
 
+// The converse of `addable_groups_are_sound`, for groups that are in the right order.
+pub proof fn sound_groups_can_be_added_inner_first(singles: [Text], groups: [Group]) {
+  claim if are_sound(singles, groups) and is_inner_first(groups) { can_be_added(singles, groups) }
+}
+
 pub proof fn addable_groups_are_sound(singles: [Text], groups: [Group]) {
   claim if can_be_added(singles, groups) { are_sound(singles, groups) }
-  claim if are_sound(singles, groups) and is_inner_first(groups) { can_be_added(singles, groups) }
 
   if can_be_added(singles, groups) {
     // The names that come before a group are closed, and have its members but not its own name.
@@ -223,16 +229,11 @@ proof fn earlier_names_are_closed(singles: [Text], groups: [Group], at: Int) {
 }
 
 pub proof fn order_keeps_soundness(singles: [Text], groups: [Group], reordered: [Group]) {
-  require reordered.all_distinct(group => group.name)
   require every group: Group { groups.has(group) == reordered.has(group) }
 
-  claim if are_sound(singles, groups) { are_sound(singles, reordered) }
+  claim if are_sound(singles, groups) and reordered.all_distinct(group => group.name) {
+    are_sound(singles, reordered)
+  }
 
   prove every names: Names { is_closed(groups, names) == is_closed(reordered, names) }
-}
-
-pub proof fn permutation_keeps_soundness(singles: [Text], groups: [Group], reordered: [Group]) {
-  require is_permutation(reordered, groups)
-
-  claim if are_sound(singles, groups) { are_sound(singles, reordered) }
 }
