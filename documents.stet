@@ -251,7 +251,8 @@ fn rights_of(vocabulary: Vocabulary, entries: [UseJson]) -> Rights {
   claim if succeeds { rights_match(vocabulary, result, entries) }
   claim if succeeds { vocabulary.has_markets(result) }
 
-  // The first entry with a slip is reported, so those before a backward one are read first.
+  // The earliest slip is the one to report. So if an entry ends before it starts, the names in the
+  // entries before it are checked first.
   backward = entries.find_where(entry => entry.last_month() < entry.from) else entries.size
   listed = entries[..backward].map(entry => entry.as_use())
   all = vocabulary.rights_from(listed) catch e { fail invalid("{e}") }

@@ -1,6 +1,5 @@
 import ./src/example {
-  asking, asking_for, edited, example_extension, example_shoot, example_world_cover, one_use,
-  quote_files, use_json,
+  asking, edited, example_extension, example_shoot, example_world_cover, one_use, quote_files,
 }
 import ./photo_license
 import ./rights { Medium, Territory }

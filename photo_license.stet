@@ -8,11 +8,11 @@ part quote_meaning
 
 import ./agreements { Conflict, Licensee, Person, Request, are_all_conflicts, is_granted }
 import ./months { Month, Months, Span }
-import ./orders { Order, OrderError, is_requested, spelled_out }
-import ./parity { SourcedFee, SourcedRate, is_promised }
+import ./orders { Order, OrderError, spelled_out }
+import ./parity { SourcedFee, SourcedRate }
 import ./src/price_spec {
-  charge_cents, has_every_rate, is_first_missing_rate, is_monthly, is_needed, is_share_owed,
-  is_rate_owed, lacks_rate, subtotal_cents, top_up_cents, total_cents,
+  has_every_rate, is_first_missing_rate, is_needed, is_share_owed, is_rate_owed, subtotal_cents,
+  top_up_cents, total_cents,
 }
 import ./src/pricing
 import ./rights { Market, Rights }

@@ -1,6 +1,6 @@
 // The library's laws: the rules that follow from what its calls claim, or that compare two calls.
 // Each is proved of the real calls. What one call returns is claimed on that function itself.
-import ./agreements { Agreement, Person, Request, is_granted }
+import ./agreements { Person, Request, is_granted }
 import ./months { Month }
 import ./src/nesting { order_keeps_soundness }
 import ./orders { is_requested, spelled_out, spells_out }

@@ -1,11 +1,10 @@
-// The files in examples/, and helpers for tests that edit the example shoot and make requests of
-// it.
+// The files in examples/, and helpers for tests that edit the example shoot and quote it.
 import photo_license { Quote }
 import photo_license/agreements { Licensee, Request }
 import photo_license/documents
 import photo_license/orders { Order }
 import photo_license/rights { Rights }
-import photo_license/shoots { Money, Shoot }
+import photo_license/shoots { Shoot }
 import ./samples
 
 pub const example_shoot: Str = embed "../examples/shoot.json"

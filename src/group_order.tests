@@ -28,8 +28,7 @@ test "a group's members keep the order in which it lists them" {
     == ["online", "inside pages", "cover"]
 }
 
-// The rest of this file compares generated groups with a slow model that looks them up only by
-// name.
+// The rest of this file compares generated groups with a slow model that has no order.
 
 const singles: List<Text> = ["x", "y", "z"]
 const group_names: List<Text> = ["A", "B", "C", "D", "E"]

@@ -1,10 +1,10 @@
 // Gives the example shoot some minimums, through the calls that another program has.
 import photo_license { quote }
-import photo_license/agreements { Agreement, Licensee, Request }
+import photo_license/agreements { Request }
 import photo_license/documents
-import photo_license/orders { Order }
+import photo_license/orders
 import photo_license/reports
-import photo_license/rights { Rights }
+import photo_license/rights
 import photo_license/shoots { Money, Shoot }
 import ./example {
   example_extension, example_shoot, example_with_minimums, extension_report, mode, one_use,

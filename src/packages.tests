@@ -1,12 +1,12 @@
 // Orders the example shoot's "Web year", through the calls that another program has.
 import photo_license { quote }
-import photo_license/agreements { Agreement, Licensee, Request }
+import photo_license/agreements { Request }
 import photo_license/documents
 import photo_license/offers { MonthCount, Package }
 import photo_license/orders { Order }
 import photo_license/reports
-import photo_license/rights { Rights }
-import photo_license/shoots { Money, Shoot }
+import photo_license/rights
+import photo_license/shoots { Shoot }
 import photo_license/vocabularies { Use }
 import ./example {
   asking, edited, edited_shoot, example_extension, example_shoot, mode, order, ordering,

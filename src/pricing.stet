@@ -9,8 +9,8 @@ import ../photo_license {
   Charge, Quote, Refusal, Share, TopUp, are_apart, are_shares_owed, is_in_a_share,
 }
 import ./price_spec {
-  charge_cents, has_every_rate, is_first_missing_rate, is_monthly, is_needed, is_rate_owed,
-  is_share_owed, lacks_rate, subtotal_cents, top_up_cents, total_cents,
+  charge_cents, has_every_rate, is_monthly, is_needed, is_rate_owed, is_share_owed, lacks_rate,
+  subtotal_cents, top_up_cents,
 }
 import ../rights { Market, Rights }
 import ../shoots { Money, Shoot }
