@@ -88,11 +88,15 @@ A use that's also in `uses` belongs to the order, and is priced once. Rows follo
 
 ## Minimums
 
-A shoot can give any of its rate tables a minimum for each signature, written like a monthly rate. The example shoot has none, but suppose that it had these:
+A shoot can give any of its rate tables a minimum for each signature, written like a monthly rate. [This copy of the example shoot](examples/shoot-with-minimums.json) adds two:
 
     "minimums": {"photography": 250, "styling": 75}
 
-One more month online in the UK would then cost 380.00 in place of 110.00. Here is part of the answer:
+This asks it for one more month online in the UK:
+
+    tmp/photo-license examples/shoot-with-minimums.json examples/june-online.json
+
+That costs 380.00, where examples/shoot.json gives 110.00. Here is part of the answer:
 
     Ines (photographer): top-up 250.00
       needed  UK  online  2027-06  1 x 45.00  45.00

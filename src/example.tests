@@ -8,7 +8,9 @@ import photo_license/shoots { Shoot }
 import ./samples
 
 pub const example_shoot: Str = embed "../examples/shoot.json"
+pub const shoot_with_minimums: Str = embed "../examples/shoot-with-minimums.json"
 pub const example_extension: Str = embed "../examples/extension.json"
+pub const example_june_online: Str = embed "../examples/june-online.json"
 pub const example_web_year: Str = embed "../examples/web-year.json"
 pub const example_world_cover: Str = embed "../examples/world-cover.json"
 pub const extension_report: Str = embed "../examples/extension.txt"

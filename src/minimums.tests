@@ -7,8 +7,8 @@ import photo_license/reports
 import photo_license/rights
 import photo_license/shoots { Money, Shoot }
 import ./example {
-  example_extension, example_shoot, example_with_minimums, extension_report, mode, one_use,
-  web_years, with_grant,
+  example_extension, example_june_online, example_shoot, example_with_minimums, extension_report,
+  mode, one_use, shoot_with_minimums, web_years, with_grant,
 }
 import ./samples { ada, answer, bea, rights_of, sam, sign_all, span, top_ups, uk_online }
 
@@ -50,6 +50,12 @@ test "one more month online is raised to each table's minimum" {
     Permission is still needed from: Ines, Ada, Bea, Sam
 
     """
+}
+
+test "the example files for minimums hold that same shoot and request" {
+  shoot = documents.read_shoot(shoot_with_minimums)
+  expect shoot == shoot_with(usual)
+  expect documents.read_request(shoot, example_june_online) == online_in("2027-06")
 }
 
 test "a top-up that reaches its minimum is left alone, and one that's a cent short isn't" {
