@@ -18,8 +18,6 @@
 ## Other rules
 
 ### Promises and minimums
-- A promise runs one way. For equal terms, each person's agreement names the other.
-- A promise binds only the licensee of its agreement. It covers every territory and medium, and outlasts that agreement's months.
 - A colleague's rate and minimum count even if that colleague has nothing to sign. A gap in their table is passed over when rates are compared, and their minimum still counts.
 - There's no back pay. A promise never reopens the price of a right that's held.
 - A report names someone else's rate only if the contributor's own is lower. A tie between colleagues' fees or minimums goes the same way as one between their rates.

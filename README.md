@@ -1,8 +1,12 @@
 # Extending a photo license
 
-A library, with a small command, that prices wider use of a shoot that's already licensed. It subtracts the rights that you hold, refuses uses that are exclusively someone else's, applies package fees, minimums and same-rate promises, and returns each contributor's top-up and the permissions still needed.
+A magazine has licensed a photo shoot for one issue, and now wants a cover, a foreign edition or a year online. This library, with its small command, tells the art department what that costs and who has to sign. You give it the rate tables and agreements of the shoot's *contributors*, such as the photographer, the models and the stylist. It charges only for what those agreements don't already cover, and refuses what's exclusively someone else's.
+
+A *use* is one territory, one medium and one month, such as the UK cover in 2027-03. It's *held* from a contributor who has already granted it to you, and *needed* from one who hasn't. A contributor's *top-up* is what you'd pay them for the uses that are needed, and a *quote* lists every top-up.
 
 ## The command
+
+Run these in this folder. The command takes a shoot and then a request.
 
     stet build src/photo-license/main.stet -o tmp/photo-license
     tmp/photo-license examples/shoot.json examples/extension.json
@@ -14,6 +18,11 @@ That asks for a cover, a French edition and a year online. Here is part of [the 
       needed  UK      cover         2027-03             1 x 900.00  900.00
       needed  France  inside pages  2027-05             1 x 300.00  300.00
       needed  UK      online        2027-03 to 2028-02  12 x 27.50  330.00  at Bea's rate
+
+Ada has already granted the inside pages of one issue, so they cost nothing. Online she gets 27.50 a month in place of her own 20.00, because she was [promised](#promises) Bea's rate. The answer ends like this:
+
+    Total: 5,685.00
+    Permission is still needed from: Ines, Ada, Bea, Sam
 
 A worldwide cover is refused:
 
@@ -36,10 +45,24 @@ A [shoot](examples/shoot.json) has these fields. Every name has to be declared, 
 | `rate_tables` | For each table, rows of `territories`, `media` and `monthly`. That's the price of one month in *each* of those territories and *each* of those media. |
 | `minimums` | Optional. A [minimum](#minimums) for any of the rate tables. |
 | `contributors` | For each person, a `role` and a `rate_table`. There has to be at least one. |
-| `agreements` | Each has a `title`, a `contributor`, a `licensee` and its `uses`. It may be `exclusive`, and then needs at least one use. `same_rate_as` may list the people whose rate the contributor is promised. |
+| `agreements` | Each has a `title`, a `contributor`, a `licensee` and its `uses`. It may be `exclusive`, and then its `uses` can't be empty. `same_rate_as` may list the people whose rate the contributor is [promised](#promises). |
 | `packages` | Optional. For each [package](#packages), its `territories`, `media`, `months` and `fees`. |
 
-A [request](examples/extension.json) has a `licensee` and its `uses`, and may order `packages`. A use has `territories`, `media`, and the months `from` and `through`, which are both included. In an agreement, `through` may be `"perpetual"`.
+A [request](examples/extension.json) has a `licensee` and its `uses`, and may order `packages`.
+
+In both files, `uses` is a list of *entries*. An entry has `territories`, `media`, and the months `from` and `through`, which are both included. It stands for every combination of those, so this one is 24 uses:
+
+    {"territories": ["UK", "France"], "media": ["online"], "from": "2027-03", "through": "2028-02"}
+
+In an agreement, `through` may be `"perpetual"`.
+
+## Promises
+
+A *promise* is a clause that says that a contributor gets the same rate as a colleague. In the example, Ada's release has `"same_rate_as": ["Bea"]`. So in each territory and medium, Ada is paid her own rate or Bea's, whichever is higher. A promise runs one way. For equal terms, each person's agreement names the other, as Ada's and Bea's do.
+
+Promises can form a chain. If Sam were promised Ada's rate, Sam's promises would *lead to* Ada, and through her to Bea. A contributor gets the highest rate in their own table and in the tables of everyone whom their promises lead to. Every rate that's paid is in someone's table, so a circle of promises can't push rates up without end. Promises apply to [package fees](#packages) and [minimums](#minimums) too.
+
+A promise binds only the licensee of its agreement. It covers every territory and medium, and outlasts that agreement's months.
 
 ## Groups
 
@@ -81,10 +104,12 @@ That costs 1,940.00, where the same uses by the month cost 2,505.00. Here is par
 Each order is priced separately for each contributor:
 
 1. They have a fee only if their own table has one, and so does the table of everyone whom their promises lead to. It's the highest of those.
-2. Their share is that fee, times the order's uses that are still needed from them, divided by all of its uses, rounded down to a cent. Here a use is one territory, medium and month.
+2. Their share is that fee, times the order's uses that are still needed from them, divided by all of its uses, rounded down to a cent.
 3. They're paid that share if it's less than those needed uses cost by the month. Otherwise, or with no fee, they're paid by the month.
 
-A use that's also in `uses` belongs to the order, and is priced once. Rows follow `uses` and then the orders, and shares come after them. Ordered uses are refused like any others, for an exclusive right or a missing monthly rate, even where there's a fee. The command exits with 2 if an order names an undeclared package, runs past 9999-12 or shares a use with another.
+**A share counts cheap and costly uses alike.** Suppose that a package has the UK cover and the UK online for one month, at a photography fee of 1,400. Ordered for 2027-06, it pays Ines 1,400.00. For 2027-05 it pays her 700.00, because she has already granted that month online. That's one of the two uses, so it takes off half of the fee, though its rate is 45.00 and the cover's is 1,500.00.
+
+A use that's both ordered and in the request's `uses` belongs to the order, and is priced once. The answer's rows follow the entries and then the orders, and shares come after them. Ordered uses are refused like any others, for an exclusive right or a missing monthly rate, even where there's a fee. The command exits with 2 if an order names an undeclared package, runs past 9999-12 or shares a use with another.
 
 ## Minimums
 
@@ -129,7 +154,7 @@ Every shoot declares its names, under the same rules in code as in a file, and k
 | `shoots.rate_table(vocabulary, rows)` | Makes a contributor's rates from `RateRow`s, which may name groups. Two different rates for one territory and medium fail with `TwoRates`. |
 | `Contributor { role, rates, minimum }` | Gives a person their table's rates and its minimum, which is 0 if it's left out. |
 | `Shoot(vocabulary, contributors)` | Makes a shoot. With no contributors, it panics. |
-| `vocabulary.rights(uses)` | Makes an agreement's or a request's rights from `Use`s, which may name groups. |
+| `vocabulary.rights(uses)` | Makes an agreement's or a request's rights from a list of `Use`s. Like an entry in a file, one `Use` can stand for many uses, and may name groups. |
 | `shoot.add_agreement(agreement)` | Records an agreement. One that names a stranger fails with `UnknownContributor`, and an exclusive one with no uses with `EmptyExclusive { title }`. |
 | `shoot.add_package(name, Package { … })` | Declares a package. Rate tables have no names in code, so its `fees` are by contributor. A stranger's fee fails with `UnknownContributor`, and a name that's taken with a `NameError`. |
 
@@ -139,7 +164,7 @@ A name that hasn't been declared fails with a `NameError` from the first call th
 
 ## What's proved
 
-Here an ordered use counts as requested. In code, a contributor's table means the rates, fees and minimum that you gave that person.
+`stet prove` checks the statements below for every possible input. An ordered use counts as requested. In code, a contributor's table means the rates, fees and minimum that you gave that person.
 
 `quote` always ends without a panic, even if promises form a circle. Its answer is the first of these that applies:
 
@@ -176,7 +201,7 @@ In building a shoot or a request:
 - `Shoot(…)` accepts rates exactly when each is for one declared territory and medium.
 - `add_agreement` accepts an agreement exactly when its licensee, territories and media are declared, no group is left in it, everyone that it names is a contributor, and it has a use if it's exclusive. It keeps that agreement unchanged, with all the earlier ones, and a refused one changes nothing.
 - `add_package` never panics. It accepts a package exactly when its name is new, it lists territories and media that are all declared, and its fees are contributors'. It keeps exactly those terms, and changes nothing else.
-- `rights` accepts uses exactly when every name is declared and no list is empty, and gives exactly those uses. If `rate_table` accepts rows, their names are declared, and the table has exactly their rates.
+- `rights` accepts entries exactly when every name is declared and no list of names is empty, and gives exactly the uses that they stand for. If `rate_table` accepts rows, their names are declared, and the table has exactly their rates.
 - A name that `Shoot(…)`, `add_agreement`, `rights` or `rate_table` refuses as unknown is one that they were given, and isn't declared as the kind that they say. They never panic, given at least one contributor, and nor does declaring names.
 - `Vocabulary(…)` always ends. It accepts declarations exactly when there's a territory, a medium and a licensee, no territory, medium or group repeats a name of its kind, and each group lists one or more names, all declared, and doesn't contain itself. So the order of the groups never changes whether it accepts them. A group that it says contains itself really does.
 - A group expands to exactly its members, through any groups inside it, and adding one changes no other name's meaning.
@@ -198,4 +223,6 @@ src/model.tests compares quotes with a slow model, and does the same for the who
 
 test/package.sh adds the library to a new program, and runs the demo there.
 
-test/large.py quotes 40 contributors with 400 agreements, each over 250 territories and 20 media. That takes under 3 seconds and about 900 MB. It then places ten orders over all of those territories and media, which takes about 9 seconds. Each order takes time and memory in proportion to its territories and media, however many months it has. Last, it gives every table a minimum, and nests 100,000 groups from the outside in.
+test/large.py quotes 40 contributors with 400 agreements, each over 250 territories and 20 media, which takes about 1 GB of memory. It then places ten orders over all of those territories and media, which takes about 1.3 GB and several times as long. Each order takes time and memory in proportion to its territories and media, however many months it has. Last, it gives every table a minimum, and nests 100,000 groups from the outside in.
+
+`stet test --scripts` runs all of the tests.
