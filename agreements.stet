@@ -64,8 +64,6 @@ internal fn missing_rights(
 
   var missing = request.rights
   for agreement in agreements {
-    invariant missing.keeps_order_of(request.rights)
-
     if agreement.contributor == contributor and agreement.licensee == request.licensee {
       proof rights.order_is_passed_on(missing.difference(agreement.rights), missing, request.rights)
       missing = missing.difference(agreement.rights)

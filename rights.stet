@@ -40,10 +40,6 @@ internal proof fn order_is_passed_on(inner: Rights, middle: Rights, outer: Right
 
   claim inner.keeps_order_of(outer)
 
-  prove every market: Market {
-    if inner.by_market.has(market) { middle.by_market.has(market) }
-  }
-
   narrower_filter_decides(
     outer.by_market.keys(),
     market => middle.by_market.has(market),
@@ -163,6 +159,8 @@ pub fn Rights.difference(self, other: Rights) -> Rights {
   var by_market = Map<Market, Months>()
   for market, ours in @by_market {
     invariant every done, _ in by_market { not _rest.has(done) }
+
+    // The markets that have been kept so far are in their original order.
     invariant by_market.keys()
       == markets[..markets.size - _rest.size()].filter(done => by_market.has(done))
 

@@ -70,14 +70,17 @@ fn catalog_of(kind: NameKind, names: [Text], groups: [Group]) -> Catalog {
     its_kind == kind and nesting.is_circular(groups, name)
   }
 
+  // If the first try succeeds, the groups are sound.
   proof nesting.addable_groups_are_sound(names, groups)
 
   // Most shoots declare their inner groups first, and so needn't pay for sorting them. Any fault
   // other than their order is found again on the second try.
   catalog_in_order(kind, names, groups) catch _ {
     ordered = nesting.inner_first(kind, names, groups)
-    proof nesting.addable_groups_are_sound(names, ordered)
+
+    // The second try succeeds exactly when the groups are sound.
     proof nesting.sound_groups_can_be_added_inner_first(names, ordered)
+    proof nesting.addable_groups_are_sound(names, ordered)
     proof nesting.order_keeps_soundness(names, groups, ordered)
     catalog_in_order(kind, names, ordered)
   }

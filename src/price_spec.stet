@@ -344,10 +344,6 @@ pub proof fn sums_agree(ours: [Market], theirs: [Market], cents: fn(Market) -> I
 
   claim ours.sum(cents) == theirs.sum(cents)
 
-  prove every row in ours {
-    cents(row) == theirs.sum(column => if column == row { cents(row) } else { 0 })
-  }
-
   sum_by_rows_or_columns(
     ours,
     theirs,

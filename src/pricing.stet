@@ -88,7 +88,6 @@ fn top_up_for(shoot: Shoot, request: Request, person: Person) -> TopUp? fails Re
   held = request.rights.difference(missing)
   var top_up = TopUp { held, needed: charges.by_market, shares, amount: subtotal }
   has_to_sign = not missing.is_empty()
-  prove has_to_sign == price_spec.has_to_sign(shoot, request, person)
   if has_to_sign {
     minimum = parity.best_minimum(shoot, person, peers)
     prove minimum.amount.units == price_spec.minimum_cents(shoot, request.licensee, person)
