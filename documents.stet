@@ -270,6 +270,8 @@ fn UseJson.last_month(self) -> Month {
 fn UseJson.as_use(self) -> BorrowedUse {
   proved require @from <= @last_month()
 
+  claim every month: Month { result.months.has(month) == @runs_in(month) }
+
   BorrowedUse {
     territories: @territories,
     media: @media,
